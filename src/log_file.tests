@@ -1,0 +1,63 @@
+import system { FakeDisk }
+
+with Fs, Disk, FileInfo, FileControl = FakeDisk.new()
+
+fn written(bytes: Size) -> Appended { Appended { bytes, failure: none } }
+
+test "a short write keeps its whole lines and no more, wherever it stops" {
+  var log = LogFile.new("log")
+  room = each(0..8)
+  Fs.free_bytes = room
+  kept = if room < 4 { "" } else { "one\n" }
+  expect log.append("one\ntwo\n") == Appended { bytes: kept.size, failure: :full }
+  expect io.read_text("log") == kept
+
+  Fs.free_bytes = 100
+  expect log.append("three\n") == written(6)
+  expect io.read_text("log") == "{kept}three\n"
+}
+
+test "half a line from an earlier run is trimmed, however long it is" {
+  whole = each("", "old\n")
+  Fs.files["log"] = concat([whole, "x".repeat(each(1, 4095, 4096, 4097, 10_000))])
+  var log = LogFile.new("log")
+  expect log.append("new\n") == written(4)
+  expect io.read_text("log") == "{whole}new\n"
+}
+
+test "lines whose sync failed are taken back, and can be written again" {
+  var log = LogFile.new("log")
+  expect log.append("one\n") == written(4)
+  Fs.failing_syncs = each(1, 2)
+  expect log.append("two\n") == Appended { bytes: 0, failure: :other }
+  expect log.append("two\n") == written(4)
+  Disk.restart(each(0..4))
+  expect io.read_text("log") == "one\ntwo\n"
+}
+
+test "whichever two calls fail, the log has just the lines that were counted" {
+  var log = LogFile.new("log"), expected = ""
+  Fs.failing_calls = [each(0..24), each(0..8)]
+  for lines in ["a\nbb\nccc\n", "dddd\ne\n", "f\n"] {
+    expected.add(lines[..log.append(lines).bytes])
+  }
+
+  Fs.failing_calls = []
+  expect log.append("end\n") == written(4)
+  expect io.read_text("log") == "{expected}end\n"
+}
+
+type Cleanup = move | empty | remove
+
+test "after an operator makes room, lines go to the start of the log" {
+  var log = LogFile.new("log")
+  expect log.append("one\n") == written(4)
+  match each(Cleanup.all) {
+    :move => io.rename("log", "log.1")
+    :empty => io.open_to_write("log").resize(0)
+    :remove => io.remove("log")
+  }
+
+  expect log.append("two\n") == written(4)
+  expect io.read_text("log") == "two\n"
+}
