@@ -47,3 +47,9 @@ pub fn Message.new(number: Int, take tags: Tags, received: Moment, text: [u8]) -
   head = "{time.format_ms(received)} {number} {tags.service} {tags.severity.name} "
   Message { number, tags, received, line: concat([head, text, "\n"]) }
 }
+
+// About how much memory the buffer spends on a message, besides its line and its service's name.
+const overhead_bytes = 128
+
+// How much of the buffer this message takes up.
+pub fn Message.cost(self) -> Int { @line.size + @tags.service.size + overhead_bytes }

@@ -1,0 +1,91 @@
+import ./messages { Tags }
+
+// Makes a message that takes up exactly `cost` bytes of the buffer.
+fn sample(number: Int, service: Str, severity: Severity, cost: Int = 200) -> Message {
+  var message = Message.new(number, Tags { service, severity }, Moment.epoch(), "")
+  message.line.grow_by(cost - message.cost(), '.')
+  message
+}
+
+fn numbers(list: [Message]) -> List<Int> { list.map(message => message.number) }
+
+fn Buffer.numbers(self, severities: [Severity] = Severity.all, bytes: Size = 1 << 30) -> List<Int> {
+  @oldest(severities, bytes).map(message => message.number)
+}
+
+test "a flood doesn't push out a quiet service's messages" {
+  var buffer = Buffer.new(800)
+  _ = buffer.add(sample(1, "quiet", :debug))
+  for number in 2..=100 { _ = buffer.add(sample(number, "noisy", :debug)) }
+  expect buffer.numbers() == [1, 98, 99, 100]
+}
+
+test "a service's errors count toward its noise" {
+  var buffer = Buffer.new(1000)
+  for number in 1..=2 { _ = buffer.add(sample(number, "a", :debug)) }
+  for number in 3..=4 { _ = buffer.add(sample(number, "b", :error)) }
+  _ = buffer.add(sample(5, "b", :debug))
+  expect numbers(buffer.add(sample(6, "c", :warn))) == [5]
+}
+
+test "an error pushes out even a quiet service's debug message, and never the other way" {
+  var buffer = Buffer.new(600)
+  _ = buffer.add(sample(1, "quiet", :debug))
+  for number in 2..=3 { _ = buffer.add(sample(number, "noisy", :error)) }
+  expect numbers(buffer.add(sample(4, "noisy", :error))) == [1]
+  expect numbers(buffer.add(sample(5, "quiet", :debug))) == [5]
+  expect numbers(buffer.add(sample(6, "quiet", :error))) == [2]
+}
+
+test "a message that's larger than the buffer is shed" {
+  var buffer = Buffer.new(500)
+  _ = buffer.add(sample(1, "a", :debug))
+  expect numbers(buffer.add(sample(2, "b", :error, 501))) == [1, 2]
+}
+
+type Name = a | b | c
+type Cost = Int where 180 <= it <= 600
+type Step = add(Name, Severity, Cost) | add_small(Name, Severity) | write(Severity)
+
+// The spec's rule, the slow way. Ties go to the first name, and then to the oldest message.
+fn model_victim(waiting: [Message]) -> Int {
+  position = waiting.find_min_by(message => {
+    same_service = waiting.filter(other => other.tags.service == message.tags.service)
+    noise = same_service.sum(other => other.cost())
+    (Int(message.tags.severity), -noise, copy message.tags.service, message.number)
+  })
+
+  position else panic("the model is empty")
+}
+
+test "the buffer agrees with a plain list" (rounds: [List<Step>; 4], enough_bytes: u8) {
+  var buffer = Buffer.new(1400), model = List<Message>()
+  for number, step in rounds.flat_map(round => round) {
+    arriving: Message? = match step {
+      :add(name, severity, cost) => sample(number, name.name, severity, cost)
+      :add_small(name, severity) => sample(number, name.name, severity)
+      :write(severity) => {
+        position = model.find_where(message => message.tags.severity == severity)
+        expect buffer.remove_oldest(severity) == position.map(at => model.remove(at))
+        none
+      }
+    }
+
+    if arriving is some(message) {
+      model.push(message)
+      var shed = List<Message>()
+      while model.sum(kept => kept.cost()) > 1400 { shed.push(model.remove(model_victim(model))) }
+      expect buffer.add(message) == shed
+    }
+
+    expect buffer.numbers() == numbers(model)
+    expect buffer.numbers([:error]) == numbers(model.filter(kept => kept.tags.severity == :error))
+
+    var batch = 0
+    while batch < model.size and model[..batch].sum(kept => kept.line.size) < enough_bytes {
+      batch += 1
+    }
+
+    expect buffer.numbers(bytes: enough_bytes) == numbers(model[..batch])
+  }
+}
