@@ -12,10 +12,7 @@ data Rank { least_severity: Int, minus_noise: Int, name: Text }
 
 Rank is Ordered
 
-pub type Noise {
-  services: Map<Text, Service> = Map(),
-  ranking: SortedSet<Rank> = SortedSet.new(),
-}
+pub type Noise { services: Map<Text, Service> = Map(), ranking: SortedSet<Rank> = SortedSet.new() }
 
 pub fn Noise.new() -> Noise { Noise {} }
 

@@ -1,0 +1,75 @@
+// Accounts for every message of a run. It uses no ports, so its rules can be proved.
+import ./buffer { Buffer }
+import ./messages { Message, Severity, Tags }
+
+// The messages with some tags that were dropped since their last summary. `bytes` is the size of
+// their lines, and `first` and `last` are when the first and the last of them were received.
+pub data Loss { messages: Int, bytes: Int, first: Moment, last: Moment }
+
+pub type Ledger {
+  pub readonly buffer: Buffer,
+  pub readonly losses: Map<Tags, Loss> = Map(),
+  pub readonly received: Int = 0,
+  pub readonly written: Int = 0,
+  pub readonly dropped: Int = 0,
+  pub readonly reported: Int = 0,  // the dropped messages whose summaries are in the log
+}
+  // Every message is written, waiting or counted as dropped.
+  claim @received == @written + @buffer.size() + @dropped
+  // Every dropped message is in one summary, which is either in the log or still to be written.
+  claim @dropped == @reported + @losses.values().sum(loss => loss.messages)
+
+pub fn Ledger.new(capacity: Size) -> Ledger { Ledger { buffer: Buffer.new(capacity) } }
+
+pub fn Ledger.receive(edit self, take message: Message) {
+  claim @received == old @received + 1 and @written == old @written
+  claim (@dropped == old @dropped) == (old @buffer).has_room_for(old message)
+
+  @received += 1
+  shed = @buffer.add(message)
+  for lost in shed { count_loss(edit @losses, lost) }
+  @dropped += shed.size
+}
+
+// Notes that the oldest waiting message of this severity is now in the log.
+pub fn Ledger.mark_written(edit self, severity: Severity) {
+  claim @written == old @written + 1 and @received == old @received and @dropped == old @dropped
+
+  if @buffer.remove_oldest(severity) is none { panic("only a waiting message is written") }
+  @written += 1
+}
+
+// Notes that the summary for these tags is now in the log.
+pub fn Ledger.mark_reported(edit self, tags: Tags) {
+  claim not @losses.has(tags) and @reported == old @reported + (old @losses)[tags].messages
+
+  loss = @losses.swap_remove(tags) else panic("only a counted loss is reported")
+  @reported += loss.messages
+}
+
+// Counts all that's still waiting as dropped, at the end of a run.
+pub fn Ledger.drop_waiting(edit self) {
+  claim @received == old @received and @written == old @written
+
+  for severity in Severity.all {
+    while @buffer.remove_oldest(severity) is some(lost) {
+      count_loss(edit @losses, lost)
+      @dropped += 1
+    }
+  }
+}
+
+fn count_loss(edit losses: Map<Tags, Loss>, lost: Message) {
+  // It's counted under its own service and severity, and under no other.
+  claim losses[lost.tags].messages == ((old losses).get(lost.tags)?.messages else 0) + 1
+  claim losses[lost.tags].bytes == ((old losses).get(lost.tags)?.bytes else 0) + lost.line.size
+  claim every other: Tags {
+    other == lost.tags or losses.get(other) == (old losses).get(other)
+  }
+
+  empty = Loss { messages: 0, bytes: 0, first: lost.received, last: lost.received }
+  edit loss = losses.get_or_insert(lost.tags, empty)
+  loss.messages += 1
+  loss.bytes += lost.line.size
+  loss.last = lost.received
+}
