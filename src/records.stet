@@ -1,0 +1,13 @@
+// The writer's own lines in the log. Each has a "!" where a message has its number, so no input can
+// pass for one.
+import time
+import ./ledger { Loss }
+import ./messages { Tags }
+
+fn record(now: Moment, text: Str) -> Text { "{time.format_ms(now)} ! {text}\n" }
+
+pub fn lost(now: Moment, tags: Tags, loss: Loss) -> Text {
+  who = "service={tags.service} severity={tags.severity.name}"
+  when = "first={time.format_ms(loss.first)} last={time.format_ms(loss.last)}"
+  record(now, "lost {who} messages={loss.messages} bytes={loss.bytes} {when}")
+}

@@ -1,0 +1,40 @@
+// Helpers for tests that run the real main on a simulated machine, with its log in logs/.
+import server/scenarios { HostProcess, main_host, read_file, start_command, wait }
+
+pub fn start_writer(options: Str = "") -> HostProcess {
+  process = start_command("logs {options}")
+  wait(50ms)
+  process
+}
+
+// Sends the lines, and lets enough time pass for a flush.
+pub fn send(process: HostProcess, lines: Str) {
+  process.type_text(lines)
+  wait(50ms)
+}
+
+// Ends the input, and returns the exit code.
+pub fn finish(process: HostProcess) -> Int? {
+  process.close_input()
+  process.wait_for_exit(1m)
+}
+
+pub fn set_free_bytes(bytes: Int) {
+  main_host().edit_disk(disk => { disk.free_bytes = bytes })
+}
+
+// Frees plenty of space, and gives the writer time to notice.
+pub fn end_outage() {
+  set_free_bytes(1 << 29)
+  wait(300ms)
+}
+
+pub fn log_text() -> Text { read_file("logs/messages.log") else "" }
+
+// The log's lines, without their times.
+pub fn log_lines() -> List<Text> {
+  log_text().lines().map(line => {
+    after_time = line.cut(' ').1 else panic("a line begins with a time")
+    copy after_time.cut_text(" first=").0
+  })
+}
