@@ -1,4 +1,4 @@
-// logkeep FOLDER [--buffer SIZE] [--linger DURATION]
+// logkeep FOLDER [--buffer SIZE] [--reserve SIZE] [--linger DURATION]
 //
 // Reads tagged messages from standard input, and appends them to FOLDER/messages.log.
 import cli
@@ -14,12 +14,14 @@ import ./writer { Writer }
 data Options {
   folder: cli.File,
   buffer: ByteSize = ByteSize { bytes: 16 << 20 },  // memory for the messages that have to wait
+  reserve: ByteSize = ByteSize { bytes: 4 << 20 },  // disk space to hold for an emergency
   linger: Linger = 5s,                              // how long to wait for space before exiting
 } where buffer.bytes >= 1024, "--buffer has to be at least 1K"
 
 Options is cli.Cli {
   folder as "FOLDER"
   buffer as "--buffer SIZE"
+  reserve as "--reserve SIZE"
   linger as "--linger DURATION"
 }
 
@@ -66,7 +68,8 @@ fn wait_for_space(edit output: Writer, linger: Duration) {
 
 fn main() -> u8 {
   options = cli.read<Options>("logkeep") catch e { return cli.report(e) }
-  var output = Writer.open(options.folder.path(), options.buffer.bytes) catch e {
+  folder = options.folder.path()
+  var output = Writer.open(folder, options.buffer.bytes, options.reserve.bytes) catch e {
     return io.report(2, "logkeep: {e}")
   }
 

@@ -1,6 +1,9 @@
 // These tests run the real main on a simulated machine.
 import server/scenarios { CommandResult, main_host, run_command, wait }
-import ./scene { end_outage, finish, log_lines, log_text, send, set_free_bytes, start_writer }
+import ./scene {
+  end_outage, finish, log_lines, log_text, reserve_bytes, reserve_size, send, set_free_bytes,
+  start_writer,
+}
 
 with scenarios
 
@@ -68,6 +71,91 @@ test "if the log never takes the summaries, they go to standard error" {
     send(process, "a error x\n")
     expect finish(process) == 3
     expect process.stderr().contains("! lost service=a severity=error messages=1 bytes=37 first=")
+  })
+}
+
+test "errors get through a full disk on the reserve, which is then rebuilt" {
+  with_tool(() => {
+    process = start_writer()
+    expect reserve_size() == reserve_bytes
+    set_free_bytes(0)
+    send(process, "a info before\na error boom\na info after\n")
+    wait(5s)
+    expect message_lines() == ["2 a error boom"] and reserve_size() == reserve_bytes - 4096
+
+    end_outage()
+    expect message_lines() == ["2 a error boom", "1 a info before", "3 a info after"]
+    expect reserve_size() == reserve_bytes
+    expect finish(process) == 0
+  })
+}
+
+test "neither a flood nor its summaries eat the reserve between errors" {
+  with_tool(() => {
+    process = start_writer("--buffer 1K")
+    set_free_bytes(0)
+    for _ in 0..30 {
+      send(process, "a error boom\n" + "b debug x\n".repeat(10))
+      wait(250ms)
+    }
+
+    expect message_lines().size == 30 and loss_lines().is_empty()
+    expect reserve_size() == reserve_bytes - 4096
+  })
+}
+
+test "when a little space returns, the summaries come first, and then the reserve" {
+  with_tool(() => {
+    process = start_writer("--buffer 4K")
+    set_free_bytes(0)
+    send(process, "a error {"x".repeat(900)}\n".repeat(12) + "b debug x\n".repeat(30))
+    expect reserve_size() == reserve_bytes - 3 * 4096
+
+    set_free_bytes(2 * 4096 + 500)
+    wait(300ms)
+    expect loss_lines().size == 1 and reserve_size() == reserve_bytes - 4096
+    expect message_lines().size == 12
+  })
+}
+
+test "errors leave enough of the reserve to say what was lost" {
+  with_tool(() => {
+    process = start_writer("--buffer 4K")
+    set_free_bytes(0)
+    send(process, "a error {"x".repeat(900)}\n".repeat(40))
+    wait(1s)  // That takes many syncs.
+    expect reserve_size() == reserve_bytes / 4 and message_lines().size == 26
+    expect finish(process) == 1
+    expect loss_lines() == ["! lost service=a severity=error messages=14 bytes=13118"]
+  })
+}
+
+test "at the end, the reserve saves the most important of what's waiting" {
+  with_tool(() => {
+    process = start_writer()
+    set_free_bytes(0)
+    send(process, "a debug {"x".repeat(9000)}\na warn {"x".repeat(9000)}\n")
+    expect finish(process) == 1
+    expect message_lines().map(line => copy line.first_bytes(8)) == ["2 a warn"]
+    expect loss_lines() == ["! lost service=a severity=debug messages=1 bytes=9036"]
+  })
+}
+
+test "the reserve isn't given up for a failure that space wouldn't cure" {
+  with_tool(() => {
+    process = start_writer()
+    main_host().edit_disk(disk => { disk.max_file_size = 10 })
+    send(process, "a error boom\n")
+    expect message_lines().is_empty() and reserve_size() == reserve_bytes
+  })
+}
+
+test "a reserve that can't be made doesn't hold up the log" {
+  with_tool(() => {
+    main_host().edit_disk(disk => { disk.max_file_size = 1000 })
+    result = run_command("logs", input: "a info x\n")
+    expect result.exit_code == 0 and result.stderr.contains("without a whole reserve")
+    expect message_lines() == ["1 a info x"]
   })
 }
 

@@ -1,8 +1,10 @@
 // Helpers for tests that run the real main on a simulated machine, with its log in logs/.
-import server/scenarios { HostProcess, main_host, read_file, start_command, wait }
+import server/scenarios { HostProcess, main_host, read_file, read_file_bytes, start_command, wait }
+
+pub const reserve_bytes = 32 << 10
 
 pub fn start_writer(options: Str = "") -> HostProcess {
-  process = start_command("logs {options}")
+  process = start_command("logs --reserve {reserve_bytes} {options}")
   wait(50ms)
   process
 }
@@ -29,6 +31,7 @@ pub fn end_outage() {
   wait(300ms)
 }
 
+pub fn reserve_size() -> Int? { read_file_bytes("logs/reserve")?.size }
 pub fn log_text() -> Text { read_file("logs/messages.log") else "" }
 
 // The log's lines, without their times.

@@ -5,6 +5,7 @@ import ./ledger { Ledger }
 import ./log_file { LogFile }
 import ./messages { Message, Severity, Tags }
 import ./records
+import ./reserve { Purpose, Reserve, block_bytes }
 
 // Messages are gathered for this long, or up to this size, so that they share one sync.
 const gather_time = 10ms
@@ -26,19 +27,24 @@ pub table Outcome | exit_code: u8 {
 
 pub type Writer {
   log: LogFile,
+  reserve: Reserve,
   ledger: Ledger,
   state: State = :flowing,
   gathered: Int = 0,  // the cost of the messages that have come since the last flush
   flush_at: MonotonicTime? = none,
   retry_at: MonotonicTime,
+  has_warned_of_reserve: Bool = false,
 }
 
-pub fn Writer.open(folder: Path, capacity: Size) -> Writer {
+pub fn Writer.open(folder: Path, capacity: Size, reserve_size: Size) -> Writer {
   io.make_folders(folder)
+  spare = Reserve.new("{folder}/reserve", reserve_size)
+  spare.discard_if_hollow()
   Writer {
     log: LogFile.new("{folder}/messages.log"),
+    reserve: spare,
     ledger: Ledger.new(capacity),
-    retry_at: Clock.monotonic() + retry_interval,
+    retry_at: Clock.monotonic(),
   }
 }
 
@@ -93,21 +99,42 @@ fn Writer.try_to_recover(edit self) {
 }
 
 fn Writer.catch_up(edit self) {
-  @write_summaries()
+  if not @ledger.losses.is_empty() {
+    // An error leaves over less than a block of what it took from the reserve. So if a block can be
+    // taken back, space has really returned, and the summaries aren't eating the reserve.
+    @rebuild_reserve(at_most: block_bytes)
+    @write_summaries()
+  }
+
+  // The reserve comes before the backlog, which could take all the space that has returned.
+  @rebuild_reserve()
   @write_messages(Severity.all)
 }
 
-fn Writer.write_urgent(edit self) { @write_messages([:error]) }
+// Fails only for lack of space. Any other trouble with the reserve mustn't hold up the log.
+fn Writer.rebuild_reserve(edit self, at_most: Size = system.no_limit) {
+  @reserve.rebuild(at_most) catch e {
+    if e.reason is :full { fail e.reason }
+    if not @has_warned_of_reserve {
+      io.print_error("logkeep: going on without a whole reserve: {e}")
+    }
+
+    @has_warned_of_reserve = true
+  }
+}
+
+fn Writer.write_urgent(edit self) { @write_messages([:error], spending: :errors) }
 
 // Ends the run. What can't be written now, most important first, is counted as dropped.
 pub fn Writer.close(edit self) -> Outcome {
   @retry()
   for severity in Severity.all.reversed() {
-    @write_messages([severity]) catch _ { break }
+    purpose: Purpose = if severity is :error { :errors } else { :leftovers }
+    @write_messages([severity], spending: purpose) catch _ { break }
   }
 
   @ledger.drop_waiting()
-  @write_summaries() catch reason {
+  @write_summaries(spending: :records) catch reason {
     io.print_error("logkeep: the log couldn't take these records: {reason}")
     for tags, loss in @ledger.losses {
       io.print_error(records.lost(Clock.now(), tags, loss).trim())
@@ -119,7 +146,7 @@ pub fn Writer.close(edit self) -> Outcome {
   if @ledger.dropped > 0 { :dropped_some } else { :complete }
 }
 
-fn Writer.write_messages(edit self, severities: [Severity]) {
+fn Writer.write_messages(edit self, severities: [Severity], spending: Purpose? = none) {
   loop {
     var lines = List<u8>(), batch = List<Severity>()
     for message in @ledger.buffer.oldest(severities, batch_bytes) {
@@ -128,13 +155,13 @@ fn Writer.write_messages(edit self, severities: [Severity]) {
     }
 
     if batch.is_empty() { return }
-    (count, failure) = @append(lines)
+    (count, failure) = @append(lines, spending)
     for severity in batch[..count] { @ledger.mark_written(severity) }
     if failure is some(reason) { fail reason }
   }
 }
 
-fn Writer.write_summaries(edit self) {
+fn Writer.write_summaries(edit self, spending: Purpose? = none) {
   while not @ledger.losses.is_empty() {
     var lines = "", batch = List<Tags>()
     for tags, loss in @ledger.losses {
@@ -143,14 +170,24 @@ fn Writer.write_summaries(edit self) {
       batch.push(tags)
     }
 
-    (count, failure) = @append(lines)
+    (count, failure) = @append(lines, spending)
     for tags in batch[..count] { @ledger.mark_reported(tags) }
     if failure is some(reason) { fail reason }
   }
 }
 
 // Returns how many of the lines are now in the log, and why the rest aren't.
-fn Writer.append(edit self, lines: [u8]) -> (Int, FsError?) {
-  appended = @log.append(lines)
-  (lines[..appended.bytes].count(byte => byte == '\n'), appended.failure)
+fn Writer.append(edit self, lines: [u8], spending: Purpose?) -> (Int, FsError?) {
+  var done = 0
+  loop {
+    appended = @log.append(lines[done..])
+    done += appended.bytes
+
+    // Another program may take the space first, so this can go round several times.
+    if appended.failure == :full and spending is some(purpose) {
+      if (@reserve.give_up(lines.size - done, purpose) catch _ { false }) { continue }
+    }
+
+    return (lines[..done].count(byte => byte == '\n'), appended.failure)
+  }
 }

@@ -1,0 +1,80 @@
+// A file that holds disk space for an emergency.
+import file_details
+import io
+import system
+
+// The file's size on the disk is the only state, and no handle is kept. So if an operator removes
+// it, the space is really freed, and it's rebuilt like one that was given up.
+pub type Reserve { path: Path, full_size: Size }
+
+// What space is wanted for, and how many quarters of the reserve that has to leave.
+pub table Purpose | quarters_left: Int {
+  leftovers       | 2  // Other messages, at the end of a run. The next run's errors need the rest.
+  errors          | 1  // The last quarter is for saying what was lost.
+  records         | 0
+}
+
+// The usual size of a disk's block. Giving up less may free nothing.
+pub const block_bytes = 4096
+
+const max_step_bytes = 1 << 20
+
+pub fn Reserve.new(path: Path, full_size: Size) -> Reserve { Reserve { path, full_size } }
+
+// Takes back up to `at_most` bytes. If the disk has less than that, it keeps what it got and fails.
+pub fn Reserve.rebuild(self, at_most: Size = system.no_limit) {
+  if io.stat(@path)?.size == @full_size { return }
+
+  file = io.open_to_write(@path, durable: false)
+  var held = file.size(), step = block_bytes
+  if held > @full_size { file.resize(@full_size) }
+  goal = min(held + at_most, @full_size)
+  while held < goal {
+    count = min(step, goal - held)
+    allocate(file, held, count) catch e {
+      // A failed call may have taken some space without the size showing it.
+      file.resize(held)
+      fail e
+    }
+
+    held += count
+    step = min(step * 2, max_step_bytes)
+  }
+}
+
+fn allocate(file: io.File, at: Size, count: Int) {
+  match Disk.reserve(file.handle, at, count) {
+    :done => {}
+    // The bytes are random so that a disk which compresses can't store them for nothing.
+    :failed(:unsupported) => file.write_at(at, Random.bytes(count))
+    :failed(reason) => fail file.error(reason)
+  }
+}
+
+// A copy or a restored backup may have turned the file into a hole, which holds no space.
+pub fn Reserve.discard_if_hollow(self) {
+  found = file_details.metadata(@path, true) else return
+  if found.blocks * 512 < found.size { io.open_to_write(@path, durable: false).resize(0) }
+}
+
+// Frees space for `wanted` bytes, or as much as this purpose may have. Returns false if that's
+// none.
+pub fn Reserve.give_up(self, wanted: Size, purpose: Purpose) -> Bool {
+  file = io.open_to_write(@path, create: false)
+  held = file.size()
+  kept = size_after_giving(held, wanted, @full_size / 4 * purpose.quarters_left)
+  if kept == held { return false }
+  file.resize(kept)
+
+  // A journaling file system may not reuse the blocks until the change is committed.
+  file.sync()
+  true
+}
+
+fn size_after_giving(held: Size, wanted: Size, floor: Int) -> Int {
+  claim min(held, floor) <= result <= held
+  claim held - result >= wanted or result <= floor
+  claim held - result < wanted + block_bytes
+
+  max(held - wanted.round_up(block_bytes), min(held, floor))
+}
