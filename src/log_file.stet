@@ -17,6 +17,12 @@ const scan_bytes = 4096
 
 pub fn LogFile.new(path: Path) -> LogFile { LogFile { path } }
 
+pub fn LogFile.ends_mid_line(self) -> Bool {
+  file = io.open_to_write(@path, durable: false)
+  size = file.size()
+  last_line_end(file, size) < size
+}
+
 // `lines` ends with a newline.
 pub fn LogFile.append(edit self, lines: [u8]) -> Appended {
   @try_append(lines) catch e {

@@ -70,6 +70,10 @@ fn main() -> u8 {
   options = cli.read<Options>("logkeep") catch e { return cli.report(e) }
   folder = options.folder.path()
   var output = Writer.open(folder, options.buffer.bytes, options.reserve.bytes) catch e {
+    if e.reason is :busy {
+      return io.report(2, "logkeep: another writer is using {options.folder}")
+    }
+
     return io.report(2, "logkeep: {e}")
   }
 

@@ -1,5 +1,5 @@
 // These tests run the real main on a simulated machine.
-import server/scenarios { CommandResult, main_host, run_command, wait }
+import server/scenarios { CommandResult, main_host, run_command, wait, write_file }
 import ./scene {
   end_outage, finish, log_lines, log_text, reserve_bytes, reserve_size, send, set_free_bytes,
   start_writer,
@@ -156,6 +156,90 @@ test "a reserve that can't be made doesn't hold up the log" {
     result = run_command("logs", input: "a info x\n")
     expect result.exit_code == 0 and result.stderr.contains("without a whole reserve")
     expect message_lines() == ["1 a info x"]
+  })
+}
+
+const gap = "! gap messages=unknown (the last run didn't finish its log)"
+
+test "a restart after a clean stop marks no gap" {
+  with_tool(() => {
+    for _ in 0..2 {
+      expect run_command("logs", input: "a info x\n") == CommandResult {}
+    }
+
+    one_run = "! start|1 a info x|! stop received=1 written=1 dropped=0"
+    expect log_lines().join("|") == "{one_run}|{one_run}"
+  })
+}
+
+test "a restart after a kill marks a gap, and trims half a line" {
+  with_tool(() => {
+    process = start_writer()
+    send(process, "a info x\n")
+    process.signal(:kill)
+    write_file("logs/messages.log", log_text() + each("", "2027-03-01T09:00:00.000Z 2 a inf"))
+
+    send(start_writer(), "b info y\n")
+    expect log_lines() == ["! start", "1 a info x", gap, "! start", "1 b info y"]
+  })
+}
+
+test "half a line marks a gap even after a clean stop" {
+  with_tool(() => {
+    _ = run_command("logs")
+    write_file("logs/messages.log", "half")
+    _ = start_writer()
+    expect log_lines() == [gap, "! start"]
+  })
+}
+
+test "a run that was killed before it could write a byte is still marked" {
+  with_tool(() => {
+    _ = run_command("logs --reserve 0")
+    set_free_bytes(0)
+    process = start_writer()
+    send(process, "a error x\n")
+    process.signal(:kill)
+
+    end_outage()
+    _ = start_writer()
+    expect log_lines() == ["! start", "! stop received=0 written=0 dropped=0", gap, "! start"]
+  })
+}
+
+test "a run whose summaries didn't reach the log is marked as a gap" {
+  with_tool(() => {
+    set_free_bytes(0)
+    expect run_command("logs", input: "a error x\n").exit_code == 3
+    end_outage()
+    _ = start_writer()
+    expect log_lines() == [gap, "! start"]
+  })
+}
+
+test "a restart on a full disk marks the gap with the reserve" {
+  with_tool(() => {
+    start_writer().signal(:kill)
+    set_free_bytes(0)
+    send(start_writer(), "a error x\n")
+    expect log_lines() == ["! start", gap, "! start", "1 a error x"]
+  })
+}
+
+test "of several writers that start at once, one gets the folder" {
+  with_tool(() => {
+    processes = List.filled_by(3, _ => scenarios.start_command("logs"))
+    wait(1s)
+    refused = processes.filter(process => process.exit_code() == 2)
+    expect refused.size == 2 and log_lines() == ["! start"]
+    expect refused.all(process => process.stderr().contains("another writer"))
+  })
+}
+
+test "a folder that can't be used is refused at the start" {
+  with_tool(() => {
+    write_file(each("logs", "logs/messages.log/x"), "")
+    expect run_command("logs").exit_code == 2
   })
 }
 

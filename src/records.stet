@@ -1,10 +1,20 @@
 // The writer's own lines in the log. Each has a "!" where a message has its number, so no input can
 // pass for one.
 import time
-import ./ledger { Loss }
+import ./ledger { Ledger, Loss }
 import ./messages { Tags }
 
 fn record(now: Moment, text: Str) -> Text { "{time.format_ms(now)} ! {text}\n" }
+
+pub fn gap(now: Moment) -> Text {
+  record(now, "gap messages=unknown (the last run didn't finish its log)")
+}
+
+pub fn start(now: Moment) -> Text { record(now, "start") }
+
+pub fn stop(now: Moment, books: Ledger) -> Text {
+  record(now, "stop received={books.received} written={books.written} dropped={books.dropped}")
+}
 
 pub fn lost(now: Moment, tags: Tags, loss: Loss) -> Text {
   who = "service={tags.service} severity={tags.severity.name}"

@@ -3,6 +3,7 @@ import io
 import system { FsError }
 import ./ledger { Ledger }
 import ./log_file { LogFile }
+import ./log_folder { LogFolder }
 import ./messages { Message, Severity, Tags }
 import ./records
 import ./reserve { Purpose, Reserve, block_bytes }
@@ -26,9 +27,11 @@ pub table Outcome | exit_code: u8 {
 }
 
 pub type Writer {
+  folder: LogFolder,
   log: LogFile,
   reserve: Reserve,
   ledger: Ledger,
+  opening: List<Text>? = none,  // the first records, until they're written. None if not yet known
   state: State = :flowing,
   gathered: Int = 0,  // the cost of the messages that have come since the last flush
   flush_at: MonotonicTime? = none,
@@ -36,16 +39,30 @@ pub type Writer {
   has_warned_of_reserve: Bool = false,
 }
 
-pub fn Writer.open(folder: Path, capacity: Size, reserve_size: Size) -> Writer {
-  io.make_folders(folder)
-  spare = Reserve.new("{folder}/reserve", reserve_size)
-  spare.discard_if_hollow()
-  Writer {
-    log: LogFile.new("{folder}/messages.log"),
-    reserve: spare,
+// Fails if the folder can't be used. A full disk isn't a failure, even now.
+pub fn Writer.open(path: Path, capacity: Size, reserve_size: Size) -> Writer {
+  folder = LogFolder.new(path)
+  var output = Writer {
+    log: LogFile.new(folder.log_path()),
+    reserve: Reserve.new(folder.reserve_path(), reserve_size),
+    folder,
     ledger: Ledger.new(capacity),
     retry_at: Clock.monotonic(),
   }
+
+  output.take_folder() catch io.Error { reason: :full, .. } {}
+  output
+}
+
+// Locks the folder, and the first time works out which records the run begins with.
+fn Writer.take_folder(edit self) {
+  @folder.hold()
+  if @opening is not none { return }
+
+  has_gap = @log.ends_mid_line() or @folder.last_run is :unfinished
+  now = Clock.now()
+  @opening = if has_gap { [records.gap(now), records.start(now)] } else { [records.start(now)] }
+  @reserve.discard_if_hollow() catch e { @warn_of_reserve(e) }
 }
 
 pub fn Writer.receive(edit self, take message: Message) {
@@ -99,6 +116,7 @@ fn Writer.try_to_recover(edit self) {
 }
 
 fn Writer.catch_up(edit self) {
+  @write_opening()
   if not @ledger.losses.is_empty() {
     // An error leaves over less than a block of what it took from the reserve. So if a block can be
     // taken back, space has really returned, and the summaries aren't eating the reserve.
@@ -115,35 +133,62 @@ fn Writer.catch_up(edit self) {
 fn Writer.rebuild_reserve(edit self, at_most: Size = system.no_limit) {
   @reserve.rebuild(at_most) catch e {
     if e.reason is :full { fail e.reason }
-    if not @has_warned_of_reserve {
-      io.print_error("logkeep: going on without a whole reserve: {e}")
-    }
-
-    @has_warned_of_reserve = true
+    @warn_of_reserve(e)
   }
 }
 
-fn Writer.write_urgent(edit self) { @write_messages([:error], spending: :errors) }
+fn Writer.warn_of_reserve(edit self, e: io.Error) {
+  if not @has_warned_of_reserve {
+    io.print_error("logkeep: going on without a whole reserve: {e}")
+  }
+
+  @has_warned_of_reserve = true
+}
+
+fn Writer.write_urgent(edit self) {
+  @write_opening(spending: :records)
+  @write_messages([:error], spending: :errors)
+}
 
 // Ends the run. What can't be written now, most important first, is counted as dropped.
 pub fn Writer.close(edit self) -> Outcome {
   @retry()
-  for severity in Severity.all.reversed() {
-    purpose: Purpose = if severity is :error { :errors } else { :leftovers }
-    @write_messages([severity], spending: purpose) catch _ { break }
-  }
-
+  @write_leftovers() catch _ {}
   @ledger.drop_waiting()
-  @write_summaries(spending: :records) catch reason {
+  @write_closing() catch reason {
     io.print_error("logkeep: the log couldn't take these records: {reason}")
-    for tags, loss in @ledger.losses {
-      io.print_error(records.lost(Clock.now(), tags, loss).trim())
-    }
-
+    now = Clock.now()
+    for tags, loss in @ledger.losses { io.print_error(records.lost(now, tags, loss).trim()) }
+    io.print_error(records.stop(now, @ledger).trim())
     return :unrecorded
   }
 
+  @folder.mark_stopped() catch e { io.print_error("logkeep: the next run will mark a gap: {e}") }
   if @ledger.dropped > 0 { :dropped_some } else { :complete }
+}
+
+fn Writer.write_leftovers(edit self) {
+  @write_urgent()
+  for severity in [Severity.warn, :info, :debug] {
+    @write_messages([severity], spending: :leftovers)
+  }
+}
+
+fn Writer.write_closing(edit self) {
+  @write_opening(spending: :records)
+  @write_summaries(spending: :records)
+  if @append(records.stop(Clock.now(), @ledger), :records).1 is some(reason) { fail reason }
+}
+
+// This has to succeed before anything else in the folder is touched.
+fn Writer.write_opening(edit self, spending: Purpose? = none) {
+  @take_folder() catch e { fail e.reason }
+  lines = copy (@opening else panic("take_folder sets it"))
+  if lines.is_empty() { return }
+
+  (count, failure) = @append(lines.join(""), spending)
+  @opening = lines[count..]
+  if failure is some(reason) { fail reason }
 }
 
 fn Writer.write_messages(edit self, severities: [Severity], spending: Purpose? = none) {

@@ -4,10 +4,25 @@ set -eu
 
 printf 'api error no route\nhello' | "$PROGRAM" logs
 cut -d ' ' -f 2- logs/messages.log > got
-printf '1 api error no route\n2 - info hello\n' | diff - got
+printf '%s\n' '! start' '1 api error no route' '2 - info hello' \
+  '! stop received=2 written=2 dropped=0' | diff - got
 
 # The reserve takes real blocks, even if it's found as a hole of the right size.
 mkdir hollow
 truncate -s 1M hollow/reserve
 echo 'api info hello' | "$PROGRAM" hollow --reserve 1M
 [ "$(stat -c %b hollow/reserve)" -ge 2048 ] || { echo "the reserve holds no space"; exit 1; }
+
+# It goes on after an operator removes the whole folder, and keeps other writers out of the new one.
+mkfifo input
+"$PROGRAM" doomed < input &
+exec 3> input
+until [ -s doomed/messages.log ] && [ "$(stat -c %s doomed/reserve 2> /dev/null)" = 4194304 ]; do
+  sleep 0.05
+done
+mv doomed gone && rm -r gone
+echo 'api info again' >&3
+timeout 20 sh -c 'until grep -qs again doomed/messages.log; do sleep 0.05; done'
+"$PROGRAM" doomed < /dev/null 2>&1 | grep -q 'another writer'
+exec 3>&-
+wait $!

@@ -1,0 +1,41 @@
+// The folder that a writer keeps to itself, and the marker that says how its last run ended.
+import io
+import system { Stat }
+
+pub type LastRun = not_known | never_ran | stopped | unfinished
+
+// The marker is an empty file that a clean stop leaves, and a start removes. It's that way round
+// because a removal works on a full disk, so even a run that never writes a byte is noticed.
+pub type LogFolder {
+  path: Path,
+  lock: (io.Lock, Stat)? = none,
+  pub readonly last_run: LastRun = :not_known,
+}
+
+pub fn LogFolder.new(path: Path) -> LogFolder { LogFolder { path } }
+
+pub fn LogFolder.log_path(self) -> Path { "{@path}/messages.log" }
+pub fn LogFolder.reserve_path(self) -> Path { "{@path}/reserve" }
+fn LogFolder.marker_path(self) -> Path { "{@path}/stopped" }
+
+// Makes sure that the folder exists, is locked by this process and has no marker, even if someone
+// has replaced it since the last call. Fails with `busy` if another writer has it.
+pub fn LogFolder.hold(edit self) {
+  if @lock is some((_, locked)) and io.stat(@path) is some(found) and found.is_same_file(locked) {
+    return
+  }
+
+  @lock = none
+  io.make_folders(@path)
+  lock = io.lock("{@path}/", 0s)
+  if @last_run is :not_known { @last_run = @look_at_last_run() }
+  io.remove(@marker_path())
+  @lock = (lock, io.stat(@path) else fail io.error(@path, :missing))
+}
+
+fn LogFolder.look_at_last_run(self) -> LastRun {
+  if io.exists(@marker_path()) { return :stopped }
+  if io.exists(@log_path()) or io.exists(@reserve_path()) { :unfinished } else { :never_ran }
+}
+
+pub fn LogFolder.mark_stopped(self) { _ = io.open_to_write(@marker_path()) }
