@@ -4,8 +4,8 @@
 import cli
 import io
 import settings
-import system { FsError }
-import tasks
+import sockets
+import ./event_loop
 import ./intake { Intake }
 import ./writer { Writer }
 
@@ -40,52 +40,21 @@ ByteSize is FromText {
   }
 }
 
-const chunk_bytes = 64 << 10
-
-// Passes the input to the writer until it ends. Returns the reason if it couldn't be read.
-fn read_input(edit input: Intake, edit output: Writer) -> FsError? {
-  loop {
-    output.work_if_due()
-    patience = max(output.next_due() - Clock.monotonic(), 1ms)
-    match tasks.limit_waits(patience, () => Stdin.read(chunk_bytes)) {
-      :ok(chunk) => for message in take input.add(chunk, Clock.now()) { output.receive(message) }
-      :timed_out | :canceled => {}
-      :closed => return none
-      :failed(reason) => return reason
-      :malformed => return :other
-    }
-  }
-}
-
-fn wait_for_space(edit output: Writer, linger: Duration) {
-  deadline = Clock.monotonic() + linger
-  output.retry()
-  while not output.is_caught_up() and Clock.monotonic() < deadline {
-    _ = tasks.sleep(min(output.next_due(), deadline) - Clock.monotonic())
-    output.work_if_due()
-  }
-}
-
 fn main() -> u8 {
   options = cli.read<Options>("logkeep") catch e { return cli.report(e) }
   folder = options.folder.path()
-  var output = Writer.open(folder, options.buffer.bytes, options.reserve.bytes) catch e {
-    if e.reason is :busy {
-      return io.report(2, "logkeep: another writer is using {options.folder}")
+
+  // SIGHUP is caught only to be ignored. Log rotation sends it, and the log is always reopened.
+  sockets.receive_signals([:term, :int, :hup], signals => {
+    output = Writer.open(folder, options.buffer.bytes, options.reserve.bytes) catch e {
+      if e.reason is :busy {
+        return io.report(2, "logkeep: another writer is using {options.folder}")
+      }
+
+      return io.report(2, "logkeep: {e}")
     }
 
-    return io.report(2, "logkeep: {e}")
-  }
-
-  // With a quarter, a message always fits in the buffer, even with a name as long as its text.
-  var input = Intake.new(options.buffer.bytes / 4)
-  read_failure = read_input(edit input, edit output)
-  if input.finish(Clock.now()) is some(last) { output.receive(last) }
-  wait_for_space(edit output, options.linger)
-  outcome = output.close()
-  if read_failure is some(reason) {
-    return io.report(max(2, outcome.exit_code), "logkeep: can't read the input: {reason}")
-  }
-
-  outcome.exit_code
+    // With a quarter, a message always fits in the buffer, even with a name as long as its text.
+    event_loop.run(Intake.new(options.buffer.bytes / 4), output, signals, options.linger)
+  })
 }

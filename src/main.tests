@@ -243,6 +243,39 @@ test "a folder that can't be used is refused at the start" {
   })
 }
 
+test "a request to stop saves what was already sent, with an unfinished line" {
+  with_tool(() => {
+    process = start_writer()
+    process.type_text("a info one\na info tw")
+    process.signal(each(:term, :int))
+    expect process.wait_for_exit(1s) == 0
+    expect log_lines()
+      == ["! start", "1 a info one", "2 a info tw", "! stop received=2 written=2 dropped=0"]
+  })
+}
+
+test "a second request to stop ends the wait for space" {
+  with_tool(() => {
+    process = start_writer("--linger 1h")
+    set_free_bytes(0)
+    send(process, "a info x\n")
+    process.signal(:term)
+    expect process.wait_for_exit(5s) is none
+    process.signal(:term)
+    expect process.wait_for_exit(1s) == 0 and message_lines() == ["1 a info x"]
+  })
+}
+
+test "SIGHUP doesn't stop it" {
+  with_tool(() => {
+    process = start_writer()
+    process.signal(:hup)
+    wait(1s)
+    send(process, "a info x\n")
+    expect process.exit_code() is none and message_lines() == ["1 a info x"]
+  })
+}
+
 test "a wrong command line is refused" {
   with_tool(() => {
     expect run_command(
