@@ -8,10 +8,10 @@ import ./writer { Writer }
 
 const chunk_bytes = 64 << 10
 
-// After a request to stop, it still takes what the senders have already put in the pipe. These are
-// enough reads to empty the largest pipe that Linux allows by default.
-const last_reads = 16
-const last_read_wait = 50ms
+// After a request to stop, it still takes what the senders have already put in the pipe. It reads
+// until there's a pause, but doesn't let a sender that never pauses keep it running.
+const pause_time = 50ms
+const emptying_time = 1s
 
 type Input = arrived | quiet | ended | broken(FsError)
 
@@ -23,12 +23,15 @@ pub fn run(take input: Intake, take output: Writer, signals: SignalQueue, linger
   last_input = state.read_until_stopped(signals)
   if state.intake.finish(Clock.now()) is some(last) { state.output.receive(last) }
   state.wait_for_space(signals, linger)
-  exit_code = state.output.close().exit_code
-  if last_input is :broken(reason) {
-    return io.report(max(exit_code, 2), "logkeep: can't read the input: {reason}")
+
+  problem: LogLine? = match last_input {
+    :quiet | :ended => none
+    :arrived => "stopped while input was still coming"
+    :broken(reason) => "can't read the input: {reason}"
   }
 
-  exit_code
+  exit_code = state.output.close(has_lost_input: problem is not none).exit_code
+  if problem is some(text) { io.report(max(exit_code, 2), "logkeep: {text}") } else { exit_code }
 }
 
 fn Run.read_until_stopped(edit self, signals: SignalQueue) -> Input {
@@ -42,9 +45,11 @@ fn Run.read_until_stopped(edit self, signals: SignalQueue) -> Input {
   }
 }
 
+// Returns `:arrived` if it gave up while input was still coming.
 fn Run.empty_pipe(edit self) -> Input {
-  for _ in 0..last_reads {
-    input = @take_in(tasks.limit_waits(last_read_wait, () => Stdin.read(chunk_bytes)))
+  deadline = Clock.monotonic() + emptying_time
+  while Clock.monotonic() < deadline {
+    input = @take_in(tasks.limit_waits(pause_time, () => Stdin.read(chunk_bytes)))
     if input is not :arrived { return input }
   }
 

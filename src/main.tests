@@ -254,6 +254,34 @@ test "a request to stop saves what was already sent, with an unfinished line" {
   })
 }
 
+test "a request to stop empties the pipe even if each read is short" {
+  with_tool(() => {
+    process = start_writer()
+    process.signal(:term)
+    for character in "a info one\na info two\n".chars {
+      process.type_text("{character}")
+      wait(5ms)
+    }
+
+    expect process.wait_for_exit(1s) == 0 and message_lines() == ["1 a info one", "2 a info two"]
+  })
+}
+
+test "stopping while input still comes is marked as a gap" {
+  with_tool(() => {
+    process = start_writer()
+    process.signal(:term)
+    for _ in 0..150 {
+      process.type_text("a info x\n")
+      wait(10ms)
+    }
+
+    expect process.exit_code() == 2
+    _ = start_writer()
+    expect log_lines().last_items(2) == [gap, "! start"]
+  })
+}
+
 test "a second request to stop ends the wait for space" {
   with_tool(() => {
     process = start_writer("--linger 1h")

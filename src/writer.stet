@@ -150,8 +150,9 @@ fn Writer.write_urgent(edit self) {
   @write_messages([:error], spending: :errors)
 }
 
-// Ends the run. What can't be written now, most important first, is counted as dropped.
-pub fn Writer.close(edit self) -> Outcome {
+// Ends the run. What can't be written now, most important first, is counted as dropped. If
+// input was lost, nobody knows how much, so the next run marks a gap.
+pub fn Writer.close(edit self, has_lost_input: Bool) -> Outcome {
   @retry()
   @write_leftovers() catch _ {}
   @ledger.drop_waiting()
@@ -163,7 +164,10 @@ pub fn Writer.close(edit self) -> Outcome {
     return :unrecorded
   }
 
-  @folder.mark_stopped() catch e { io.print_error("logkeep: the next run will mark a gap: {e}") }
+  if not has_lost_input {
+    @folder.mark_stopped() catch e { io.print_error("logkeep: the next run will mark a gap: {e}") }
+  }
+
   if @ledger.dropped > 0 { :dropped_some } else { :complete }
 }
 
