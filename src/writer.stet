@@ -153,6 +153,9 @@ fn Writer.write_urgent(edit self) {
 // Ends the run. What can't be written now, most important first, is counted as dropped. If
 // input was lost, nobody knows how much, so the next run marks a gap.
 pub fn Writer.close(edit self, has_lost_input: Bool) -> Outcome {
+  // A run only counts as cleanly stopped once its closing records are in the log.
+  claim before LogFolder.mark_stopped(_) { Writer.write_closing returned _ and not has_lost_input }
+
   @retry()
   @write_leftovers() catch _ {}
   @ledger.drop_waiting()

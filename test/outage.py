@@ -1,0 +1,94 @@
+#!/usr/bin/env python3
+# Runs the built program, $PROGRAM, through real short writes and real kills. A limit on the size of
+# its files stands in for the full disk, since the kernel cuts a write short there in the same way.
+import collections
+import os
+import re
+import resource
+import subprocess
+import time
+
+PROGRAM = os.environ["PROGRAM"]
+STAMP = r"\d{4}-\d\d-\d\dT\d\d:\d\d:\d\d\.\d{3}Z"
+
+
+def start(folder, *options):
+    return subprocess.Popen([PROGRAM, folder, *options], stdin=subprocess.PIPE)
+
+
+def limit_size(process, size):
+    resource.prlimit(process.pid, resource.RLIMIT_FSIZE, (size, resource.RLIM_INFINITY))
+
+
+def message(number, services):
+    if number % 1000 == 0:
+        return f"quiet {'error' if number % 2000 == 0 else 'debug'} event {number}."
+    return f"noisy{number % services} debug request {number} was served."
+
+
+def read_log(folder):
+    with open(f"{folder}/messages.log") as log:
+        text = log.read()
+    assert text.endswith("\n")
+    whole = re.compile(rf"{STAMP} (\d+ \S+ \w+ [a-z ]+\d+[a-z ]*\.|! (start|stop .*|gap .*|lost .*))")
+    lines = text.splitlines()
+    for line in lines:
+        assert whole.fullmatch(line), line
+    return [line.split(" ", 1)[1] for line in lines]
+
+
+def flood_during_outage(folder, count, services):
+    """Returns how many messages were lost, for each service and severity."""
+    process = start(folder, "--reserve", "64K", "--linger", "60s")
+    limit_size(process, 100_003)
+    sent = [message(number, services) for number in range(1, count + 1)]
+    process.stdin.write("".join(f"{line}\n" for line in sent).encode())
+    process.stdin.flush()
+    limit_size(process, resource.RLIM_INFINITY)
+    process.stdin.close()
+    assert process.wait() == 1
+
+    lines = read_log(folder)
+    written, reported = set(), collections.Counter()
+    for line in lines:
+        if summary := re.match(r"! lost service=(\S+) severity=(\w+) messages=(\d+)", line):
+            reported[summary[1], summary[2]] += int(summary[3])
+        elif not line.startswith("!"):
+            number, text = line.split(" ", 1)
+            assert text == sent[int(number) - 1] and int(number) not in written, line
+            written.add(int(number))
+
+    missing = (line for number, line in enumerate(sent, 1) if number not in written)
+    assert reported == collections.Counter(tuple(line.split()[:2]) for line in missing)
+    dropped = count - len(written)
+    assert lines[-1] == f"! stop received={count} written={len(written)} dropped={dropped}"
+    return reported
+
+
+def kills(folder, count):
+    burst = "".join(f"{message(number, 5)}\n" for number in range(1, 20_000)).encode()
+    for turn in range(count):
+        process = start(folder)
+        process.stdin.write(burst)
+        process.stdin.flush()
+        time.sleep(turn / 1000)
+        process.kill()
+        process.wait()
+
+    subprocess.run([PROGRAM, folder], input=b"", check=True)
+    records = [line.split()[1] for line in read_log(folder) if line.startswith("!")]
+    assert records == ["start"] + ["gap", "start"] * count + ["stop"], records
+
+
+def endless_line(folder, size):
+    subprocess.run([PROGRAM, folder], input=b"api error " + b"x" * size, check=True)
+    with open(f"{folder}/messages.log", "rb") as log:
+        assert log.read().count(b"x") == size
+
+
+lost = flood_during_outage("few", 1_000_000, services=5)
+assert all(service.startswith("noisy") for service, _ in lost), lost
+lost = flood_during_outage("many", 300_000, services=300_000)
+assert all(severity == "debug" for _, severity in lost)
+kills("killed", 15)
+endless_line("long", 50 << 20)
