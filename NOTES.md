@@ -9,13 +9,47 @@
   writer's own records. If it went all at once, the flood that filled the disk would take it. The
   price is that during an outage an error is written ahead of older messages.
 - **Where do messages come from?** Here they're lines on standard input.
+- **Does a power cut count as a kill?** Here a line counts as written only once it's synced, and the
+  restart marks a gap. But a power cut can leave zeros inside the batch that was being synced, or in
+  one whose sync failed just before a kill, and those aren't repaired.
 
 ## Rules that must always hold
 1. Within a run, every message is written once, is waiting, or is counted as dropped, and the loss
    summaries add up to exactly what was dropped.
 2. An error is never dropped while a debug message remains in the buffer.
 3. A service never loses a message while a noisier one keeps a message that's no more important.
-4. Nothing is dropped while the disk takes writes, or while the buffer has room and the run goes on.
+4. Nothing is dropped on a healthy disk, or while the buffer has room and the run goes on.
 5. New text is never joined to half a line, and trimming never takes a line that counts as written.
 6. A restart after a kill marks an unknown gap.
 7. When space returns, the losses are reported and the reserve is rebuilt, with nobody's help.
+
+## Other rules
+- A line without tags is kept whole, as an info message from the service `-`.
+- Severities ignore case. trace means debug, notice info, and warning warn. err, fatal, panic, crit,
+  critical, alert and emerg mean error.
+- A message's bytes are written as they came, less a CR before the newline. An unfinished last line
+  is a message too.
+- A line that's longer than a quarter of the buffer becomes several messages with the same tags.
+  Those after the first begin with `(continued)`.
+- A message takes up its line, its service's name and 128 bytes of the buffer, which is at least 1K.
+  Loss counts are kept outside it, one for each service and severity, until they're reported.
+- Among a service's messages of one severity, the oldest is shed first. Between equally noisy
+  services, the first by name pays.
+- A summary covers what was dropped since the last one with those tags. Its `bytes` is the size that
+  the lines would have had in the log, and `first` and `last` are when they arrived.
+- Messages are gathered for 10 ms before a write. In an outage it looks for space every 250 ms.
+- Any failed write or sync begins an outage, but the reserve is given up only for lack of space.
+- Errors may use three quarters of the reserve, and the writer's records all of it. At the end of a
+  run, other waiting messages may use it down to half, most important first.
+- While the reserve is short for lack of space, messages other than errors wait. So a reserve that's
+  larger than the free space acts as a full disk. Any other trouble with it only gets a warning.
+- The log, the reserve or the whole folder may be moved, emptied or removed at any time. SIGHUP is
+  ignored.
+- A clean stop leaves the empty file `stopped`. A start marks a gap if the folder has been used and
+  that's missing, or if the log ends in half a line, which is removed.
+- A run that lost input, or exited with 3, doesn't count as a clean stop.
+- It starts even on a full disk. A kill goes unmarked only if the run could change nothing at all in
+  the folder, not even remove `stopped` or create an empty log.
+- After SIGTERM or SIGINT it reads on until the input pauses for 50 ms, for at most a second. Either
+  signal ends the wait for space that follows.
+- A second writer on the same folder is refused.
