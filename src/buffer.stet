@@ -32,6 +32,12 @@ pub fn Buffer.add(edit self, take message: Message) -> List<Message> {
   claim @size() + result.size == (old self).size() + 1
   claim result.is_empty() == (old self).has_room_for(old message)
 
+  // No message leaves without being returned.
+  claim result.has(old message) or @waiting.messages.get(key_of(old message)) == old message
+  claim every entry in (old self).waiting.messages.entries() {
+    result.has(entry.value) or @waiting.messages.get(entry.key) == entry.value
+  }
+
   // What's kept is at least as important as what's shed.
   claim every shed in result {
     every kept in @waiting.messages.entries() {
