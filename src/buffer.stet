@@ -52,7 +52,16 @@ pub fn Buffer.add(edit self, take message: Message) -> List<Message> {
 
   @waiting.add(message)
   var shed = List<Message>()
-  while @waiting.used > @capacity { shed.push(@waiting.shed()) }
+  while @waiting.used > @capacity {
+    // The prover finds these by itself, but only after a long search.
+    invariant shed.has(old message) or @waiting.messages.get(key_of(old message)) == old message
+    invariant every entry in (old self).waiting.messages.entries() {
+      shed.has(entry.value) or @waiting.messages.get(entry.key) == entry.value
+    }
+
+    shed.push(@waiting.shed())
+  }
+
   shed
 }
 
