@@ -1,17 +1,19 @@
 // The messages that are waiting for the disk, and which of them are shed when there are too many.
 import sorted { SortedMap }
-import ./messages { Message, Severity }
-import ./noise { Noise }
+import ./fairness { Messages, is_removal, may_go, not_crowded_out, share_of, went_fairly }
+import ./messages { Key, Message, Severity }
+import ./noise { Noise, listings_for }
 
-// A message's severity and its number. So the first in the buffer is one of the least important.
-type Key = (Int, Int)
-
-fn key_of(message: Message) -> Key { (Int(message.tags.severity), message.number) }
-
-type Waiting { messages: SortedMap<Key, Message>, used: Int, noise: Noise }
+type Waiting { messages: Messages, used: Int, noise: Noise }
   claim @messages.is_valid()
-  claim every entry in @messages.entries() { entry.key == key_of(entry.value) }
+  claim every entry in @messages.entries() { entry.key == entry.value.key() }
   claim @used == @messages.entries().sum(entry => entry.value.cost())
+  // The ranking is of just what's waiting: each service's share, and each message once.
+  claim every name: Text { @noise.of(name) == share_of(@messages, name) }
+  claim every name: Text, key: Key {
+    @noise.listings(name, key)
+      == if @messages.get(key) is some(found) { listings_for(found, name, key) } else { 0 }
+  }
 
 pub type Buffer { pub readonly capacity: Size, waiting: Waiting }
   claim @waiting.used <= @capacity
@@ -33,7 +35,7 @@ pub fn Buffer.add(edit self, take message: Message) -> List<Message> {
   claim result.is_empty() == (old self).has_room_for(old message)
 
   // No message leaves without being returned.
-  claim result.has(old message) or @waiting.messages.get(key_of(old message)) == old message
+  claim result.has(old message) or @waiting.messages.get((old message).key()) == old message
   claim every entry in (old self).waiting.messages.entries() {
     result.has(entry.value) or @waiting.messages.get(entry.key) == entry.value
   }
@@ -50,16 +52,35 @@ pub fn Buffer.add(edit self, take message: Message) -> List<Message> {
     every kept in @waiting.messages.entries() { kept.value.tags.severity != :debug }
   }
 
+  // A service never loses a message while a noisier one keeps one that's no more important.
+  claim every turn in 0..result.size { went_fairly(result[turn..], @waiting.messages) }
+  claim every shed in result {
+    not_crowded_out(shed, (old self).waiting.messages, old message, @waiting.messages)
+  }
+
   @waiting.add(message)
   var shed = List<Message>()
   while @waiting.used > @capacity {
     // The prover finds these by itself, but only after a long search.
-    invariant shed.has(old message) or @waiting.messages.get(key_of(old message)) == old message
+    invariant shed.has(old message) or @waiting.messages.get((old message).key()) == old message
     invariant every entry in (old self).waiting.messages.entries() {
       shed.has(entry.value) or @waiting.messages.get(entry.key) == entry.value
     }
 
-    shed.push(@waiting.shed())
+    invariant every turn in 0..shed.size { went_fairly(shed[turn..], @waiting.messages) }
+    invariant every name: Text {
+      share_of(@waiting.messages, name)
+        <= share_of((old self).waiting.messages, name) + fairness.cost_to(name, old message)
+    }
+
+    invariant every lost in shed {
+      not_crowded_out(lost, (old self).waiting.messages, old message, @waiting.messages)
+    }
+
+    spec before = @waiting.messages
+    next = @waiting.shed()
+    proof fairness.stays_fair(shed, before, next, @waiting.messages)
+    shed.push(next)
   }
 
   shed
@@ -105,21 +126,43 @@ fn Waiting.of(self, severity: Severity) -> sorted.Iter<Key, Message> {
 fn Waiting.add(edit self, take message: Message) {
   @noise.add(message)
   @used += message.cost()
-  if @messages.put(key_of(message), message) is not none {
-    panic("each message has its own number")
-  }
+  if @messages.put(message.key(), message) is not none { panic("each message has its own number") }
 }
 
-// The ranking only chooses among the messages of the least important severity.
 fn Waiting.shed(edit self) -> Message {
-  least = @messages.first() else panic("an empty buffer is never over its capacity")
-  number = @noise.next_to_shed() else panic("every message is ranked")
-  @remove((least.key.0, number))
+  claim may_go(result, (old self).messages)
+  claim is_removal((old self).messages, result, @messages)
+  claim @messages.size == (old self).messages.size - 1
+  claim every entry in (old self).messages.entries() {
+    entry.value == result or @messages.get(entry.key) == entry.value
+  }
+
+  key = @noise.next_to_shed() else panic("an empty buffer is never over its capacity")
+  prove @messages.get(key) is some(found)
+    and found.tags.service == @noise.payer()
+    and key == found.key()
+  prove every kept in @messages.entries() { @messages.get(kept.key) == kept.value }
+  prove every kept in @messages.entries() { @noise.listings(kept.value.tags.service, kept.key) > 0 }
+  @remove(key)
 }
 
 fn Waiting.remove(edit self, key: Key) -> Message {
   message = @messages.remove(key) else panic("only a waiting message is chosen")
   @used -= message.cost()
   @noise.remove(message)
+  spec name = message.tags.service
+  prove every other: Text {
+    share_of(@messages, other)
+      == share_of((old self).messages, other) - fairness.cost_to(other, message)
+  }
+
+  prove every kept in @messages.entries() { @messages.get(kept.key) == kept.value }
+  prove every kept in @messages.entries() { @noise.listings(kept.value.tags.service, kept.key) > 0 }
+  prove @noise.of(name) == share_of(@messages, name) by {
+    prove if every kept in @messages.entries() { kept.value.tags.service != name } {
+      share_of(@messages, name) == 0
+    }
+  }
+
   message
 }

@@ -9,6 +9,11 @@ pub data Tags { service: Text, severity: Severity }
 // `number` counts from 1 in each run. `line` is what goes in the log, with its newline.
 pub data Message { number: Int, tags: Tags, received: Moment, line: List<u8> }
 
+// A message's severity and its number, which tell it from every other of its run.
+pub type Key = (Int, Int)
+
+pub fn Message.key(self) -> Key { (Int(@tags.severity), @number) }
+
 // Other loggers' names are accepted, so that a fatal message isn't shed as an untagged one.
 table severity_named(name: Str) -> Severity? {
   "debug" or "trace"                         => :debug

@@ -1,7 +1,8 @@
 // Ranks the services in the buffer, to say who loses the next message. A service's noise is how
 // much of the buffer it takes up, at all severities together.
-import sorted { SortedSet }
-import ./messages { Message }
+import sorted { SortedMap }
+import ./fairness { cost_to }
+import ./messages { Key, Message }
 
 // `numbers` has a queue for each severity, with the oldest message first.
 type Service { noise: Int = 0, numbers: [Deque<Int>; 4] = [Deque(), Deque(), Deque(), Deque()] }
@@ -12,17 +13,55 @@ data Rank { least_severity: Int, minus_noise: Int, name: Text }
 
 Rank is Ordered
 
-pub type Noise { services: Map<Text, Service> = Map(), ranking: SortedSet<Rank> = SortedSet.new() }
+pub type Noise { services: Map<Text, Service> = Map(), ranking: SortedMap<Rank, ()> }
+  claim @ranking.is_valid()
+  // Every service is ranked as it stands now, and no rank is out of date.
+  claim every name, service in @services { service.rank(name) is some(rank) and @ranking.has(rank) }
+  claim every entry in @ranking.entries() {
+    @services.get(entry.key.name) is some(service) and service.rank(entry.key.name) == entry.key
+  }
 
-pub fn Noise.new() -> Noise { Noise {} }
+pub fn Noise.new() -> Noise { Noise { ranking: SortedMap.new() } }
+
+pub fn Noise.of(self, name: Str) -> Int { @services.get(name)?.noise else 0 }
+
+// How many times a message is listed as this service's.
+pub spec fn Noise.listings(self, name: Str, key: Key) -> Int {
+  service = @services.get(name) else return 0
+  if 0 <= key.0 < 4 {
+    service.numbers[key.0].items().count(number => number == key.1)
+  } else {
+    0
+  }
+}
+
+pub spec fn listings_for(message: Message, name: Str, key: Key) -> Int {
+  if name == message.tags.service and key == message.key() { 1 } else { 0 }
+}
+
+pub spec fn Noise.has_forgotten(self, name: Str) -> Bool {
+  @of(name) == 0 and every key: Key { @listings(name, key) == 0 }
+}
+
+// The service that's next to lose a message.
+pub spec fn Noise.payer(self) -> Str {
+  if @ranking.first() is some(entry) { entry.key.name } else { "" }
+}
 
 // Returns none if the service has no messages.
 fn Service.rank(self, name: Str) -> Rank? {
+  claim if result is some(rank) { rank.name == name }
+
   least_severity = try @numbers.find_where(queue => not queue.is_empty())
   Rank { least_severity, minus_noise: -@noise, name }
 }
 
 pub fn Noise.add(edit self, message: Message) {
+  claim every name: Text { @of(name) == (old self).of(name) + cost_to(name, message) }
+  claim every name: Text, key: Key {
+    @listings(name, key) == (old self).listings(name, key) + listings_for(message, name, key)
+  }
+
   @change(message.tags.service, (edit service) => {
     service.noise += message.cost()
     service.numbers[Int(message.tags.severity)].push_back(message.number)
@@ -31,6 +70,15 @@ pub fn Noise.add(edit self, message: Message) {
 
 // The message has to be the oldest of those with its tags.
 pub fn Noise.remove(edit self, message: Message) {
+  claim every name: Text {
+    @of(name) == (old self).of(name) - cost_to(name, message)
+      or (name == message.tags.service and @has_forgotten(name))
+  }
+
+  claim every name: Text, key: Key {
+    @listings(name, key) == (old self).listings(name, key) - listings_for(message, name, key)
+  }
+
   @change(message.tags.service, (edit service) => {
     service.noise -= message.cost()
     oldest = service.numbers[Int(message.tags.severity)].pop_front()
@@ -41,16 +89,39 @@ pub fn Noise.remove(edit self, message: Message) {
 fn Noise.change(edit self, name: Str, apply: fn(edit Service)) {
   edit service = @services.get_or_insert_by(name, () => Service {})
   if service.rank(name) is some(old_rank) { _ = @ranking.remove(old_rank) }
+  prove every entry in @ranking.entries() { entry.key.name != name }
+  prove every entry in @ranking.entries() {
+    (old self).services.get(entry.key.name) is some(other)
+      and other.rank(entry.key.name) == entry.key
+  }
+
   apply(edit service)
   if service.rank(name) is some(new_rank) {
-    _ = @ranking.add(new_rank)
+    _ = @ranking.put(new_rank, ())
   } else {
     @services.swap_remove(name)
   }
+
+  prove every other: Text {
+    other == name or identical(@services.get(other), (old self).services.get(other))
+  }
 }
 
-// Returns the number of the message to shed next, or none if there are no messages.
-pub fn Noise.next_to_shed(self) -> Int? {
-  rank = try @ranking.first()
-  @services[rank.name].numbers[rank.least_severity][0]
+// Returns the message to shed next, or none if there are no messages.
+pub fn Noise.next_to_shed(self) -> Key? {
+  claim if result is none {
+    every name: Text, key: Key { @listings(name, key) == 0 }
+  }
+
+  claim if result is some(chosen) { @listings(@payer(), chosen) > 0 }
+  claim if result is some(chosen) {
+    every name: Text, key: Key {
+      if @listings(name, key) > 0 {
+        chosen.0 < key.0 or (chosen.0 == key.0 and @of(name) <= @of(@payer()))
+      }
+    }
+  }
+
+  rank = (try @ranking.first()).key
+  (rank.least_severity, @services[rank.name].numbers[rank.least_severity][0])
 }
