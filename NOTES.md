@@ -8,6 +8,9 @@
 - **What is the reserve spent on?** Here it's given up a piece at a time, for errors and the
   writer's own records. If it went all at once, the flood that filled the disk would take it. The
   price is that during an outage an error is written ahead of older messages.
+- **Does fairness cover the disk too?** Here it covers the buffer, and the last writes of a run.
+  Before those, space goes to the oldest message that may use it. So a flood of errors can spend the
+  errors' share of the reserve before a quiet service's error arrives.
 - **Where do messages come from?** Here they're lines on standard input.
 - **Does a power cut count as a kill?** Here a line counts as written only once it's synced, and the
   restart marks a gap. But a power cut can leave zeros inside the batch that was being synced, or in
@@ -40,7 +43,9 @@
 - Messages are gathered for 10 ms before a write. In an outage it looks for space every 250 ms.
 - Any failed write or sync begins an outage, but the reserve is given up only for lack of space.
 - Errors may use three quarters of the reserve, and the writer's records all of it. At the end of a
-  run, other waiting messages may use it down to half, most important first.
+  run, other waiting messages may use it down to half.
+- What's still waiting at the end of a run is written most important first, and within a severity
+  one service at a time, from the quietest. So there a service loses its newest messages.
 - While the reserve is short for lack of space, messages other than errors wait. So a reserve that's
   larger than the free space acts as a full disk. Any other trouble with it only gets a warning.
 - The log, the reserve or the whole folder may be moved, emptied or removed at any time. SIGHUP is

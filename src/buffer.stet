@@ -110,11 +110,37 @@ pub fn Buffer.oldest(self, severities: [Severity], enough_bytes: Size) -> List<r
   candidates
 }
 
-pub fn Buffer.remove_oldest(edit self, severity: Severity) -> Message? {
+type Turn { key: Key, noise: Int, service: Str }
+
+// Returns all the messages, in the order to save them when there may not be room for all: the most
+// important first, and of those the quietest service's, from its oldest.
+pub fn Buffer.saving_order(self) -> List<Key> {
+  var turns = List<Turn>()
+  for entry in @waiting.messages.iter() {
+    service = entry.value.tags.service
+    turns.push(Turn { key: entry.key, noise: @waiting.noise.of(service), service })
+  }
+
+  // This is the order of shedding, backward, except within a service.
+  turns.sort_by(turn => (turn.key.0, -turn.noise, turn.service, -turn.key.1))
+  turns.reverse()
+  turns.map(turn => turn.key)
+}
+
+pub fn Buffer.get(self, key: Key) -> read Message? { @waiting.messages.get(key) }
+
+// The message has to be the oldest of those with its tags.
+pub fn Buffer.remove(edit self, key: Key) -> Message {
+  claim @size() == (old self).size() - 1
+
+  @waiting.remove(key)
+}
+
+// Sheds the next message, as if the buffer were too full. Returns none if it's empty.
+pub fn Buffer.shed(edit self) -> Message? {
   claim @size() == (old self).size() - (if result is none { 0 } else { 1 })
 
-  for entry in @waiting.of(severity) { return @waiting.remove(copy entry.key) }
-  none
+  if @size() == 0 { none } else { @waiting.shed() }
 }
 
 fn Waiting.of(self, severity: Severity) -> sorted.Iter<Key, Message> {

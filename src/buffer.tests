@@ -43,9 +43,24 @@ test "a message that's larger than the buffer is shed" {
   expect numbers(buffer.add(sample(2, "b", :error, 501))) == [1, 2]
 }
 
+test "messages are saved by severity, then from the quietest service, and then by age" {
+  var buffer = Buffer.new(2000)
+  arrivals: List<(Str, Severity)> = [
+    ("loud", :info),
+    ("a", :info),
+    ("loud", :info),
+    ("b", :info),
+    ("calm", :debug),
+    ("loud", :warn),
+  ]
+
+  for at, (service, severity) in arrivals { _ = buffer.add(sample(at + 1, service, severity)) }
+  expect buffer.saving_order().map(key => key.1) == [6, 4, 2, 1, 3, 5]
+}
+
 type Name = a | b | c
 type Cost = Int where 180 <= it <= 600
-type Step = add(Name, Severity, Cost) | add_small(Name, Severity) | write(Severity)
+type Step = add(Name, Severity, Cost) | add_small(Name, Severity) | write(Severity) | shed
 
 // The spec's rule, the slow way. Ties go to the first name, and then to the oldest message.
 fn model_victim(waiting: [Message]) -> Int {
@@ -65,8 +80,16 @@ test "the buffer agrees with a plain list" (rounds: [List<Step>; 4], enough_byte
       :add(name, severity, cost) => sample(number, name.name, severity, cost)
       :add_small(name, severity) => sample(number, name.name, severity)
       :write(severity) => {
-        position = model.find_where(message => message.tags.severity == severity)
-        expect buffer.remove_oldest(severity) == position.map(at => model.remove(at))
+        if model.find_where(message => message.tags.severity == severity) is some(at) {
+          oldest = model.remove(at)
+          expect buffer.remove(oldest.key()) == oldest
+        }
+
+        none
+      }
+      :shed => {
+        expected: Message? = if model.is_empty() { none } else { model.remove(model_victim(model)) }
+        expect buffer.shed() == expected
         none
       }
     }

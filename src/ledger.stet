@@ -1,6 +1,6 @@
 // Accounts for every message of a run. It uses no ports, so its rules can be proved.
 import ./buffer { Buffer }
-import ./messages { Message, Severity, Tags }
+import ./messages { Key, Message, Tags }
 
 // The messages with some tags that were dropped since their last summary. `bytes` is the size of
 // their lines, and `first` and `last` are when the first and the last of them were received.
@@ -31,11 +31,11 @@ pub fn Ledger.receive(edit self, take message: Message) {
   @dropped += shed.size
 }
 
-// Notes that the oldest waiting message of this severity is now in the log.
-pub fn Ledger.mark_written(edit self, severity: Severity) {
+// Notes that this waiting message is now in the log.
+pub fn Ledger.mark_written(edit self, key: Key) {
   claim @written == old @written + 1 and @received == old @received and @dropped == old @dropped
 
-  if @buffer.remove_oldest(severity) is none { panic("only a waiting message is written") }
+  _ = @buffer.remove(key)
   @written += 1
 }
 
@@ -51,11 +51,9 @@ pub fn Ledger.mark_reported(edit self, tags: Tags) {
 pub fn Ledger.drop_waiting(edit self) {
   claim @received == old @received and @written == old @written
 
-  for severity in Severity.all {
-    while @buffer.remove_oldest(severity) is some(lost) {
-      count_loss(edit @losses, lost)
-      @dropped += 1
-    }
+  while @buffer.shed() is some(lost) {
+    count_loss(edit @losses, lost)
+    @dropped += 1
   }
 }
 

@@ -29,7 +29,7 @@ test "what's waiting at the end is counted as dropped" {
   var books = Ledger.new(1000)
   for number in 1..=3 { books.receive(sample(number, "a")) }
   books.receive(Message.new(4, Tags { service: "a", severity: :error }, Moment.epoch(), ""))
-  books.mark_written(:info)
+  books.mark_written(sample(1, "a").key())
   books.drop_waiting()
   expect (books.written, books.buffer.size(), books.dropped) == (1, 0, 3)
   expect books.losses.get(Tags { service: "a", severity: :info }) == loss_of(2, 2, 3)

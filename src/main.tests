@@ -141,6 +141,18 @@ test "at the end, the reserve saves the most important of what's waiting" {
   })
 }
 
+test "at the end, a flood doesn't take the reserve from a quiet service that came after it" {
+  with_tool(() => {
+    process = start_writer()
+    set_free_bytes(0)
+    send(process, "loud info {"x".repeat(900)}\n".repeat(30) + "calm info {"x".repeat(900)}\n")
+    expect finish(process) == 1
+    expect loss_lines() == ["! lost service=loud severity=info messages=14 bytes=13146"]
+    expect message_lines().map(line => line.cut(' ').0.to_int() else 0)
+      == [31] + List.filled_by(16, i => i + 1)
+  })
+}
+
 test "the reserve isn't given up for a failure that space wouldn't cure" {
   with_tool(() => {
     process = start_writer()

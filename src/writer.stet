@@ -4,7 +4,7 @@ import system { FsError }
 import ./ledger { Ledger }
 import ./log_file { LogFile }
 import ./log_folder { LogFolder }
-import ./messages { Message, Severity, Tags }
+import ./messages { Key, Message, Severity, Tags }
 import ./records
 import ./reserve { Purpose, Reserve, block_bytes }
 
@@ -174,10 +174,27 @@ pub fn Writer.close(edit self, has_lost_input: Bool) -> Outcome {
   if @ledger.dropped > 0 { :dropped_some } else { :complete }
 }
 
+// What this doesn't write is dropped, so it goes by the rules for shedding and not by age.
 fn Writer.write_leftovers(edit self) {
-  @write_urgent()
-  for severity in [Severity.warn, :info, :debug] {
-    @write_messages([severity], spending: :leftovers)
+  @write_opening(spending: :records)
+  order = @ledger.buffer.saving_order()
+  var done = 0
+  while done < order.size {
+    // A batch has one severity, since errors may spend more of the reserve.
+    severity = order[done].0
+    var lines = List<u8>(), end = done
+    while end < order.size and order[end].0 == severity and lines.size < batch_bytes {
+      message = @ledger.buffer.get(order[end]) else panic("it's still waiting")
+      lines.extend(message.line)
+      end += 1
+    }
+
+    @write_batch(
+      order[done..end],
+      lines,
+      if severity == Int(Severity.error) { :errors } else { :leftovers },
+    )
+    done = end
   }
 }
 
@@ -200,17 +217,22 @@ fn Writer.write_opening(edit self, spending: Purpose? = none) {
 
 fn Writer.write_messages(edit self, severities: [Severity], spending: Purpose? = none) {
   loop {
-    var lines = List<u8>(), batch = List<Severity>()
+    var lines = List<u8>(), batch = List<Key>()
     for message in @ledger.buffer.oldest(severities, batch_bytes) {
       lines.extend(message.line)
-      batch.push(message.tags.severity)
+      batch.push(message.key())
     }
 
     if batch.is_empty() { return }
-    (count, failure) = @append(lines, spending)
-    for severity in batch[..count] { @ledger.mark_written(severity) }
-    if failure is some(reason) { fail reason }
+    @write_batch(batch, lines, spending)
   }
+}
+
+// `lines` has a line for each of the messages.
+fn Writer.write_batch(edit self, batch: [Key], lines: [u8], spending: Purpose?) {
+  (count, failure) = @append(lines, spending)
+  for key in batch[..count] { @ledger.mark_written(key) }
+  if failure is some(reason) { fail reason }
 }
 
 fn Writer.write_summaries(edit self, spending: Purpose? = none) {
