@@ -22,6 +22,8 @@ pub fn Buffer.new(capacity: Size) -> Buffer {
   Buffer { capacity, waiting: Waiting { messages: SortedMap.new(), used: 0, noise: Noise.new() } }
 }
 
+pub spec fn Buffer.messages(self) -> Messages { @waiting.messages }
+
 pub fn Buffer.size(self) -> Int { @waiting.messages.size }
 
 pub fn Buffer.has_room_for(self, message: Message) -> Bool {
@@ -139,6 +141,10 @@ pub fn Buffer.remove(edit self, key: Key) -> Message {
 // Sheds the next message, as if the buffer were too full. Returns none if it's empty.
 pub fn Buffer.shed(edit self) -> Message? {
   claim @size() == (old self).size() - (if result is none { 0 } else { 1 })
+  claim (result is none) == ((old self).size() == 0)
+  claim if result is some(lost) {
+    every kept in @messages().entries() { Int(lost.tags.severity) <= Int(kept.value.tags.severity) }
+  }
 
   if @size() == 0 { none } else { @waiting.shed() }
 }

@@ -15,7 +15,7 @@ pub type Ledger {
   pub readonly reported: Int = 0,  // the dropped messages whose summaries are in the log
 }
   // Every message is written, waiting or counted as dropped.
-  claim @received == @written + @buffer.size() + @dropped
+  claim @received == @written + @buffer.size() + @dropped and @dropped >= 0
   // Every dropped message is in one summary, which is either in the log or still to be written.
   claim @dropped == @reported + @losses.values().sum(loss => loss.messages)
 
@@ -27,7 +27,7 @@ pub fn Ledger.receive(edit self, take message: Message) {
 
   @received += 1
   shed = @buffer.add(message)
-  for lost in shed { count_loss(edit @losses, lost) }
+  for lost in shed { count_loss(edit @losses, lost, proof_only(@buffer)) }
   @dropped += shed.size
 }
 
@@ -50,14 +50,29 @@ pub fn Ledger.mark_reported(edit self, tags: Tags) {
 // Counts all that's still waiting as dropped, at the end of a run.
 pub fn Ledger.drop_waiting(edit self) {
   claim @received == old @received and @written == old @written
+  claim @buffer.size() == 0
 
   while @buffer.shed() is some(lost) {
-    count_loss(edit @losses, lost)
+    count_loss(edit @losses, lost, proof_only(@buffer))
     @dropped += 1
   }
 }
 
-fn count_loss(edit losses: Map<Tags, Loss>, lost: Message) {
+fn count_loss(edit losses: Map<Tags, Loss>, lost: Message, left: ProofOnly<Buffer>) {
+  // Every drop comes through here, so this holds in an outage and at the end of a run alike.
+  proved require every kept in left.messages().entries() {
+    Int(lost.tags.severity) <= Int(kept.value.tags.severity)
+  }
+
+  // An error is never dropped while a debug message remains in the buffer.
+  proved require if lost.tags.severity == :error {
+    every kept in left.messages().entries() { kept.value.tags.severity != :debug }
+  }
+
+  // Its summary runs from the first message that it counts to this one.
+  claim losses[lost.tags].first == ((old losses).get(lost.tags)?.first else lost.received)
+  claim losses[lost.tags].last == lost.received
+
   // It's counted under its own service and severity, and under no other.
   claim losses[lost.tags].messages == ((old losses).get(lost.tags)?.messages else 0) + 1
   claim losses[lost.tags].bytes == ((old losses).get(lost.tags)?.bytes else 0) + lost.line.size

@@ -13,6 +13,9 @@ pub fn gap(now: Moment) -> Text {
 pub fn start(now: Moment) -> Text { record(now, "start") }
 
 pub fn stop(now: Moment, books: Ledger) -> Text {
+  // Nothing is still waiting, so the record accounts for every message.
+  proved require books.buffer.size() == 0 and books.received == books.written + books.dropped
+
   record(now, "stop received={books.received} written={books.written} dropped={books.dropped}")
 }
 

@@ -156,6 +156,11 @@ pub fn Writer.close(edit self, has_lost_input: Bool) -> Outcome {
   // A run only counts as cleanly stopped once its closing records are in the log.
   claim before LogFolder.mark_stopped(_) { Writer.write_closing returned _ and not has_lost_input }
 
+  // The exit code tells the truth.
+  claim @ledger.buffer.size() == 0 and @ledger.received == old @ledger.received
+  claim if result is :complete { @ledger.written == @ledger.received }
+  claim if result is :dropped_some { 0 < @ledger.dropped and @ledger.reported == @ledger.dropped }
+
   @retry()
   @write_leftovers() catch _ {}
   @ledger.drop_waiting()
@@ -199,8 +204,17 @@ fn Writer.write_leftovers(edit self) {
 }
 
 fn Writer.write_closing(edit self) {
+  proved require @ledger.buffer.size() == 0
+
   @write_opening(spending: :records)
   @write_summaries(spending: :records)
+  @write_stop()
+}
+
+fn Writer.write_stop(edit self) {
+  // In the log, the stop record comes after every message and every summary.
+  proved require @ledger.buffer.size() == 0 and @ledger.reported == @ledger.dropped
+
   if @append(records.stop(Clock.now(), @ledger), :records).1 is some(reason) { fail reason }
 }
 
