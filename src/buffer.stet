@@ -114,18 +114,49 @@ pub fn Buffer.oldest(self, severities: [Severity], enough_bytes: Size) -> List<r
 
 type Turn { key: Key, noise: Int, service: Str }
 
+spec fn Turn.is_true_of(self, held: Messages) -> Bool {
+  held.get(@key) is some(message)
+    and @key == message.key()
+    and @noise == share_of(held, message.tags.service)
+}
+
 // Returns all the messages, in the order to save them when there may not be room for all: the most
 // important first, and of those the quietest service's, from its oldest.
 pub fn Buffer.saving_order(self) -> List<Key> {
+  claim fairness.is_saving_order(result, @messages())
+
   var turns = List<Turn>()
   for entry in @waiting.messages.iter() {
+    invariant every turn in turns { turn.is_true_of(@messages()) }
+    invariant turns.map(turn => turn.key) + _rest.entries().map(later => later.key)
+      == @messages().entries().map(held => held.key)
+
     service = entry.value.tags.service
     turns.push(Turn { key: entry.key, noise: @waiting.noise.of(service), service })
   }
 
   // This is the order of shedding, backward, except within a service.
   turns.sort_by(turn => (turn.key.0, -turn.noise, turn.service, -turn.key.1))
+  prove every i in 0..turns.size {
+    every j in i..turns.size {
+      turns[i].key.0 < turns[j].key.0
+        or (turns[i].key.0 == turns[j].key.0 and turns[i].noise >= turns[j].noise)
+    }
+  }
+
   turns.reverse()
+  prove every turn in turns { turn.is_true_of(@messages()) }
+  prove every entry in @messages().entries() {
+    any turn in turns { turn.key == entry.key }
+  }
+
+  prove every i in 0..turns.size {
+    every j in i..turns.size {
+      turns[i].key.0 > turns[j].key.0
+        or (turns[i].key.0 == turns[j].key.0 and turns[i].noise <= turns[j].noise)
+    }
+  }
+
   turns.map(turn => turn.key)
 }
 
@@ -134,6 +165,9 @@ pub fn Buffer.get(self, key: Key) -> read Message? { @waiting.messages.get(key) 
 // The message has to be the oldest of those with its tags.
 pub fn Buffer.remove(edit self, key: Key) -> Message {
   claim @size() == (old self).size() - 1
+  claim every other: Key {
+    @messages().has(other) == (other != key and (old self).messages().has(other))
+  }
 
   @waiting.remove(key)
 }

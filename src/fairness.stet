@@ -56,6 +56,46 @@ pub spec fn not_crowded_out(
   }
 }
 
+// Whether `saved` may be written at the end of a run while `lost` isn't, when `held` was waiting.
+pub spec fn may_go_ahead(saved: Message, lost: Message, held: Messages) -> Bool {
+  Int(saved.tags.severity) > Int(lost.tags.severity)
+    or (saved.tags.severity == lost.tags.severity
+      and share_of(held, saved.tags.service) <= share_of(held, lost.tags.service))
+}
+
+// Whether these are all the messages in `held`, and each may go ahead of those after it.
+pub spec fn is_saving_order(order: [Key], held: Messages) -> Bool {
+  (every entry in held.entries() { order.has(entry.key) }) and every i in 0..order.size {
+    every j in i..order.size {
+      held.get(order[i]) is some(first)
+        and held.get(order[j]) is some(second)
+        and may_go_ahead(first, second, held)
+    }
+  }
+}
+
+// Whether just these messages have left.
+pub spec fn have_left(keys: [Key], before: Messages, after: Messages) -> Bool {
+  every key: Key { after.has(key) == (before.has(key) and not keys.has(key)) }
+}
+
+// Whether no message was saved while a more important one, or a quieter service's, was left.
+pub spec fn saved_fairly(before: Messages, left: Messages) -> Bool {
+  every saved in before.entries() {
+    every lost in before.entries() {
+      if not left.has(saved.key) and left.has(lost.key) {
+        may_go_ahead(saved.value, lost.value, before)
+      }
+    }
+  }
+}
+
+// Wherever the disk stops the writes, what was saved is fair.
+pub proof fn any_start_is_fair(order: [Key], count: Int, before: Messages, left: Messages) {
+  require before.is_valid(), is_saving_order(order, before), 0 <= count <= order.size
+  claim if have_left(order[..count], before, left) { saved_fairly(before, left) }
+}
+
 pub spec fn is_removal(before: Messages, lost: Message, after: Messages) -> Bool {
   (every name: Text {
     share_of(after, name) == share_of(before, name) - cost_to(name, lost)

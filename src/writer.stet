@@ -1,6 +1,7 @@
 // Decides what to write and when, as the disk fails and recovers.
 import io
 import system { FsError }
+import ./fairness { have_left, saved_fairly }
 import ./ledger { Ledger }
 import ./log_file { LogFile }
 import ./log_folder { LogFolder }
@@ -181,10 +182,16 @@ pub fn Writer.close(edit self, has_lost_input: Bool) -> Outcome {
 
 // What this doesn't write is dropped, so it goes by the rules for shedding and not by age.
 fn Writer.write_leftovers(edit self) {
+  claim saved_fairly((old @ledger).buffer.messages(), @ledger.buffer.messages())
+
   @write_opening(spending: :records)
   order = @ledger.buffer.saving_order()
+  spec held = @ledger.buffer.messages()
   var done = 0
   while done < order.size {
+    invariant 0 <= done <= order.size
+    invariant have_left(order[..done], held, @ledger.buffer.messages())
+
     // A batch has one severity, since errors may spend more of the reserve.
     severity = order[done].0
     var lines = List<u8>(), end = done
@@ -194,13 +201,15 @@ fn Writer.write_leftovers(edit self) {
       end += 1
     }
 
-    @write_batch(
-      order[done..end],
-      lines,
-      if severity == Int(Severity.error) { :errors } else { :leftovers },
-    )
-    done = end
+    purpose: Purpose = if severity == Int(Severity.error) { :errors } else { :leftovers }
+    (count, failure) = @write_batch(order[done..end], lines, purpose)
+    prove order[..done + count] == order[..done] + order[done..end][..count]
+    done += count
+    prove have_left(order[..done], held, @ledger.buffer.messages())
+    if failure is not none { break }
   }
+
+  proof fairness.any_start_is_fair(order, done, held, @ledger.buffer.messages())
 }
 
 fn Writer.write_closing(edit self) {
@@ -238,15 +247,23 @@ fn Writer.write_messages(edit self, severities: [Severity], spending: Purpose? =
     }
 
     if batch.is_empty() { return }
-    @write_batch(batch, lines, spending)
+    if @write_batch(batch, lines, spending).1 is some(reason) { fail reason }
   }
 }
 
-// `lines` has a line for each of the messages.
-fn Writer.write_batch(edit self, batch: [Key], lines: [u8], spending: Purpose?) {
+// `lines` has a line for each message. Returns how many are now written, and why the rest aren't.
+fn Writer.write_batch(edit self, batch: [Key], lines: [u8], spending: Purpose?) -> (Int, FsError?) {
+  claim 0 <= result.0 <= batch.size
+  claim have_left(batch[..result.0], (old @ledger).buffer.messages(), @ledger.buffer.messages())
+
   (count, failure) = @append(lines, spending)
-  for key in batch[..count] { @ledger.mark_written(key) }
-  if failure is some(reason) { fail reason }
+  for at, key in batch[..count] {
+    invariant have_left(batch[..at], (old @ledger).buffer.messages(), @ledger.buffer.messages())
+
+    @ledger.mark_written(key)
+  }
+
+  (count, failure)
 }
 
 fn Writer.write_summaries(edit self, spending: Purpose? = none) {
