@@ -24,6 +24,8 @@ pub fn Buffer.new(capacity: Size) -> Buffer {
 
 pub spec fn Buffer.messages(self) -> Messages { @waiting.messages }
 
+pub spec fn Buffer.used(self) -> Int { @waiting.used }
+
 pub fn Buffer.size(self) -> Int { @waiting.messages.size }
 
 pub fn Buffer.has_room_for(self, message: Message) -> Bool {
@@ -35,6 +37,7 @@ pub fn Buffer.has_room_for(self, message: Message) -> Bool {
 pub fn Buffer.add(edit self, take message: Message) -> List<Message> {
   claim @size() + result.size == (old self).size() + 1
   claim result.is_empty() == (old self).has_room_for(old message)
+  claim @used() <= (old self).used() + (old message).cost()
 
   // No message leaves without being returned.
   claim result.has(old message) or @waiting.messages.get((old message).key()) == old message
@@ -91,8 +94,16 @@ pub fn Buffer.add(edit self, take message: Message) -> List<Message> {
 // Returns the oldest messages of these severities, in the order that they came. It stops at the one
 // that brings their lines to `enough_bytes`.
 pub fn Buffer.oldest(self, severities: [Severity], enough_bytes: Size) -> List<read Message> {
+  claim if result.is_empty() and enough_bytes > 0 {
+    every entry in @messages().entries() { not severities.has(entry.value.tags.severity) }
+  }
+
   var candidates = List<read Message>()
-  for severity in severities {
+  for at, severity in severities {
+    invariant if candidates.is_empty() and enough_bytes > 0 {
+      every entry in @messages().entries() { not severities[..at].has(entry.value.tags.severity) }
+    }
+
     var bytes = 0
     for entry in @waiting.of(severity) {
       if bytes >= enough_bytes { break }
@@ -164,7 +175,7 @@ pub fn Buffer.get(self, key: Key) -> read Message? { @waiting.messages.get(key) 
 
 // The message has to be the oldest of those with its tags.
 pub fn Buffer.remove(edit self, key: Key) -> Message {
-  claim @size() == (old self).size() - 1
+  claim @size() == (old self).size() - 1 and @used() <= (old self).used()
   claim every other: Key {
     @messages().has(other) == (other != key and (old self).messages().has(other))
   }

@@ -39,9 +39,19 @@ pub type Writer {
   retry_at: MonotonicTime,
   has_warned_of_reserve: Bool = false,
 }
+  claim every pub method {
+    if (old self).has_no_backlog() { @has_no_backlog() }
+  }
+
+// Outside an outage, nothing waits but what has come since the last flush.
+spec fn Writer.has_no_backlog(self) -> Bool {
+  if @state is :flowing { @ledger.buffer.used() <= @gathered }
+}
 
 // Fails if the folder can't be used. A full disk isn't a failure, even now.
 pub fn Writer.open(path: Path, capacity: Size, reserve_size: Size) -> Writer {
+  claim if succeeds { result.has_no_backlog() }
+
   folder = LogFolder.new(path)
   var output = Writer {
     log: LogFile.new(folder.log_path()),
@@ -67,6 +77,14 @@ fn Writer.take_folder(edit self) {
 }
 
 pub fn Writer.receive(edit self, take message: Message) {
+  // Nothing is dropped while the buffer has room, or outside an outage.
+  claim if (old @ledger).buffer.has_room_for(old message) { @ledger.dropped == old @ledger.dropped }
+  claim if @state is :flowing
+      and (old self).has_no_backlog()
+      and (old message).cost() <= @ledger.buffer.capacity {
+    @ledger.dropped == old @ledger.dropped
+  }
+
   // This comes before the buffer can overflow, so a burst sheds nothing that the disk would take.
   if @gathered + message.cost() > min(@ledger.buffer.capacity, batch_bytes) { @flush() }
 
@@ -79,6 +97,8 @@ pub fn Writer.receive(edit self, take message: Message) {
 pub fn Writer.next_due(self) -> MonotonicTime { min(@flush_at else @retry_at, @retry_at) }
 
 pub fn Writer.work_if_due(edit self) {
+  claim @ledger.dropped == old @ledger.dropped
+
   now = Clock.monotonic()
   if now >= @retry_at { @retry() } else if @flush_at is some(due) and now >= due { @flush() }
 }
@@ -103,6 +123,8 @@ fn Writer.flush(edit self) {
 
 // Tries to write everything, whatever happened last time.
 pub fn Writer.retry(edit self) {
+  claim @ledger.dropped == old @ledger.dropped
+
   if @state is :stuck { @state = :errors_only }
   was_in_outage = @state is :errors_only
   @flush()
@@ -117,6 +139,13 @@ fn Writer.try_to_recover(edit self) {
 }
 
 fn Writer.catch_up(edit self) {
+  // No outage ends with a message still waiting or a loss not reported.
+  claim if succeeds {
+    @ledger.buffer.used() == 0 and @ledger.reported == @ledger.dropped
+  }
+
+  claim @ledger.buffer.used() <= (old @ledger).buffer.used()
+
   @write_opening()
   if not @ledger.losses.is_empty() {
     // An error leaves over less than a block of what it took from the reserve. So if a block can be
@@ -239,7 +268,17 @@ fn Writer.write_opening(edit self, spending: Purpose? = none) {
 }
 
 fn Writer.write_messages(edit self, severities: [Severity], spending: Purpose? = none) {
+  claim if succeeds {
+    every entry in @ledger.buffer.messages().entries() {
+      not severities.has(entry.value.tags.severity)
+    }
+  }
+
+  claim @ledger.buffer.used() <= (old @ledger).buffer.used()
+
   loop {
+    invariant @ledger.buffer.used() <= (old @ledger).buffer.used()
+
     var lines = List<u8>(), batch = List<Key>()
     for message in @ledger.buffer.oldest(severities, batch_bytes) {
       lines.extend(message.line)
@@ -253,11 +292,12 @@ fn Writer.write_messages(edit self, severities: [Severity], spending: Purpose? =
 
 // `lines` has a line for each message. Returns how many are now written, and why the rest aren't.
 fn Writer.write_batch(edit self, batch: [Key], lines: [u8], spending: Purpose?) -> (Int, FsError?) {
-  claim 0 <= result.0 <= batch.size
+  claim 0 <= result.0 <= batch.size and @ledger.buffer.used() <= (old @ledger).buffer.used()
   claim have_left(batch[..result.0], (old @ledger).buffer.messages(), @ledger.buffer.messages())
 
   (count, failure) = @append(lines, spending)
   for at, key in batch[..count] {
+    invariant @ledger.buffer.used() <= (old @ledger).buffer.used()
     invariant have_left(batch[..at], (old @ledger).buffer.messages(), @ledger.buffer.messages())
 
     @ledger.mark_written(key)
