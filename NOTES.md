@@ -49,12 +49,13 @@
 - While the reserve is short for lack of space, messages other than errors wait. So a reserve that's
   larger than the free space acts as a full disk. Any other trouble with it only gets a warning.
 - The log, the reserve or the whole folder may be moved, emptied or removed at any time. SIGHUP is
-  ignored.
-- A clean stop leaves the empty file `stopped`. A start marks a gap if the folder has been used and
-  that's missing, or if the log ends in half a line, which is removed.
+  ignored. Lines whose write failed are taken back even from a log that has since been moved.
+- A start leaves the empty file `used`, and a clean stop the empty file `stopped`. A start marks a
+  gap if it finds `used`, a log or a reserve without `stopped`, or if the log ends in half a line,
+  which is removed.
 - A run that lost input, or exited with 3, doesn't count as a clean stop.
 - It starts even on a full disk. A kill goes unmarked only if the run could change nothing at all in
-  the folder, not even remove `stopped` or create an empty log.
+  the folder, not even remove `stopped` or create an empty file, or if someone has cleared the folder.
 - After SIGTERM or SIGINT it reads on until the input pauses for 50 ms, for at most a second. Either
   signal ends the wait for space that follows.
 - A second writer on the same folder is refused.

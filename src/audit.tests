@@ -1,68 +1,59 @@
 // Puts whole runs through generated outages and injected faults, and then audits the log from the
 // outside, knowing only what was sent.
 import sim
-import server/scenarios { HostProcess, main_host, run_command, wait }
-import ./auditor {
-  Level, Name, Sent, add_burst, audit, check_order, input_of, unaccounted, whole_lines, written_in,
-}
+import server/scenarios { HostProcess, run_command, wait }
+import ./auditor { Sent, add_burst, audit, input_of, whole_lines }
 import ./main
-import ./scene {
-  end_outage, finish, log_text, reserve_bytes, reserve_size, send, set_free_bytes, start_writer,
-}
+import ./rig { Burst, Ending, Rig, Trouble }
+import ./scene { end_outage, finish, log_text, reserve_bytes, send, set_free_bytes, start_writer }
 
 with scenarios
 
 fn with_tool(steps: fn()) { scenarios.run(main.main, autostart: false, steps) }
 
-type Count = Int where 1 <= it <= 12
-type Room = Int where 0 <= it <= 9000
-type Calls = Int where 0 <= it <= 5
+// A message is written about 10 ms after it's sent, so the step after `rush` can meet that write.
+type Head = Int where 0 <= it <= 20
 
 type Step =
-  | burst(Name, Level, Count, length: u8)
-  | fill
-  | leave_room(Room)
-  | fail_change(after: Calls)
-  | fail_sync
+  | burst(Burst)
+  | rush(Burst, ms: Head)
+  | trouble(Trouble)
   | pause
+  | recover
+  | restart(Ending, meanwhile: List<Trouble>)
 
 type Steps = List<Step> where it.size <= 16
 
-test "whatever the disk does, every message is written once or is in a summary" (
+test "whatever the disk and the operator do, each run has its full account or is followed by a gap" (
   steps: Steps,
   recovers: Bool,
 ) {
   with_tool(() => {
-    process = start_writer("--buffer 2K --linger 0s")
-    set_free_bytes(0)
-    var sent = List<Sent>()
+    var runs = Rig.new()
+    runs.cause(:fill)
     for step in steps {
       match step {
-        :burst(name, level, count, length) => {
-          add_burst(edit sent, name, level, count, "{"x".repeat(length)}.", Clock.now())
-          send(process, input_of(sent.last_items(count)))
+        :burst(burst) => {
+          runs.send(burst)
+          wait(50ms)
         }
-        :fill => set_free_bytes(0)
-        :leave_room(bytes) => set_free_bytes(bytes)
-        :fail_change(after) => main_host().edit_disk(disk => { disk.failing_changes = [after] })
-        :fail_sync => main_host().edit_disk(disk => { disk.failing_syncs = 1 })
+        :rush(burst, ms) => {
+          runs.send(burst)
+          wait(1ms * ms)
+        }
+        :trouble(trouble) => runs.cause(trouble)
         :pause => wait(300ms)
+        :recover => runs.recover()
+        :restart(ending, meanwhile) => {
+          _ = runs.end_run(ending)
+          for trouble in meanwhile { runs.cause(trouble) }
+          runs.restart()
+        }
       }
     }
 
-    main_host().edit_disk(disk => { (disk.failing_changes, disk.failing_syncs) = ([], 0) })
-    if recovers {
-      end_outage()
-      wait(300ms)
-      expect reserve_size() == reserve_bytes
-      expect unaccounted(whole_lines(log_text()), sent).is_empty()
-    }
-
-    check_order(written_in(whole_lines(log_text()), sent))
-    exit_code = finish(process)
-    lines = whole_lines(log_text())
-    audit(lines, sent)
-    expect exit_code == if lines.any(line => line.text.starts_with("! lost")) { 1 } else { 0 }
+    if recovers { runs.recover() }
+    _ = runs.end_run(:end_of_input)
   })
 }
 

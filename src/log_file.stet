@@ -1,14 +1,16 @@
 // Appends whole lines to the log, whatever the disk does with a write.
+import file_details
 import io
-import system { FsError, Stat }
+import system { FsError }
 import unix { FileControl }
 
 // The file is opened afresh for each append. So when an operator moves, empties or removes it to
 // make room, the space is freed at once, and the next lines go to whatever then has its name.
 pub type LogFile { path: Path, rollback: Rollback? = none }
 
-// An append that didn't count may have left bytes in this file, past the size that it had then.
-type Rollback { file: Stat, size: Size }
+// An append that didn't count may have left bytes in this file, past the size that it had then. The
+// file is kept open until they're gone, since it may have been moved.
+type Rollback { file: io.File, size: Size }
 
 // The first `bytes` are whole lines and are durable. `failure` says why the rest weren't written.
 pub data Appended { bytes: Size, failure: FsError? }
@@ -25,65 +27,75 @@ pub fn LogFile.ends_mid_line(self) -> Bool {
 
 // `lines` ends with a newline.
 pub fn LogFile.append(edit self, lines: [u8]) -> Appended {
-  @try_append(lines) catch e {
-    // If this fails too, the next append does it before it adds anything.
-    if @rollback is not none {
-      _ = @open_trimmed() catch _ {}
-    }
-
-    Appended { bytes: 0, failure: e.reason }
-  }
+  @try_append(lines) catch e { Appended { bytes: 0, failure: e.reason } }
 }
 
 fn LogFile.try_append(edit self, lines: [u8]) -> Appended {
-  file = @open_trimmed()
-  start = file.size()
+  @roll_back()
+  file = io.open_to_write(@path, durable: false)
+  start = trim(file, file.size())
   if start == 0 { io.sync_parent(@path) }
 
-  @rollback = Rollback { file: file.stat(), size: start }
+  @write_and_sync(file, start, lines) catch e {
+    @rollback = Rollback { file, size: start }
+
+    // If this fails too, the next append does it before it adds anything.
+    @roll_back() catch _ {}
+    fail e
+  }
+}
+
+// Takes back what a failed append left. It only fails if that's still in the log.
+pub fn LogFile.roll_back(edit self) {
+  if @rollback is some(undo) {
+    _ = trim(undo.file, undo.size) catch e {
+      if io.stat(@path) is some(found) and found.is_same_file(undo.file.stat()) { fail e }
+
+      // A moved file is tried again later. A removed one is let go, to free its space.
+      if file_details.metadata_of(undo.file).links > 0 { return }
+    }
+  }
+
+  @rollback = none
+}
+
+// A failed sync makes its handle useless, so this syncs through another, and `file` can roll back.
+fn LogFile.write_and_sync(self, file: io.File, start: Size, lines: [u8]) -> Appended {
+  appender = @open_appender(file)
   var appended = Appended { bytes: lines.size, failure: none }
-  @write_at_end(file, lines) catch e {
+  if FileControl.append(appender.handle, lines) is :failed(reason) {
     // A write can stop anywhere, and only the file's size says where.
     landed = lines.slice(0, file.size() - start) else fail file.error(:changed)
-    appended = Appended { bytes: whole_lines_size(landed), failure: e.reason }
+    appended = Appended { bytes: whole_lines_size(landed), failure: reason }
     if appended.bytes < landed.size { file.resize(start + appended.bytes) }
   }
 
   // Some disks only find out that they're full here.
-  if appended.bytes > 0 { file.sync() }
-  @rollback = none
+  if appended.bytes > 0 { appender.sync() }
   appended
 }
 
 // This uses O_APPEND. A write at an offset would leave a hole if the log were emptied just before.
-fn LogFile.write_at_end(self, file: io.File, lines: [u8]) {
+fn LogFile.open_appender(self, file: io.File) -> io.File {
   appender = match FileControl.open_append(:path(@path), 0o666) {
     :ok(handle) => io.File.of(handle, file.name)
     :failed(reason) => fail file.error(reason)
   }
 
   if not appender.stat().is_same_file(file.stat()) { fail file.error(:changed) }
-  if FileControl.append(appender.handle, lines) is :failed(reason) { fail file.error(reason) }
+  appender
 }
 
-// Opens the log, which then ends with a whole line or is empty.
-fn LogFile.open_trimmed(edit self) -> io.File {
-  file = io.open_to_write(@path, durable: false)
+// Cuts the file after its last whole line within `limit` bytes, and returns its new size.
+fn trim(file: io.File, limit: Size) -> Size {
   size = file.size()
-  limit = if @rollback is some(undo) and undo.file.is_same_file(file.stat()) {
-    min(undo.size, size)
-  } else {
-    size
-  }
-
-  end = last_line_end(file, limit)
+  end = last_line_end(file, min(limit, size))
   if end < size {
     file.resize(end)
     file.sync()
   }
 
-  @rollback = none
-  file
+  end
 }
 
 // Returns the offset just past the last newline before `limit`, or 0 if there's none.

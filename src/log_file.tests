@@ -47,6 +47,22 @@ test "whichever two calls fail, the log has just the lines that were counted" {
   expect io.read_text("log") == "{expected}end\n"
 }
 
+test "lines that didn't count are taken back from a log that has since been moved" {
+  var log = LogFile.new("log")
+  expect log.append("one\n") == written(4)
+
+  // The write works, but its sync fails, and so does the first try at taking it back.
+  Fs.failing_changes = [1, 0]
+  expect log.append("two\n").bytes == 0 and io.read_text("log") == "one\ntwo\n"
+  io.rename("log", "log.1", durable: false)
+
+  // If the next try fails as well, the new log isn't held up.
+  if each(false, true) { Fs.failing_changes = [0] }
+  expect log.append("two\n") == written(4)
+  log.roll_back()
+  expect io.read_text("log.1") == "one\n" and io.read_text("log") == "two\n"
+}
+
 type Cleanup = move | empty | remove
 
 test "after an operator makes room, lines go to the start of the log" {

@@ -17,6 +17,7 @@ pub fn LogFolder.new(path: Path) -> LogFolder { LogFolder { path } }
 pub fn LogFolder.log_path(self) -> Path { "{@path}/messages.log" }
 pub fn LogFolder.reserve_path(self) -> Path { "{@path}/reserve" }
 fn LogFolder.marker_path(self) -> Path { "{@path}/stopped" }
+fn LogFolder.used_path(self) -> Path { "{@path}/used" }
 
 // Makes sure that the folder exists, is locked by this process and has no marker, even if someone
 // has replaced it since the last call. Fails with `busy` if another writer has it.
@@ -30,12 +31,20 @@ pub fn LogFolder.hold(edit self) {
   lock = io.lock("{@path}/", 0s)
   if @last_run is :not_known { @last_run = @look_at_last_run() }
   io.remove(@marker_path())
+  @mark_used()
   @lock = (lock, io.stat(@path) else fail io.error(@path, :missing))
 }
 
 fn LogFolder.look_at_last_run(self) -> LastRun {
   if io.exists(@marker_path()) { return :stopped }
-  if io.exists(@log_path()) or io.exists(@reserve_path()) { :unfinished } else { :never_ran }
+  was_used = io.exists(@used_path()) or io.exists(@log_path()) or io.exists(@reserve_path())
+  if was_used { :unfinished } else { :never_ran }
+}
+
+// Leaves a sign of this run that takes no space, so that it outlasts an operator who removes the
+// log and the reserve to make room. If the disk refuses, those two are still a sign.
+fn LogFolder.mark_used(self) {
+  _ = io.open_to_write(@used_path(), durable: false) catch _ {}
 }
 
 pub fn LogFolder.mark_stopped(self) { _ = io.open_to_write(@marker_path()) }

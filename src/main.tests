@@ -1,5 +1,5 @@
 // These tests run the real main on a simulated machine.
-import server/scenarios { CommandResult, main_host, run_command, wait, write_file }
+import server/scenarios { CommandResult, main_host, remove_file, run_command, wait, write_file }
 import ./scene {
   end_outage, finish, log_lines, log_text, reserve_bytes, reserve_size, send, set_free_bytes,
   start_writer,
@@ -193,6 +193,16 @@ test "a restart after a kill marks a gap, and trims half a line" {
 
     send(start_writer(), "b info y\n")
     expect log_lines() == ["! start", "1 a info x", gap, "! start", "1 b info y"]
+  })
+}
+
+test "a kill is still marked after an operator has removed the log and the reserve" {
+  with_tool(() => {
+    start_writer().signal(:kill)
+    remove_file("logs/messages.log")
+    remove_file("logs/reserve")
+    _ = start_writer()
+    expect log_lines() == [gap, "! start"]
   })
 }
 

@@ -125,6 +125,8 @@ fn Writer.flush(edit self) {
 pub fn Writer.retry(edit self) {
   claim @ledger.dropped == old @ledger.dropped
 
+  // An outage can go on for long without an append.
+  @log.roll_back() catch _ {}
   if @state is :stuck { @state = :errors_only }
   was_in_outage = @state is :errors_only
   @flush()

@@ -1,0 +1,187 @@
+// Drives the real main through one run after another, and audits each run as it ends.
+import io
+import server/scenarios { HostProcess, main_host, read_file, wait }
+import ./auditor {
+  Level, Line, Name, Sent, add_burst, audit, check_order, input_of, unaccounted, whole_lines,
+  written_in,
+}
+import ./scene { end_outage, log_text, reserve_bytes, reserve_size, set_free_bytes, start_writer }
+
+pub const buffer_bytes = 2048
+
+pub data Burst { name: Name, level: Level, count: Count, length: u8 }
+type Count = Int where 1 <= it <= 12
+type Room = Int where 0 <= it <= 9000
+type Calls = Int where 0 <= it <= 5
+
+// What the disk does, and what an operator does to make room.
+pub type Trouble =
+  | fill
+  | leave_room(Room)
+  | fail_change(after: Calls)
+  | fail_sync
+  | move_log
+  | empty_log
+  | remove_log
+  | remove_reserve
+  | hang_up
+
+pub type Ending = end_of_input | term | int | kill
+
+// A log that's no longer at its name: where it was moved to, or what it held when it was destroyed.
+type OldLog = moved(Text) | destroyed(Text)
+
+pub type Rig {
+  process: HostProcess,
+  pub readonly sent: List<Sent> = [],  // in this run
+  earlier: List<Line> = [],            // the lines of earlier runs
+  old_logs: List<OldLog> = [],
+  owes_gap: Bool = false,
+  had_whole_reserve: Bool = true,  // at this run's start, and nobody has removed it
+}
+
+fn start() -> HostProcess { start_writer("--buffer {buffer_bytes} --linger 0s") }
+
+pub fn Rig.new() -> Rig { Rig { process: start() } }
+
+pub fn Rig.send(edit self, burst: Burst) {
+  add_burst(
+    edit @sent,
+    burst.name,
+    burst.level,
+    burst.count,
+    "{"x".repeat(burst.length)}.",
+    Clock.now(),
+  )
+  @process.type_text(input_of(@sent.last_items(burst.count)))
+}
+
+pub fn Rig.cause(edit self, trouble: Trouble) {
+  match trouble {
+    :fill => set_free_bytes(0)
+    :leave_room(bytes) => set_free_bytes(bytes)
+    :fail_change(after) => main_host().edit_disk(disk => { disk.failing_changes = [after] })
+    :fail_sync => main_host().edit_disk(disk => { disk.failing_syncs = 1 })
+    :move_log => {
+      name = "messages.{@old_logs.size}"
+      as_operator(() => io.rename("logs/messages.log", "./{name}", durable: false))
+      @old_logs.push(:moved(name))
+    }
+    :empty_log => {
+      @old_logs.push(:destroyed(settled_log()))
+      as_operator(
+        () => io.open_to_write("logs/messages.log", create: false, durable: false).resize(0)
+      )
+    }
+    :remove_log => {
+      @old_logs.push(:destroyed(settled_log()))
+      as_operator(() => io.remove("logs/messages.log", durable: false))
+    }
+    :remove_reserve => {
+      as_operator(() => io.remove("logs/reserve", durable: false))
+      @had_whole_reserve = false
+    }
+    :hang_up => @process.signal(:hup)
+  }
+}
+
+// The faults that are waiting are meant for the writer.
+fn as_operator(act: fn() fails io.Error) {
+  faults = take_faults()
+  main_host().run_function(() => {
+    act() catch e { expect e.reason is :missing }
+  })
+
+  main_host().edit_disk(disk => { (disk.failing_changes, disk.failing_syncs) = faults })
+}
+
+fn take_faults() -> (List<Int>, Int) {
+  main_host().edit_disk(
+    disk => (replace(edit disk.failing_changes, []), replace(edit disk.failing_syncs, 0))
+  )
+}
+
+// Waits until failed writes are taken back, since their lines are rightly written again.
+fn settled_log() -> Text {
+  loop {
+    before = log_text()
+    wait(300ms)
+    if log_text() == before { return before }
+  }
+}
+
+// A write that's under way, or was at a kill, can leave half a line at the end of a file.
+fn without_torn_end(log: Str) -> Str { log[..(log.find_last('\n') else -1) + 1] }
+
+// This run's lines, wherever they are now. Those of earlier runs all have to be there still.
+pub fn Rig.lines(self) -> List<Line> {
+  logs = @old_logs.map(log => match log {
+    :moved(name) => read_file(name) else ""
+    :destroyed(text) => copy text
+  }) + [log_text()]
+
+  all = logs.flat_map(log => whole_lines(without_torn_end(log)))
+  expect all.first_items(@earlier.size) == @earlier
+  copy all[@earlier.size..]
+}
+
+// Ends the outage, and expects the writer to catch up by itself.
+pub fn Rig.recover(self) {
+  _ = take_faults()
+  end_outage()
+  wait(300ms)
+  expect reserve_size() == reserve_bytes and unaccounted(@lines(), @sent).is_empty()
+}
+
+// Returns the run's lines.
+pub fn Rig.end_run(edit self, ending: Ending) -> List<Line> {
+  _ = take_faults()
+  check_order(written_in(@lines(), @sent))
+  match ending {
+    :end_of_input => @process.close_input()
+    :term => @process.signal(:term)
+    :int => @process.signal(:int)
+    :kill => @process.signal(:kill)
+  }
+
+  exit_code = @process.wait_for_exit(1m)
+  lines = @lines()
+  @check_opening(lines)
+  if ending is :kill {
+    expect exit_code == 137
+    _ = unaccounted(lines, @sent)
+  } else if exit_code == 3 {
+    // Only a reserve that was short can run out, and standard error then has the rest.
+    expect not @had_whole_reserve and (reserve_size() else 0) == 0
+    records = @process.stderr().lines().filter(line => not line.starts_with("logkeep: "))
+    audit(lines + whole_lines(records.join("\n") + "\n"), @sent)
+  } else {
+    audit(lines, @sent)
+    expect log_text().ends_with("\n")
+    expect exit_code == if written_in(lines, @sent).size < @sent.size { 1 } else { 0 }
+  }
+
+  @owes_gap = ending is :kill or exit_code == 3
+  @earlier += lines
+  lines
+}
+
+// A run begins with a gap just if the last one didn't finish, and has no such record later.
+fn Rig.check_opening(self, lines: [Line]) {
+  opening: List<Str> = if @owes_gap { ["! gap ", "! start"] } else { ["! start"] }
+  for at, line in lines {
+    if opening.get(at) is some(record) {
+      expect line.text.starts_with(record)
+    } else {
+      expect not line.text.starts_with("! gap ") and line.text != "! start"
+    }
+  }
+}
+
+pub fn Rig.restart(edit self) {
+  // A fault at the very start only makes it refuse the folder.
+  _ = take_faults()
+  @process = start()
+  @sent = []
+  @had_whole_reserve = reserve_size() == reserve_bytes
+}
