@@ -2,7 +2,7 @@
 // outside, knowing only what was sent.
 import sim
 import server/scenarios { HostProcess, run_command, wait }
-import ./auditor { Sent, add_burst, audit, input_of, whole_lines }
+import ./auditor { Sent, add_burst, audit, input_of, whole_lines, written_in }
 import ./main
 import ./rig { Burst, Ending, Rig, Trouble }
 import ./scene { end_outage, finish, log_text, reserve_bytes, send, set_free_bytes, start_writer }
@@ -29,13 +29,18 @@ test "whatever the disk and the operator do, each run has its full account or is
   recovers: Bool,
 ) {
   with_tool(() => {
-    var runs = Rig.new()
+    var runs = Rig.new(), is_healthy = false
     runs.cause(:fill)
     for step in steps {
+      is_healthy = step is :recover or (is_healthy and step is not :trouble(_) | :restart(_, _))
       match step {
         :burst(burst) => {
           runs.send(burst)
           wait(50ms)
+          if is_healthy {
+            expect written_in(runs.lines(), runs.sent).last_items(burst.count)
+              == runs.sent.last_items(burst.count)
+          }
         }
         :rush(burst, ms) => {
           runs.send(burst)

@@ -33,6 +33,7 @@ type OldLog = moved(Text) | destroyed(Text)
 
 pub type Rig {
   process: HostProcess,
+  reserve: Int,
   pub readonly sent: List<Sent> = [],  // in this run
   earlier: List<Line> = [],            // the lines of earlier runs
   old_logs: List<OldLog> = [],
@@ -40,9 +41,11 @@ pub type Rig {
   had_whole_reserve: Bool = true,  // at this run's start, and nobody has removed it
 }
 
-fn start() -> HostProcess { start_writer("--buffer {buffer_bytes} --linger 0s") }
+fn start(reserve: Int) -> HostProcess {
+  start_writer("--buffer {buffer_bytes} --linger 0s", reserve)
+}
 
-pub fn Rig.new() -> Rig { Rig { process: start() } }
+pub fn Rig.new(reserve: Int = reserve_bytes) -> Rig { Rig { process: start(reserve), reserve } }
 
 pub fn Rig.send(edit self, burst: Burst) {
   add_burst(
@@ -130,7 +133,7 @@ pub fn Rig.recover(self) {
   _ = take_faults()
   end_outage()
   wait(300ms)
-  expect reserve_size() == reserve_bytes and unaccounted(@lines(), @sent).is_empty()
+  expect reserve_size() == @reserve and unaccounted(@lines(), @sent).is_empty()
 }
 
 // Returns the run's lines.
@@ -151,8 +154,8 @@ pub fn Rig.end_run(edit self, ending: Ending) -> List<Line> {
     expect exit_code == 137
     _ = unaccounted(lines, @sent)
   } else if exit_code == 3 {
-    // Only a reserve that was short can run out, and standard error then has the rest.
-    expect not @had_whole_reserve and (reserve_size() else 0) == 0
+    // Only a reserve that was small or short can run out, and standard error then has the rest.
+    expect not (@had_whole_reserve and @reserve == reserve_bytes) and (reserve_size() else 0) == 0
     records = @process.stderr().lines().filter(line => not line.starts_with("logkeep: "))
     audit(lines + whole_lines(records.join("\n") + "\n"), @sent)
   } else {
@@ -181,7 +184,7 @@ fn Rig.check_opening(self, lines: [Line]) {
 pub fn Rig.restart(edit self) {
   // A fault at the very start only makes it refuse the folder.
   _ = take_faults()
-  @process = start()
+  @process = start(@reserve)
   @sent = []
-  @had_whole_reserve = reserve_size() == reserve_bytes
+  @had_whole_reserve = reserve_size() == @reserve
 }

@@ -3,8 +3,8 @@ import server/scenarios { HostProcess, main_host, read_file, read_file_bytes, st
 
 pub const reserve_bytes = 32 << 10
 
-pub fn start_writer(options: Str = "") -> HostProcess {
-  process = start_command("logs --reserve {reserve_bytes} {options}")
+pub fn start_writer(options: Str = "", reserve: Int = reserve_bytes) -> HostProcess {
+  process = start_command("logs --reserve {reserve} {options}")
   wait(50ms)
   process
 }
