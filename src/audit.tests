@@ -1,8 +1,9 @@
 // Puts whole runs through generated outages and injected faults, and then audits the log from the
 // outside, knowing only what was sent.
+import io
 import sim
-import server/scenarios { HostProcess, run_command, wait }
-import ./auditor { Sent, add_burst, audit, input_of, whole_lines, written_in }
+import server/scenarios { HostProcess, main_host, run_command, wait }
+import ./auditor { Level, Sent, add_burst, audit, input_of, whole_lines, written_in }
 import ./main
 import ./rig { Burst, Ending, Rig, Trouble }
 import ./scene { end_outage, finish, log_text, reserve_bytes, send, set_free_bytes, start_writer }
@@ -14,6 +15,8 @@ fn with_tool(steps: fn()) { scenarios.run(main.main, autostart: false, steps) }
 // A message is written about 10 ms after it's sent, so the step after `rush` can meet that write.
 type Head = Int where 0 <= it <= 20
 
+type Operation = Int where 1 <= it <= 200
+
 type Step =
   | burst(Burst)
   | rush(Burst, ms: Head)
@@ -21,6 +24,7 @@ type Step =
   | pause
   | recover
   | restart(Ending, meanwhile: List<Trouble>)
+  | kill_while_stopping(Operation)
 
 type Steps = List<Step> where it.size <= 16
 
@@ -32,7 +36,8 @@ test "whatever the disk and the operator do, each run has its full account or is
     var runs = Rig.new(), is_healthy = false
     runs.cause(:fill)
     for step in steps {
-      is_healthy = step is :recover or (is_healthy and step is not :trouble(_) | :restart(_, _))
+      is_healthy = step is :recover
+        or (is_healthy and step is not :trouble(_) | :restart(_, _) | :kill_while_stopping(_))
       match step {
         :burst(burst) => {
           runs.send(burst)
@@ -54,11 +59,74 @@ test "whatever the disk and the operator do, each run has its full account or is
           for trouble in meanwhile { runs.cause(trouble) }
           runs.restart()
         }
+        :kill_while_stopping(operation) => {
+          _ = runs.kill_while_stopping(operation)
+          runs.restart()
+        }
       }
     }
 
     if recovers { runs.recover() }
     _ = runs.end_run(:end_of_input)
+  })
+}
+
+test "a kill at any point in a stop, with or without space, leaves a true log and a gap" {
+  with_tool(() => {
+    var runs = Rig.new()
+    runs.cause(:leave_room(200))
+    for level in Level.all {
+      runs.send(Burst { name: :api, level, count: 4, length: 40 })
+      wait(50ms)
+    }
+
+    if each(false, true) { set_free_bytes(1 << 20) }
+    operation = each(1..=200)
+    was_killed = runs.kill_while_stopping(operation)
+    if operation == 200 { expect not was_killed }  // So no operation was left out.
+    runs.restart()
+    _ = runs.end_run(:end_of_input)
+  })
+}
+
+test "a log that's emptied or removed at any point in a write gets no line twice" {
+  with_tool(() => {
+    process = start_writer()
+    var sent = List<Sent>()
+    add_burst(edit sent, :api, :info, 7, "x")
+    send(process, input_of(sent[..2]))
+    set_free_bytes(each(0, 50, 1 << 20))
+    failing_syncs = each(0, 1)
+    main_host().edit_disk(disk => { disk.failing_syncs = failing_syncs })
+    process.type_text(input_of(sent[2..]))
+
+    is_removed = each(false, true)
+    operation = each(1..=40)
+    (_, destroyed) = sim.pause_at_file_operation(
+      operation,
+      1m,
+      () => wait(50ms),
+      _ => {
+        text = log_text()
+        main_host().run_function(() => {
+          if is_removed {
+            io.remove("logs/messages.log", durable: false)
+          } else {
+            io.open_to_write("logs/messages.log", durable: false).resize(0)
+          }
+        })
+
+        text
+      },
+    )
+
+    if operation == 40 { expect destroyed is none }  // So no operation was left out.
+    end_outage()
+    expect finish(process) == 0
+    kept = written_in(whole_lines(log_text()), sent)
+    expect sent.all(
+      message => kept.has(message) or (destroyed else "").contains("{message.logged()}\n")
+    )
   })
 }
 

@@ -37,7 +37,8 @@ fn LogFile.try_append(edit self, lines: [u8]) -> Appended {
   if start == 0 { io.sync_parent(@path) }
 
   @write_and_sync(file, start, lines) catch e {
-    @rollback = Rollback { file, size: start }
+    size = start_of(lines, file, start) catch _ { start }
+    @rollback = Rollback { file, size }
 
     // If this fails too, the next append does it before it adds anything.
     @roll_back() catch _ {}
@@ -65,14 +66,22 @@ fn LogFile.write_and_sync(self, file: io.File, start: Size, lines: [u8]) -> Appe
   var appended = Appended { bytes: lines.size, failure: none }
   if FileControl.append(appender.handle, lines) is :failed(reason) {
     // A write can stop anywhere, and only the file's size says where.
-    landed = lines.slice(0, file.size() - start) else fail file.error(:changed)
+    at = start_of(lines, file, start)
+    landed = lines.slice(0, file.size() - at) else fail file.error(:changed)
     appended = Appended { bytes: whole_lines_size(landed), failure: reason }
-    if appended.bytes < landed.size { file.resize(start + appended.bytes) }
+    if appended.bytes < landed.size { file.resize(at + appended.bytes) }
   }
 
   // Some disks only find out that they're full here.
   if appended.bytes > 0 { appender.sync() }
   appended
+}
+
+// Returns where a write of these lines began. That's `expected`, unless the log was emptied just
+// before it, and so holds nothing else.
+fn start_of(lines: [u8], file: io.File, expected: Size) -> Size {
+  size = file.size()
+  if size <= lines.size and file.read_exact(0, size) == lines[..size] { 0 } else { expected }
 }
 
 // This uses O_APPEND. A write at an offset would leave a hole if the log were emptied just before.

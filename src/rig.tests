@@ -1,5 +1,6 @@
 // Drives the real main through one run after another, and audits each run as it ends.
 import io
+import sim
 import server/scenarios { HostProcess, main_host, read_file, wait }
 import ./auditor {
   Level, Line, Name, Sent, add_burst, audit, check_order, input_of, unaccounted, whole_lines,
@@ -37,7 +38,7 @@ pub type Rig {
   pub readonly sent: List<Sent> = [],  // in this run
   earlier: List<Line> = [],            // the lines of earlier runs
   old_logs: List<OldLog> = [],
-  owes_gap: Bool = false,
+  owes_gap: Bool? = false,         // none if the last run was killed after its stop record
   had_whole_reserve: Bool = true,  // at this run's start, and nobody has removed it
 }
 
@@ -147,12 +148,32 @@ pub fn Rig.end_run(edit self, ending: Ending) -> List<Line> {
     :kill => @process.signal(:kill)
   }
 
+  @audit_run(was_killed: ending is :kill)
+}
+
+// Ends the input, and kills the writer just before one of the file operations that it has left.
+// Returns false if it stopped before that one.
+pub fn Rig.kill_while_stopping(edit self, operation: Int) -> Bool {
+  _ = take_faults()
+  @process.close_input()
+  (_, killed) =
+    sim.pause_at_file_operation(operation, 1m, () => wait(1s), _ => @process.signal(:kill))
+  _ = @audit_run(was_killed: killed is not none)
+  killed is not none
+}
+
+fn Rig.audit_run(edit self, was_killed: Bool) -> List<Line> {
   exit_code = @process.wait_for_exit(1m)
   lines = @lines()
   @check_opening(lines)
-  if ending is :kill {
+  @owes_gap = was_killed or exit_code == 3
+  if was_killed {
     expect exit_code == 137
     _ = unaccounted(lines, @sent)
+    if lines.last() is some(last) and last.text.starts_with("! stop ") {
+      audit(lines, @sent)
+      @owes_gap = none
+    }
   } else if exit_code == 3 {
     // Only a reserve that was small or short can run out, and standard error then has the rest.
     expect not (@had_whole_reserve and @reserve == reserve_bytes) and (reserve_size() else 0) == 0
@@ -164,14 +185,14 @@ pub fn Rig.end_run(edit self, ending: Ending) -> List<Line> {
     expect exit_code == if written_in(lines, @sent).size < @sent.size { 1 } else { 0 }
   }
 
-  @owes_gap = ending is :kill or exit_code == 3
   @earlier += lines
   lines
 }
 
 // A run begins with a gap just if the last one didn't finish, and has no such record later.
 fn Rig.check_opening(self, lines: [Line]) {
-  opening: List<Str> = if @owes_gap { ["! gap ", "! start"] } else { ["! start"] }
+  has_gap = @owes_gap else (lines.first() is some(first) and first.text.starts_with("! gap "))
+  opening: List<Str> = if has_gap { ["! gap ", "! start"] } else { ["! start"] }
   for at, line in lines {
     if opening.get(at) is some(record) {
       expect line.text.starts_with(record)
