@@ -1,0 +1,119 @@
+#!/usr/bin/env python3
+# Runs the built program, $PROGRAM, out of space, and watches it spend its reserve and rebuild it.
+import os
+import subprocess
+import sys
+import time
+
+sys.dont_write_bytecode = True
+import small_disk
+from small_disk import BLOCK
+
+CAPACITY = 1 << 20
+RESERVE = 16 * BLOCK
+
+
+def on_small_disk(disk, *command):
+    return [sys.executable, small_disk.__file__, disk, str(CAPACITY), *command]
+
+
+def wait_until(is_done):
+    deadline = time.monotonic() + 30
+    while not is_done():
+        assert time.monotonic() < deadline, "it took too long"
+        time.sleep(0.02)
+
+
+class Writer:
+    """The program, on a disk that something else has filled since it started."""
+
+    def __init__(self, disk):
+        self.disk = disk
+        os.mkdir(disk)
+        options = ["--reserve", str(RESERVE), "--buffer", "256K", "--linger", "0s"]
+        command = on_small_disk(disk, os.environ["PROGRAM"], f"{disk}/logs", *options)
+        self.process = subprocess.Popen(command, stdin=subprocess.PIPE)
+        wait_until(lambda: os.path.exists(f"{disk}/logs/reserve") and self.reserve() == RESERVE)
+        with open(f"{disk}/hog", "wb") as hog:
+            hog.truncate(CAPACITY - small_disk.used_bytes(disk))
+
+    def send(self, tags, count=1):
+        self.process.stdin.write(f"{tags} {'x' * 1000}\n".encode() * count)
+        self.process.stdin.flush()
+
+    def finish(self):
+        self.process.stdin.close()
+        return self.process.wait(30)
+
+    def reserve(self):
+        return os.path.getsize(f"{self.disk}/logs/reserve")
+
+    def lines(self, part=""):
+        """Returns the whole lines that have this part, without their times."""
+        with open(f"{self.disk}/logs/messages.log") as log:
+            lines = log.read().split("\n")[:-1]
+        assert all(line.count("x") in (0, 1000) for line in lines), "a line is torn"
+        return [line.split(" ", 1)[1] for line in lines if part in line]
+
+    def numbers(self, tags):
+        return [int(line.split()[0]) for line in self.lines(f" {tags} x")]
+
+
+def errors_get_through_and_the_reserve_comes_back():
+    writer = Writer("recovers")
+    writer.send("web debug", 500)
+    writer.send("api error", 10)
+    wait_until(lambda: len(writer.numbers("api error")) == 10)
+
+    # The flood only got the rest of the log's first block.
+    assert writer.numbers("web debug") == [1, 2, 3] and not writer.lines("! lost")
+    wait_until(lambda: writer.reserve() == RESERVE - 3 * BLOCK)
+
+    os.truncate("recovers/hog", 0)
+    wait_until(lambda: 500 in writer.numbers("web debug"))
+    assert writer.reserve() == RESERVE
+    assert os.stat("recovers/logs/reserve").st_blocks * 512 >= RESERVE
+
+    kept = writer.numbers("web debug")
+    lost = 500 - len(kept)
+    assert kept == [1, 2, 3, *range(4 + lost, 501)]
+    [summary] = writer.lines("! lost")
+    assert summary.startswith(f"! lost service=web severity=debug messages={lost} "), summary
+    assert writer.finish() == 1
+    assert writer.lines()[-1] == f"! stop received=510 written={510 - lost} dropped={lost}"
+
+
+def the_last_writes_are_fair_and_take_half():
+    writer = Writer("ends")
+    writer.send("loud info", 100)
+    writer.send("calm info", 5)
+    writer.send("calm debug")
+    assert writer.finish() == 1
+    assert writer.numbers("calm info") == [101, 102, 103, 104, 105]
+    assert writer.numbers("loud info") == list(range(1, 31))
+    assert writer.reserve() == RESERVE // 2
+    assert sorted(line.split(" bytes=")[0] for line in writer.lines("! lost")) == [
+        "! lost service=calm severity=debug messages=1",
+        "! lost service=loud severity=info messages=70",
+    ]
+    assert writer.lines()[-1] == "! stop received=106 written=35 dropped=71"
+
+
+def errors_leave_a_quarter_for_the_records():
+    writer = Writer("errors")
+    writer.send("api error", 100)
+    assert writer.finish() == 1
+    assert writer.numbers("api error") == list(range(1, 52))
+    assert writer.reserve() == RESERVE // 4
+    assert writer.lines()[-1] == "! stop received=100 written=51 dropped=49"
+
+
+probe = subprocess.run(on_small_disk(".", sys.executable, "-c", ""))
+if probe.returncode == small_disk.CANNOT_TRACE:
+    with open(os.environ["SKIP_FILE"], "w") as reason:
+        reason.write("it needs ptrace, on x86-64")
+    sys.exit()
+
+errors_get_through_and_the_reserve_comes_back()
+the_last_writes_are_fair_and_take_half()
+errors_leave_a_quarter_for_the_records()
