@@ -26,6 +26,30 @@ test "a burst that's larger than the buffer loses nothing on a healthy disk" {
   })
 }
 
+test "the longest name and text fit in the smallest buffer" {
+  with_tool(() => {
+    input = "{"s".repeat(250)} error {"x".repeat(1000)}\n"
+    expect run_command("logs --buffer 1K", input: input) == CommandResult {}
+    expect message_lines().sum(line => line.count("x")) == 1000
+  })
+}
+
+test "a line that didn't count is taken back, even if the outage allows no more writes" {
+  with_tool(() => {
+    process = start_writer()
+
+    // The write works, but its sync fails, and so does the first try at taking it back.
+    main_host().edit_disk(disk => { disk.failing_changes = [1, 0] })
+    send(process, "a info x\n")
+    expect message_lines() == ["1 a info x"]
+
+    remove_file("logs/reserve")
+    set_free_bytes(0)
+    wait(300ms)
+    expect message_lines().is_empty()
+  })
+}
+
 test "a torn line is trimmed, and is written whole when space returns" {
   with_tool(() => {
     process = start_writer()
