@@ -40,7 +40,8 @@
   services, the first by name pays.
 - A summary covers what was dropped since the last one with those tags. Its `bytes` is the size that
   the lines would have had in the log, and `first` and `last` are when they arrived.
-- Messages are gathered for 10 ms before a write. In an outage it looks for space every 250 ms.
+- Messages are gathered for 10 ms before a write. In an outage it looks for space every 250 ms,
+  except while it reads on after a signal. Until it has looked, a full buffer still sheds.
 - Any failed write or sync begins an outage, but the reserve is given up only for lack of space.
 - Errors may use three quarters of the reserve, and the writer's records all of it. At the end of a
   run, other waiting messages may use it down to half.
@@ -55,7 +56,8 @@
   which is removed.
 - A run that lost input, or exited with 3, doesn't count as a clean stop.
 - It starts even on a full disk. A kill goes unmarked only if the run could change nothing at all in
-  the folder, not even remove `stopped` or create an empty file, or if someone has cleared the folder.
+  the folder, not even remove `stopped` or create an empty file, or if someone has cleared the
+  folder.
 - After SIGTERM or SIGINT it reads on until the input pauses for 50 ms, for at most a second. Either
   signal ends the wait for space that follows.
 - A second writer on the same folder is refused.

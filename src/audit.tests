@@ -28,7 +28,7 @@ type Step =
 
 type Steps = List<Step> where it.size <= 16
 
-test "whatever the disk and the operator do, each run has its full account or is followed by a gap" (
+test "whatever the disk and the operator do, a run has its full account or is followed by a gap" (
   steps: Steps,
   recovers: Bool,
 ) {
