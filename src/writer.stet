@@ -188,6 +188,9 @@ pub fn Writer.close(edit self, has_lost_input: Bool) -> Outcome {
   // A run only counts as cleanly stopped once its closing records are in the log.
   claim before LogFolder.mark_stopped(_) { Writer.write_closing returned _ and not has_lost_input }
 
+  // Nothing is given up before the last writes have been tried.
+  claim before Ledger.drop_waiting(_) { Writer.write_leftovers called }
+
   // The exit code tells the truth.
   claim @ledger.buffer.size() == 0 and @ledger.received == old @ledger.received
   claim if result is :complete { @ledger.written == @ledger.received }
@@ -245,6 +248,7 @@ fn Writer.write_leftovers(edit self) {
 
 fn Writer.write_closing(edit self) {
   proved require @ledger.buffer.size() == 0
+  claim if succeeds { Writer.write_stop returned _ }
 
   @write_opening(spending: :records)
   @write_summaries(spending: :records)
@@ -254,6 +258,7 @@ fn Writer.write_closing(edit self) {
 fn Writer.write_stop(edit self) {
   // In the log, the stop record comes after every message and every summary.
   proved require @ledger.buffer.size() == 0 and @ledger.reported == @ledger.dropped
+  claim if succeeds { last Writer.append returned outcome and outcome.1 is none }
 
   if @append(records.stop(Clock.now(), @ledger), :records).1 is some(reason) { fail reason }
 }
