@@ -58,6 +58,6 @@
 - It starts even on a full disk. A kill goes unmarked only if the run could change nothing at all in
   the folder, not even remove `stopped` or create an empty file, or if someone has cleared the
   folder.
-- After SIGTERM or SIGINT it reads on until the input pauses for 50 ms, for at most a second. Either
-  signal ends the wait for space that follows.
+- After SIGTERM or SIGINT it reads on until the input pauses for 50 ms, and a second look of 10 ms
+  finds nothing, for at most a second. Either signal ends the wait for space that follows.
 - A second writer on the same folder is refused.

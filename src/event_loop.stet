@@ -11,6 +11,7 @@ const chunk_bytes = 64 << 10
 // After a request to stop, it still takes what the senders have already put in the pipe. It reads
 // until there's a pause, but doesn't let a sender that never pauses keep it running.
 const pause_time = 50ms
+const second_look_time = 10ms
 const emptying_time = 1s
 
 type Input = arrived | quiet | ended | broken(FsError)
@@ -49,11 +50,18 @@ fn Run.read_until_stopped(edit self, signals: SignalQueue) -> Input {
 fn Run.empty_pipe(edit self) -> Input {
   deadline = Clock.monotonic() + emptying_time
   while Clock.monotonic() < deadline {
-    input = @take_in(tasks.limit_waits(pause_time, () => Stdin.read(chunk_bytes)))
+    var input = @read_within(pause_time)
+
+    // If this process was held up, its wait can time out though input has come meanwhile.
+    if input is :quiet { input = @read_within(second_look_time) }
     if input is not :arrived { return input }
   }
 
   :arrived
+}
+
+fn Run.read_within(edit self, patience: Duration) -> Input {
+  @take_in(tasks.limit_waits(patience, () => Stdin.read(chunk_bytes)))
 }
 
 fn Run.take_in(edit self, read: Stdin.read) -> Input {

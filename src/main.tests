@@ -313,6 +313,18 @@ test "a request to stop empties the pipe even if each read is short" {
   })
 }
 
+test "a stall after a request to stop isn't taken for a pause in the input" {
+  with_tool(() => {
+    process = start_writer()
+    process.signal(:term)
+    wait(20ms)
+    main_host().pause(200ms)
+    wait(5ms)
+    process.type_text("a info x\n")
+    expect process.wait_for_exit(1s) == 0 and message_lines() == ["1 a info x"]
+  })
+}
+
 test "stopping while input still comes is marked as a gap" {
   with_tool(() => {
     process = start_writer()
