@@ -2,6 +2,7 @@
 # Runs the built program, $PROGRAM, through real short writes and real kills. A limit on the size of
 # its files stands in for the full disk, since the kernel cuts a write short there in the same way.
 import collections
+import glob
 import os
 import re
 import resource
@@ -80,6 +81,21 @@ def kills(folder, count):
     assert records == ["start"] + ["gap", "start"] * count + ["stop"], records
 
 
+def rotations(folder, count):
+    flood = f'yes "a info x" | head -n {count} | "$PROGRAM" {folder} --buffer 64K --reserve 64K'
+    process, log, turn = subprocess.Popen(flood, shell=True), f"{folder}/messages.log", 0
+    while process.poll() is None:
+        if os.path.exists(log) and os.path.getsize(log) > 0:
+            os.rename(log, f"{log}.{turn}")
+            turn += 1
+        time.sleep(0.002)
+
+    assert process.returncode == 0
+    lines = (line for name in glob.glob(f"{log}*") for line in open(name))
+    numbers = [int(line.split()[1]) for line in lines if " ! " not in line]
+    assert sorted(numbers) == list(range(1, count + 1))
+
+
 def endless_line(folder, size):
     subprocess.run([PROGRAM, folder], input=b"api error " + b"x" * size, check=True)
     with open(f"{folder}/messages.log", "rb") as log:
@@ -91,4 +107,5 @@ assert all(service.startswith("noisy") for service, _ in lost), lost
 lost = flood_during_outage("many", 300_000, services=300_000)
 assert all(severity == "debug" for _, severity in lost)
 kills("killed", 15)
+rotations("rotated", 500_000)
 endless_line("long", 50 << 20)
