@@ -130,6 +130,40 @@ test "a log that's emptied or removed at any point in a write gets no line twice
   })
 }
 
+type Chore = move_log | empty_log | remove_log | remove_reserve | move_folder | remove_folder
+
+fn Chore.run(self) {
+  match self {
+    :move_log => io.rename("logs/messages.log", "moved", durable: false)
+    :empty_log => io.open_to_write("logs/messages.log", durable: false).resize(0)
+    :remove_log => io.remove("logs/messages.log", durable: false)
+    :remove_reserve => io.remove("logs/reserve", durable: false)
+    :move_folder => io.rename("logs", "moved", durable: false)
+    :remove_folder => io.remove_tree("logs", durable: false)
+  }
+}
+
+test "on a healthy disk, nothing is dropped for an operator's chore, whenever it comes" {
+  with_tool(() => {
+    process = start_writer("--buffer 1K --linger 0s")
+    process.type_text("a debug x\n".repeat(13))
+    process.close_input()
+
+    chore = each(Chore.all)
+    operation = each(1..=100)
+    (_, done) = sim.pause_at_file_operation(
+      operation,
+      1m,
+      () => wait(1s),
+      _ => main_host().run_function(() => chore.run()),
+    )
+
+    if operation == 100 { expect done is none }  // So no operation was left out.
+    expect process.wait_for_exit(1m) == 0
+    expect not process.stderr().contains("holding messages back")
+  })
+}
+
 fn flood_during_outage(process: HostProcess, sent: [Sent]) {
   set_free_bytes(60)
   send(process, input_of(sent))
