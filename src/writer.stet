@@ -16,6 +16,10 @@ const batch_bytes = 1 << 20
 // How often it looks for space during an outage.
 pub const retry_interval = 250ms
 
+// How many times one write starts over because the log was moved, emptied or removed under it.
+// There's a limit since a name can stay missing, as when it's a link that leads nowhere.
+const max_fresh_starts = 3
+
 type State =
   | flowing      // Everything is written, in order.
   | errors_only  // Writes have failed. Errors go ahead, and the rest wait for the next retry.
@@ -330,16 +334,25 @@ fn Writer.write_summaries(edit self, spending: Purpose? = none) {
 
 // Returns how many of the lines are now in the log, and why the rest aren't.
 fn Writer.append(edit self, lines: [u8], spending: Purpose?) -> (Int, FsError?) {
-  var done = 0
+  var done = 0, fresh_starts = 0
   loop {
     appended = @log.append(lines[done..])
     done += appended.bytes
+
+    // This is an operator's doing and not the disk's, so it's no reason to hold messages back.
+    if appended.failure is some(:changed | :missing) and fresh_starts < max_fresh_starts {
+      fresh_starts += 1
+      @folder.hold() catch e { return (line_count(lines[..done]), e.reason) }
+      continue
+    }
 
     // Another program may take the space first, so this can go round several times.
     if appended.failure == :full and spending is some(purpose) {
       if (@reserve.give_up(lines.size - done, purpose) catch _ { false }) { continue }
     }
 
-    return (lines[..done].count(byte => byte == '\n'), appended.failure)
+    return (line_count(lines[..done]), appended.failure)
   }
 }
+
+fn line_count(lines: [u8]) -> Int { lines.count(byte => byte == '\n') }
