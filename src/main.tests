@@ -340,6 +340,20 @@ test "stopping while input still comes is marked as a gap" {
   })
 }
 
+test "an error that's sent while it waits for space, after a request to stop, is written" {
+  with_tool(() => {
+    process = start_writer()
+    set_free_bytes(0)
+    send(process, "a info x\nb error la")
+    process.signal(:term)
+    wait(1s)
+    send(process, "te\nb error later\n")
+    end_outage()
+    expect process.wait_for_exit(1s) == 0
+    expect message_lines() == ["2 b error late", "3 b error later", "1 a info x"]
+  })
+}
+
 test "a second request to stop ends the wait for space" {
   with_tool(() => {
     process = start_writer("--linger 1h")

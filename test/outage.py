@@ -96,6 +96,25 @@ def rotations(folder, count):
     assert sorted(numbers) == list(range(1, count + 1))
 
 
+def late_sender(folder):
+    """Once the writer has stopped reading, a sender gets an error, and isn't led to think that its
+    message was taken. The last records are too many for the pipe, which keeps the writer alive."""
+    options = {"stdin": subprocess.PIPE, "stderr": subprocess.PIPE, "bufsize": 0}
+    process = subprocess.Popen([PROGRAM, folder, "--linger", "0s"], **options)
+    limit_size(process, 0)
+    process.stdin.write("".join(f"s{number} info x\n" for number in range(20_000)).encode())
+    process.terminate()
+    assert any(b"couldn't take these records" in line for line in process.stderr)
+    try:
+        process.stdin.write(b"a error too late\n")
+        raise AssertionError("the pipe took a message that nobody will read")
+    except BrokenPipeError:
+        pass
+    finally:
+        process.stderr.read()
+    assert process.wait() == 3
+
+
 def endless_line(folder, size):
     subprocess.run([PROGRAM, folder], input=b"api error " + b"x" * size, check=True)
     with open(f"{folder}/messages.log", "rb") as log:
@@ -108,4 +127,5 @@ lost = flood_during_outage("many", 300_000, services=300_000)
 assert all(severity == "debug" for _, severity in lost)
 kills("killed", 15)
 rotations("rotated", 500_000)
+late_sender("late")
 endless_line("long", 50 << 20)
