@@ -48,7 +48,9 @@ fn Line.field(self, name: Str) -> Str {
   value.cut(' ').0
 }
 
-fn Line.count(self, name: Str) -> Int { @field(name).to_int() else panic("{name} isn't a number") }
+pub fn Line.count(self, name: Str) -> Int {
+  @field(name).to_int() else panic("{name} isn't a number")
+}
 
 // Returns none for one of the writer's own records.
 pub fn Line.number(self) -> Int? {

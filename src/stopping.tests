@@ -1,0 +1,50 @@
+// Checks what becomes of the messages that are sent after a request to stop.
+import server/scenarios { wait }
+import ./auditor { Sent, add_burst, audit, input_of, whole_lines }
+import ./main
+import ./rig { Burst }
+import ./scene { log_text, send, set_free_bytes, start_writer }
+
+with scenarios
+
+type Delay = Int where 0 <= it <= 400
+type Event = burst(Burst) | fill | make_room | ask_again
+data Step { ms: Delay, event: Event }
+type Steps = List<Step> where it.size <= 12
+
+// The time that the last writes can take. The writer's end of the pipe is closed by then, which
+// only a real sender can see, so test/outage.py checks that.
+const closing_time = 100ms
+
+test "whatever is sent before the last writes is in the run's account" (steps: Steps) {
+  scenarios.run(main.main, autostart: false, () => {
+    process = start_writer("--buffer 4K --linger 2s")
+    var sent = List<Sent>()
+    add_burst(edit sent, :api, :info, 1, "x", Clock.now())
+    set_free_bytes(0)
+    send(process, input_of(sent))
+    process.signal(:term)
+    for step in steps {
+      wait(1ms * step.ms)
+      if process.exit_code() is not none { break }
+      match step.event {
+        :burst(burst) => {
+          text = "{"x".repeat(burst.length)}."
+          add_burst(edit sent, burst.name, burst.level, burst.count, text, Clock.now())
+          process.type_text(input_of(sent.last_items(burst.count)))
+        }
+        :fill => set_free_bytes(0)
+        :make_room => set_free_bytes(1 << 20)
+        :ask_again => process.signal(:term)
+      }
+    }
+
+    // These are too few to keep the pipe busy for a second, so there's no call for a gap.
+    expect process.wait_for_exit(1m) is some(0 | 1)
+    lines = whole_lines(log_text())
+    stop = lines.last() else panic("the log is empty")
+    received = stop.count("received")
+    audit(lines, sent[..received])
+    expect sent[received..].all(unread => unread.at is some(at) and at > stop.at - closing_time)
+  })
+}
