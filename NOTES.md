@@ -59,5 +59,8 @@
   the folder, not even remove `stopped` or create an empty file, or if someone has cleared the
   folder.
 - After SIGTERM or SIGINT it reads on until the input pauses for 50 ms, and a second look of 10 ms
-  finds nothing, for at most a second. Either signal ends the wait for space that follows.
+  finds nothing, for at most a second. If it then waits for space, it keeps reading, and afterward
+  looks for a pause again. Either signal ends that wait.
+- It closes its input before the last writes, so a later sender gets EPIPE. If another process holds
+  the pipe open for reading, such as a wrapper script, the message stays in the pipe instead.
 - A second writer on the same folder is refused.

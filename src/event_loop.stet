@@ -1,5 +1,7 @@
 // Waits for input, signals and the writer's timers, from the start of a run to its end.
+import exec { Exec }
 import io
+import net { Net }
 import sockets { SignalQueue }
 import system { FsError }
 import tasks
@@ -16,16 +18,22 @@ const emptying_time = 1s
 
 type Input = arrived | quiet | ended | broken(FsError)
 
-type Run { intake: Intake, output: Writer }
+// `input` is what the last read found.
+type Run { intake: Intake, output: Writer, input: Input = :quiet }
 
 // Returns the exit code.
 pub fn run(take input: Intake, take output: Writer, signals: SignalQueue, linger: Duration) -> u8 {
   var state = Run { intake: input, output }
-  last_input = state.read_until_stopped(signals)
-  if state.intake.finish(Clock.now()) is some(last) { state.output.receive(last) }
-  state.wait_for_space(signals, linger)
+  state.read_until_stopped(signals)
+  state.empty_pipe()
+  state.output.retry()
+  if not state.output.is_caught_up() {
+    state.wait_for_space(signals, linger)
+    state.empty_pipe()
+  }
 
-  problem: LogLine? = match last_input {
+  if state.may_get_input() { state.close_input() }
+  problem: LogLine? = match state.input {
     :quiet | :ended => none
     :arrived => "stopped while input was still coming"
     :broken(reason) => "can't read the input: {reason}"
@@ -35,37 +43,57 @@ pub fn run(take input: Intake, take output: Writer, signals: SignalQueue, linger
   if problem is some(text) { io.report(max(exit_code, 2), "logkeep: {text}") } else { exit_code }
 }
 
-fn Run.read_until_stopped(edit self, signals: SignalQueue) -> Input {
-  loop {
+fn Run.may_get_input(self) -> Bool { @input is :arrived | :quiet }
+
+fn Run.read_until_stopped(edit self, signals: SignalQueue) {
+  while @may_get_input() {
     @output.work_if_due()
-    patience = time_until(@output.next_due())
-    (read, signal) = tasks.race(() => Stdin.read(chunk_bytes), () => signals.next(patience))
-    input = @take_in(read)
-    if input is :ended | :broken(_) { return input }
-    if signal is some(:term | :int) { return @empty_pipe() }
+    if @listen(signals, @output.next_due()) { return }
   }
 }
 
-// Returns `:arrived` if it gave up while input was still coming.
-fn Run.empty_pipe(edit self) -> Input {
+// Leaves `input` as `:arrived` if it gave up while input was still coming.
+fn Run.empty_pipe(edit self) {
   deadline = Clock.monotonic() + emptying_time
-  while Clock.monotonic() < deadline {
-    var input = @read_within(pause_time)
+  while @may_get_input() and Clock.monotonic() < deadline {
+    @read_within(pause_time)
 
     // If this process was held up, its wait can time out though input has come meanwhile.
-    if input is :quiet { input = @read_within(second_look_time) }
-    if input is not :arrived { return input }
+    if @input is :quiet { @read_within(second_look_time) }
+    if @input is :quiet { return }
   }
-
-  :arrived
 }
 
-fn Run.read_within(edit self, patience: Duration) -> Input {
+// Keeps retrying until all is written, the time is up or someone asks it to stop. It reads on
+// meanwhile, since the senders don't know that it's stopping.
+fn Run.wait_for_space(edit self, signals: SignalQueue, linger: Duration) {
+  deadline = Clock.monotonic() + linger
+  while not @output.is_caught_up() and Clock.monotonic() < deadline {
+    if @listen(signals, min(@output.next_due(), deadline)) { return }
+    @output.work_if_due()
+  }
+}
+
+// Waits for input, a signal or the time that's given. Returns whether it was asked to stop.
+fn Run.listen(edit self, signals: SignalQueue, until: MonotonicTime) -> Bool {
+  patience = time_until(until)
+  signal = if @may_get_input() {
+    (read, caught) = tasks.race(() => Stdin.read(chunk_bytes), () => signals.next(patience))
+    @take_in(read)
+    caught
+  } else {
+    signals.next(patience)
+  }
+
+  signal is some(:term | :int)
+}
+
+fn Run.read_within(edit self, patience: Duration) {
   @take_in(tasks.limit_waits(patience, () => Stdin.read(chunk_bytes)))
 }
 
-fn Run.take_in(edit self, read: Stdin.read) -> Input {
-  match read {
+fn Run.take_in(edit self, read: Stdin.read) {
+  @input = match read {
     :ok(chunk) => {
       for message in take @intake.add(chunk, Clock.now()) { @output.receive(message) }
       :arrived
@@ -75,16 +103,18 @@ fn Run.take_in(edit self, read: Stdin.read) -> Input {
     :failed(reason) => :broken(reason)
     :malformed => :broken(:other)
   }
+
+  if not @may_get_input() { @take_last_line() }
 }
 
-// Keeps retrying until all is written, the time is up or someone asks it to stop.
-fn Run.wait_for_space(edit self, signals: SignalQueue, linger: Duration) {
-  deadline = Clock.monotonic() + linger
-  @output.retry()
-  while not @output.is_caught_up() and Clock.monotonic() < deadline {
-    if signals.next(time_until(min(@output.next_due(), deadline))) is some(:term | :int) { return }
-    @output.work_if_due()
-  }
+// The last writes can be slow. A sender now gets an error, and not a pipe that nobody will read.
+fn Run.close_input(edit self) {
+  if Exec.standard_stream(:input) is :ok(pipe) { Net.close(pipe) }
+  @take_last_line()
+}
+
+fn Run.take_last_line(edit self) {
+  if @intake.finish(Clock.now()) is some(last) { @output.receive(last) }
 }
 
 // It's never zero, so that a read always gets its turn.
