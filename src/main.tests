@@ -325,6 +325,33 @@ test "a stall after a request to stop isn't taken for a pause in the input" {
   })
 }
 
+test "space that returns after a request to stop is used, though the input hasn't paused" {
+  with_tool(() => {
+    process = start_writer("--buffer 8K")
+    set_free_bytes(0)
+    send(process, "a info x\n")
+    process.signal(:term)
+    set_free_bytes(1 << 20)
+    for _ in 0..80 {
+      process.type_text("a info x\n")
+      wait(10ms)
+    }
+
+    expect process.wait_for_exit(1s) == 0 and message_lines().size == 81
+  })
+}
+
+test "slow writes after a request to stop aren't taken for input that keeps coming" {
+  with_tool(() => {
+    process = start_writer("--buffer 1K")
+    process.signal(:term)
+    wait(5ms)
+    process.type_text("a info x\n".repeat(7000))
+    expect process.wait_for_exit(1200ms) is none  // That takes many syncs.
+    expect process.wait_for_exit(1m) == 0 and message_lines().size == 7000
+  })
+}
+
 test "stopping while input still comes is marked as a gap" {
   with_tool(() => {
     process = start_writer()
