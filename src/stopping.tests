@@ -1,6 +1,7 @@
 // Checks what becomes of the messages that are sent after a request to stop.
+import sim
 import server/scenarios { wait }
-import ./auditor { Sent, add_burst, audit, input_of, whole_lines }
+import ./auditor { Sent, add_burst, audit, input_of, whole_lines, written_in }
 import ./main
 import ./rig { Burst }
 import ./scene { log_text, send, set_free_bytes, start_writer }
@@ -46,5 +47,40 @@ test "whatever is sent before the last writes is in the run's account" (steps: S
     received = stop.count("received")
     audit(lines, sent[..received])
     expect sent[received..].all(unread => unread.at is some(at) and at > stop.at - closing_time)
+  })
+}
+
+test "a steady sender's messages are written as promptly after a request to stop as before" {
+  scenarios.run(main.main, autostart: false, () => {
+    process = start_writer()
+    set_free_bytes(each(0, 1 << 20))
+    signal_turn = each(0..20)
+    var sent = List<Sent>()
+    for turn in 0..20 {
+      if turn == signal_turn { process.signal(:term) }
+      add_burst(edit sent, :api, :error, 1, "x", Clock.now())
+      process.type_text(input_of(sent.last_items(1)))
+      wait(40ms)
+      expect written_in(whole_lines(log_text()), sent).size >= turn
+    }
+
+    expect process.wait_for_exit(1m) == 0
+  })
+}
+
+test "wherever a stop is held up, it marks no gap if the senders have finished" {
+  scenarios.run(main.main, autostart: false, () => {
+    process = start_writer("--buffer 1K --linger 50ms")
+    set_free_bytes(each(0, 1 << 20))
+    process.signal(:term)
+    wait(5ms)
+    var sent = List<Sent>()
+    add_burst(edit sent, :api, :error, 8, "x")
+    process.type_text(input_of(sent))
+    operation = each(1..=150)
+    (_, stall) = sim.pause_at_file_operation(operation, 1m, () => wait(1s), _ => wait(2s))
+    if operation == 150 { expect stall is none }  // So no operation was left out.
+    expect process.wait_for_exit(1m) == 0
+    audit(whole_lines(log_text()), sent)
   })
 }
