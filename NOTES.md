@@ -40,8 +40,8 @@
   services, the first by name pays.
 - A summary covers what was dropped since the last one with those tags. Its `bytes` is the size that
   the lines would have had in the log, and `first` and `last` are when they arrived.
-- Messages are gathered for 10 ms before a write. In an outage it looks for space every 250 ms,
-  except while it reads on after a signal. Until it has looked, a full buffer still sheds.
+- Messages are gathered for 10 ms before a write. In an outage it looks for space every 250 ms.
+  Until it has looked, a full buffer still sheds.
 - Any failed write or sync begins an outage, but the reserve is given up only for lack of space.
 - Errors may use three quarters of the reserve, and the writer's records all of it. At the end of a
   run, other waiting messages may use it down to half.

@@ -55,12 +55,16 @@ fn Run.read_until_stopped(edit self, signals: SignalQueue) {
 // Leaves `input` as `:arrived` if it gave up while input was still coming.
 fn Run.empty_pipe(edit self) {
   deadline = Clock.monotonic() + emptying_time
-  while @may_get_input() and Clock.monotonic() < deadline {
+  while @may_get_input() {
+    @output.work_if_due()
+
+    // Slow writes may have used up the time, so only a read after it shows that input is coming.
+    is_overdue = Clock.monotonic() >= deadline
     @read_within(pause_time)
 
     // If this process was held up, its wait can time out though input has come meanwhile.
     if @input is :quiet { @read_within(second_look_time) }
-    if @input is :quiet { return }
+    if @input is :quiet or is_overdue { return }
   }
 }
 
