@@ -2,19 +2,21 @@
 # Runs the built program, $PROGRAM, through real short writes and real kills. A limit on the size of
 # its files stands in for the full disk, since the kernel cuts a write short there in the same way.
 import collections
+import fcntl
 import glob
 import os
 import re
 import resource
 import subprocess
+import threading
 import time
 
 PROGRAM = os.environ["PROGRAM"]
 STAMP = r"\d{4}-\d\d-\d\dT\d\d:\d\d:\d\d\.\d{3}Z"
 
 
-def start(folder, *options):
-    return subprocess.Popen([PROGRAM, folder, *options], stdin=subprocess.PIPE)
+def start(folder, *options, **streams):
+    return subprocess.Popen([PROGRAM, folder, *options], stdin=subprocess.PIPE, **streams)
 
 
 def limit_size(process, size):
@@ -99,8 +101,7 @@ def rotations(folder, count):
 def late_sender(folder):
     """Once the writer has stopped reading, a sender gets an error, and isn't led to think that its
     message was taken. The last records are too many for the pipe, which keeps the writer alive."""
-    options = {"stdin": subprocess.PIPE, "stderr": subprocess.PIPE, "bufsize": 0}
-    process = subprocess.Popen([PROGRAM, folder, "--linger", "0s"], **options)
+    process = start(folder, "--linger", "0s", stderr=subprocess.PIPE, bufsize=0)
     limit_size(process, 0)
     process.stdin.write("".join(f"s{number} info x\n" for number in range(20_000)).encode())
     process.terminate()
@@ -113,6 +114,25 @@ def late_sender(folder):
     finally:
         process.stderr.read()
     assert process.wait() == 3
+
+
+def stalled_stderr(folder):
+    """Whatever collects standard error may be stuck on the same full disk."""
+    collector, stderr = os.pipe()
+    os.write(stderr, b"x" * fcntl.fcntl(stderr, fcntl.F_GETPIPE_SZ))
+    process = start(folder, "--buffer", "64K", stderr=stderr)
+    limit_size(process, 100_003)
+    watchdog = threading.Timer(30, process.kill)
+    watchdog.start()
+    process.stdin.write(b"a debug request 1.\n" * 100_000)
+    process.stdin.flush()
+    limit_size(process, resource.RLIM_INFINITY)
+    process.stdin.close()
+    assert process.wait() == 1
+    assert read_log(folder)[-1].startswith("! stop received=100000 ")
+    watchdog.cancel()
+    os.close(collector)
+    os.close(stderr)
 
 
 def endless_line(folder, size):
@@ -128,4 +148,5 @@ assert all(severity == "debug" for _, severity in lost)
 kills("killed", 15)
 rotations("rotated", 500_000)
 late_sender("late")
+stalled_stderr("stalled")
 endless_line("long", 50 << 20)
