@@ -41,6 +41,10 @@ ByteSize is FromText {
 }
 
 fn main() -> u8 {
+  // Nothing waits for a reader of standard error, except to say how the run ended. `io.lock` is
+  // listed because it logs a long wait, which it's never given here.
+  claim never uses Log except [cli.report, io.report, Writer.close, io.lock]
+
   options = cli.read<Options>("logkeep") catch e { return cli.report(e) }
   folder = options.folder.path()
 
