@@ -63,4 +63,6 @@
   looks for a pause again. Either signal ends that wait.
 - It closes its input before the last writes, so a later sender gets EPIPE. If another process holds
   the pipe open for reading, such as a wrapper script, the message stays in the pipe instead.
+- During a run, a notice that standard error has no room for is left out. What it prints there at
+  the end, such as the last records, waits for a reader.
 - A second writer on the same folder is refused.

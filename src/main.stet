@@ -7,6 +7,7 @@ import settings
 import sockets
 import ./event_loop
 import ./intake { Intake }
+import ./notices
 import ./writer { Writer }
 
 // Appends lines of "SERVICE SEVERITY TEXT" from standard input to FOLDER/messages.log, and keeps
@@ -43,7 +44,7 @@ ByteSize is FromText {
 fn main() -> u8 {
   // Nothing waits for a reader of standard error, except to say how the run ended. `io.lock` is
   // listed because it logs a long wait, which it's never given here.
-  claim never uses Log except [cli.report, io.report, Writer.close, io.lock]
+  claim never uses Log except [cli.report, io.report, Writer.close, io.lock, notices.print_plainly]
 
   options = cli.read<Options>("logkeep") catch e { return cli.report(e) }
   folder = options.folder.path()

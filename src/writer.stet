@@ -6,6 +6,7 @@ import ./ledger { Ledger }
 import ./log_file { LogFile }
 import ./log_folder { LogFolder }
 import ./messages { Key, Message, Severity, Tags }
+import ./notices { Notices }
 import ./records
 import ./reserve { Purpose, Reserve, block_bytes }
 
@@ -36,6 +37,7 @@ pub type Writer {
   log: LogFile,
   reserve: Reserve,
   ledger: Ledger,
+  notices: Notices,
   opening: List<Text>? = none,  // the first records, until they're written. None if not yet known
   state: State = :flowing,
   gathered: Int = 0,  // the cost of the messages that have come since the last flush
@@ -62,6 +64,7 @@ pub fn Writer.open(path: Path, capacity: Size, reserve_size: Size) -> Writer {
     reserve: Reserve.new(folder.reserve_path(), reserve_size),
     folder,
     ledger: Ledger.new(capacity),
+    notices: Notices.open(),
     retry_at: Clock.monotonic(),
   }
 
@@ -115,7 +118,7 @@ fn Writer.flush(edit self) {
   (@gathered, @flush_at) = (0, none)
   if @state is :flowing {
     @catch_up() catch reason {
-      io.print_error("logkeep: holding messages back: {reason}")
+      @notices.post("holding messages back: {reason}")
       @state = :errors_only
     }
   }
@@ -140,7 +143,7 @@ pub fn Writer.retry(edit self) {
 
 fn Writer.try_to_recover(edit self) {
   @catch_up() catch _ { return }
-  io.print_error("logkeep: caught up, with {@ledger.dropped} dropped so far")
+  @notices.post("caught up, with {@ledger.dropped} dropped so far")
   @state = :flowing
 }
 
@@ -174,9 +177,7 @@ fn Writer.rebuild_reserve(edit self, at_most: Size = system.no_limit) {
 }
 
 fn Writer.warn_of_reserve(edit self, e: io.Error) {
-  if not @has_warned_of_reserve {
-    io.print_error("logkeep: going on without a whole reserve: {e}")
-  }
+  if not @has_warned_of_reserve { @notices.post("going on without a whole reserve: {e}") }
 
   @has_warned_of_reserve = true
 }
