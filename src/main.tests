@@ -272,6 +272,14 @@ test "a restart on a full disk marks the gap with the reserve" {
   })
 }
 
+test "it starts even if the folder's first sync fails" {
+  with_tool(() => {
+    main_host().edit_disk(disk => { disk.failing_syncs = 1 })
+    expect run_command("logs", input: "a info x\n").exit_code == 0
+    expect message_lines() == ["1 a info x"]
+  })
+}
+
 test "of several writers that start at once, one gets the folder" {
   with_tool(() => {
     processes = List.filled_by(3, _ => scenarios.start_command("logs"))
