@@ -177,7 +177,10 @@ test "wherever in a start the syncs begin to fail, the writer holds the folder a
     is_killed = each(false, true)
     if is_killed { process.signal(:kill) }
     main_host().edit_disk(disk => { disk.syncs_before_failure = none })
-    if not is_killed { expect finish(process) == 0 and log_text().count(" 1 a error x\n") == 1 }
+    if not is_killed {
+      expect finish(process) == 0 and log_text().count(" 1 a error x\n") == 1
+    }
+
     _ = start_writer()
     expect log_text().contains(" ! gap ") == is_killed
   })

@@ -9,6 +9,7 @@ pub type LastRun = not_known | never_ran | stopped | unfinished
 pub type LogFolder {
   path: Path,
   lock: (io.Lock, Stat)? = none,
+  is_synced: Bool = false,
   pub readonly last_run: LastRun = :not_known,
 }
 
@@ -26,13 +27,24 @@ pub fn LogFolder.hold(edit self) {
     return
   }
 
-  @lock = none
-  io.make_folders(@path)
+  (@lock, @is_synced) = (none, false)
+
+  // If only its sync failed, `sync` makes up for that.
+  io.make_folders(@path) catch _ { io.make_folders(@path, durable: false) }
   lock = io.lock("{@path}/", 0s)
   if @last_run is :not_known { @last_run = @look_at_last_run() }
-  io.remove(@marker_path())
+  io.remove(@marker_path(), durable: false)
   @mark_used()
   @lock = (lock, io.stat(@path) else fail io.error(@path, :missing))
+}
+
+// Makes what `hold` did durable. It's a step of its own so that a disk that's too full to sync
+// doesn't keep the writer from starting.
+pub fn LogFolder.sync(edit self) {
+  if @is_synced { return }
+  io.sync_parent(@path)
+  io.sync_parent(@marker_path())
+  @is_synced = true
 }
 
 fn LogFolder.look_at_last_run(self) -> LastRun {

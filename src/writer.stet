@@ -3,7 +3,7 @@ import io
 import system { FsError }
 import ./fairness { have_left, saved_fairly }
 import ./ledger { Ledger }
-import ./log_file { LogFile }
+import ./log_file { Appended, LogFile }
 import ./log_folder { LogFolder }
 import ./messages { Key, Message, Severity, Tags }
 import ./notices { Notices }
@@ -337,13 +337,19 @@ fn Writer.write_summaries(edit self, spending: Purpose? = none) {
 fn Writer.append(edit self, lines: [u8], spending: Purpose?) -> (Int, FsError?) {
   var done = 0, fresh_starts = 0
   loop {
-    appended = @log.append(lines[done..])
+    appended = {
+      @folder.hold()
+      @folder.sync()
+      @log.append(lines[done..])
+    } catch e {
+      Appended { bytes: 0, failure: e.reason }
+    }
+
     done += appended.bytes
 
     // This is an operator's doing and not the disk's, so it's no reason to hold messages back.
     if appended.failure is some(:changed | :missing) and fresh_starts < max_fresh_starts {
       fresh_starts += 1
-      @folder.hold() catch e { return (line_count(lines[..done]), e.reason) }
       continue
     }
 
@@ -352,8 +358,6 @@ fn Writer.append(edit self, lines: [u8], spending: Purpose?) -> (Int, FsError?) 
       if (@reserve.give_up(lines.size - done, purpose) catch _ { false }) { continue }
     }
 
-    return (line_count(lines[..done]), appended.failure)
+    return (lines[..done].count(byte => byte == '\n'), appended.failure)
   }
 }
-
-fn line_count(lines: [u8]) -> Int { lines.count(byte => byte == '\n') }
