@@ -13,6 +13,18 @@ truncate -s 1M hollow/reserve
 echo 'api info hello' | "$PROGRAM" hollow --reserve 1M
 [ "$(stat -c %b hollow/reserve)" -ge 2048 ] || { echo "the reserve holds no space"; exit 1; }
 
+# Its own log, by any name, is refused as input. The limit stops a writer that feeds on itself.
+seq 100000 | "$PROGRAM" own
+cp own/messages.log before
+ln own/messages.log linked
+for input in own/messages.log linked; do
+  code=0
+  prlimit --fsize=50000000 "$PROGRAM" own --linger 0s < $input 2> said || code=$?
+  [ $code = 2 ] && grep -q 'its own log' said || { echo "it read its own log"; exit 1; }
+  cmp before own/messages.log
+  [ -e own/stopped ]
+done
+
 # It goes on after an operator removes the whole folder, and keeps other writers out of the new one.
 mkfifo input
 "$PROGRAM" doomed < input &
