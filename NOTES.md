@@ -65,4 +65,4 @@
   the pipe open for reading, such as a wrapper script, the message stays in the pipe instead.
 - During a run, a notice that standard error has no room for is left out. What it prints there at
   the end, such as the last records, waits for a reader.
-- A second writer on the same folder is refused.
+- A second writer on the same folder is refused, and so is input that's redirected from the log.

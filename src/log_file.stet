@@ -19,6 +19,10 @@ const scan_bytes = 4096
 
 pub fn LogFile.new(path: Path) -> LogFile { LogFile { path } }
 
+pub fn LogFile.is_standard_input(self) -> Bool {
+  Stdin.stat_file() is :ok(input) and io.stat(@path) is some(log) and log.is_same_file(input)
+}
+
 pub fn LogFile.ends_mid_line(self) -> Bool {
   file = io.open_to_write(@path, durable: false)
   size = file.size()

@@ -8,7 +8,7 @@ import sockets
 import ./event_loop
 import ./intake { Intake }
 import ./notices
-import ./writer { Writer }
+import ./writer { InputIsLog, Writer }
 
 // Appends lines of "SERVICE SEVERITY TEXT" from standard input to FOLDER/messages.log, and keeps
 // going when the disk is full.
@@ -52,11 +52,13 @@ fn main() -> u8 {
   // SIGHUP is caught only to be ignored. Log rotation sends it, and the log is always reopened.
   sockets.receive_signals([:term, :int, :hup], signals => {
     output = Writer.open(folder, options.buffer.bytes, options.reserve.bytes) catch e {
-      if e.reason is :busy {
-        return io.report(2, "logkeep: another writer is using {options.folder}")
+      reason: LogLine = match e {
+        InputIsLog(_) => "the input is its own log"
+        io.Error { reason: :busy, .. } => "another writer is using {options.folder}"
+        io.Error(problem) => "{problem}"
       }
 
-      return io.report(2, "logkeep: {e}")
+      return io.report(2, "logkeep: {reason}")
     }
 
     // With a quarter, a message always fits in the buffer, even with a name as long as its text.

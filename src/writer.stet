@@ -54,6 +54,9 @@ spec fn Writer.has_no_backlog(self) -> Bool {
   if @state is :flowing { @ledger.buffer.used() <= @gathered }
 }
 
+// It would read back each line that it wrote, until the disk was full.
+pub type InputIsLog {}
+
 // Fails if the folder can't be used. A full disk isn't a failure, even now.
 pub fn Writer.open(path: Path, capacity: Size, reserve_size: Size) -> Writer {
   claim if succeeds { result.has_no_backlog() }
@@ -68,6 +71,7 @@ pub fn Writer.open(path: Path, capacity: Size, reserve_size: Size) -> Writer {
     retry_at: Clock.monotonic(),
   }
 
+  if output.log.is_standard_input() { fail InputIsLog {} }
   output.take_folder() catch io.Error { reason: :full, .. } {}
   output
 }
