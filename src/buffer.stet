@@ -39,6 +39,9 @@ pub fn Buffer.add(edit self, take message: Message) -> List<Message> {
   claim result.is_empty() == (old self).has_room_for(old message)
   claim @used() <= (old self).used() + (old message).cost()
 
+  // Shedding stops as soon as the rest fit.
+  claim if result.last() is some(last) { @used() + last.cost() > @capacity }
+
   // No message leaves without being returned.
   claim result.has(old message) or @waiting.messages.get((old message).key()) == old message
   claim every entry in (old self).waiting.messages.entries() {
@@ -67,6 +70,7 @@ pub fn Buffer.add(edit self, take message: Message) -> List<Message> {
   var shed = List<Message>()
   while @waiting.used > @capacity {
     // The prover finds these by itself, but only after a long search.
+    invariant if shed.last() is some(last) { @waiting.used + last.cost() > @capacity }
     invariant shed.has(old message) or @waiting.messages.get((old message).key()) == old message
     invariant every entry in (old self).waiting.messages.entries() {
       shed.has(entry.value) or @waiting.messages.get(entry.key) == entry.value
