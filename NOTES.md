@@ -1,6 +1,19 @@
 # Notes
 
 ## Open questions about the spec
+- **How many services can there be?** Here there's no limit, and each has an exact loss count that's
+  kept outside the buffer. But lines such as `09:00:01.120 INFO hello` each name a new service. An
+  outage with 3 million of those took 380 MB of memory, and its summaries were four times the size
+  of the input. A limit would have to count the services beyond it together.
+- **Should a short reserve be spent sooner?** Here the shares are of `--reserve`, however much is
+  held. So a first start with 900K free takes it all for the reserve, and then drops errors, since
+  the last 1M is for records. Shares of what's held would save them, but leave less for summaries.
+- **May a message pass one that's too large for the space?** Here it may not. So an error of 3.5M
+  has the errors' share of the default reserve given up in vain, and holds back the errors after
+  it. At the end of a run, all that comes after it in the order of saving is dropped with it.
+- **Should senders be slowed before anything is shed?** Here they aren't. So a single failed sync
+  cost a flood 430,000 messages, in the 250 ms before the next try. The alternative is to stop
+  reading until a second try has failed.
 - **Does severity or noise decide first?** "The noisiest services' least important messages" can be
   read either way. Here severity does: the least important severity in the buffer goes first, and
   among the services that have it, the noisiest pays. So a quiet service's debug message goes before
@@ -11,6 +24,11 @@
 - **Does fairness cover the disk too?** Here it covers the buffer, and the last writes of a run.
   Before those, space goes to the oldest message that may use it. So a flood of errors can spend the
   errors' share of the reserve before a quiet service's error arrives.
+- **Should a folder with no history begin with a gap?** Here it doesn't, so that a first run has
+  none. The price is that a kill goes unmarked if the folder is cleared before the restart.
+- **Should a writer give up a folder that another has taken?** That can happen if the folder is
+  replaced. Here it waits, and later carries on with no record of the change. So the two runs' lines
+  follow each other, and if the other was killed, no gap is marked.
 - **Where do messages come from?** Here they're lines on standard input.
 - **Does a power cut count as a kill?** Here a line counts as written only once it's synced, and the
   restart marks a gap. But a power cut can leave zeros inside the batch that was being synced, or in
@@ -49,15 +67,17 @@
   one service at a time, from the quietest. So there a service loses its newest messages.
 - While the reserve is short for lack of space, messages other than errors wait. So a reserve that's
   larger than the free space acts as a full disk. Any other trouble with it only gets a warning.
-- The log, the reserve or the whole folder may be moved, emptied or removed at any time. SIGHUP is
-  ignored. Lines whose write failed are taken back even from a log that has since been moved.
+- The log, the reserve or the whole folder may be moved, emptied or removed at any time. That only
+  begins an outage if it upsets one write four times. SIGHUP is ignored. Lines whose write failed
+  are taken back even from a log that has since been moved.
+- The folder may be a link. The log can't be one that leads out of the folder: writes to it fail.
 - A start leaves the empty file `used`, and a clean stop the empty file `stopped`. A start marks a
   gap if it finds `used`, a log or a reserve without `stopped`, or if the log ends in half a line,
   which is removed.
 - A run that lost input, or exited with 3, doesn't count as a clean stop.
 - It starts even on a full disk. A kill goes unmarked only if the run could change nothing at all in
-  the folder, not even remove `stopped` or create an empty file, or if someone has cleared the
-  folder.
+  the folder, not even remove `stopped` or create an empty file, or if someone has cleared or
+  replaced the folder.
 - After SIGTERM or SIGINT it reads on until the input pauses for 50 ms, and a second look of 10 ms
   finds nothing, for at most a second. If it then waits for space, it keeps reading, and afterward
   looks for a pause again. Either signal ends that wait.
