@@ -10,29 +10,10 @@
   the last 1M is for records. Shares of what's held would save them, but leave less for summaries.
 - **May a message pass one that's too large for the space?** Here it may not. So an error of 3.5M
   has the errors' share of the default reserve given up in vain, and holds back the errors after
-  it. At the end of a run, all that comes after it in the order of saving is dropped with it.
-- **Should senders be slowed before anything is shed?** Here they aren't. So a single failed sync
-  cost a flood 430,000 messages, in the 250 ms before the next try. The alternative is to stop
-  reading until a second try has failed.
-- **Does severity or noise decide first?** "The noisiest services' least important messages" can be
-  read either way. Here severity does: the least important severity in the buffer goes first, and
-  among the services that have it, the noisiest pays. So a quiet service's debug message goes before
-  a noisy one's info message.
-- **What is the reserve spent on?** Here it's given up a piece at a time, for errors and the
-  writer's own records. If it went all at once, the flood that filled the disk would take it. The
-  price is that during an outage an error is written ahead of older messages.
+  it.
 - **Does fairness cover the disk too?** Here it covers the buffer, and the last writes of a run.
   Before those, space goes to the oldest message that may use it. So a flood of errors can spend the
   errors' share of the reserve before a quiet service's error arrives.
-- **Should a folder with no history begin with a gap?** Here it doesn't, so that a first run has
-  none. The price is that a kill goes unmarked if the folder is cleared before the restart.
-- **Should a writer give up a folder that another has taken?** That can happen if the folder is
-  replaced. Here it waits, and later carries on with no record of the change. So the two runs' lines
-  follow each other, and if the other was killed, no gap is marked.
-- **Where do messages come from?** Here they're lines on standard input.
-- **Does a power cut count as a kill?** Here a line counts as written only once it's synced, and the
-  restart marks a gap. But a power cut can leave zeros inside the batch that was being synced, or in
-  one whose sync failed just before a kill, and those aren't repaired.
 
 ## Rules that must always hold
 1. Within a run, every message is written once, is waiting, or is counted as dropped, and the loss
@@ -45,6 +26,7 @@
 7. When space returns, the losses are reported and the reserve is rebuilt, with nobody's help.
 
 ## Other rules
+- Messages are lines on standard input. Senders are never slowed to avoid shedding.
 - A line without tags is kept whole, as an info message from the service `-`.
 - Severities ignore case. trace means debug, notice info, and warning warn. err, fatal, panic, crit,
   critical, alert and emerg mean error.
@@ -54,6 +36,8 @@
   Those after the first begin with `(continued)`.
 - A message takes up its line, its service's name and 128 bytes of the buffer, which is at least 1K.
   Loss counts are kept outside it, one for each service and severity, until they're reported.
+- Severity decides before noise. So a quiet service's debug message is shed before a noisy one's
+  info message.
 - Among a service's messages of one severity, the oldest is shed first. Between equally noisy
   services, the first by name pays.
 - A summary covers what was dropped since the last one with those tags. Its `bytes` is the size that
@@ -61,10 +45,13 @@
 - Messages are gathered for 10 ms before a write. In an outage it looks for space every 250 ms.
   Until it has looked, a full buffer still sheds.
 - Any failed write or sync begins an outage, but the reserve is given up only for lack of space.
+- The reserve is given up a piece at a time, so that the flood that filled the disk can't take it.
+  During an outage, an error is therefore written ahead of older messages.
 - Errors may use three quarters of the reserve, and the writer's records all of it. At the end of a
   run, other waiting messages may use it down to half.
 - What's still waiting at the end of a run is written most important first, and within a severity
   one service at a time, from the quietest. So there a service loses its newest messages.
+- In those last writes, nothing passes a message that doesn't fit.
 - While the reserve is short for lack of space, messages other than errors wait. So a reserve that's
   larger than the free space acts as a full disk. Any other trouble with it only gets a warning.
 - The log, the reserve or the whole folder may be moved, emptied or removed at any time. That only
@@ -74,6 +61,11 @@
 - A start leaves the empty file `used`, and a clean stop the empty file `stopped`. A start marks a
   gap if it finds `used`, a log or a reserve without `stopped`, or if the log ends in half a line,
   which is removed.
+- A folder with no history has no gap.
+- If its folder is replaced and another writer takes the new one, a writer waits, and later carries
+  on there with no record of the change.
+- A line counts as written only once it's synced, and a restart after a power cut marks a gap. Zeros
+  that the power cut left in the log aren't repaired.
 - A run that lost input, or exited with 3, doesn't count as a clean stop.
 - It starts even on a full disk. A kill goes unmarked only if the run could change nothing at all in
   the folder, not even remove `stopped` or create an empty file, or if someone has cleared or
