@@ -5,9 +5,6 @@
   kept outside the buffer. But lines such as `09:00:01.120 INFO hello` each name a new service. An
   outage with 3 million of those took 380 MB of memory, and its summaries were four times the size
   of the input. A limit would have to count the services beyond it together.
-- **Should a short reserve be spent sooner?** Here the shares are of `--reserve`, however much is
-  held. So a first start with 900K free takes it all for the reserve, and then drops errors, since
-  the last 1M is for records. Shares of what's held would save them, but leave less for summaries.
 - **May a message pass one that's too large for the space?** Here it may not. So an error of 3.5M
   has the errors' share of the default reserve given up in vain, and holds back the errors after
   it.
@@ -24,6 +21,7 @@
 5. New text is never joined to half a line, and trimming never takes a line that counts as written.
 6. A restart after a kill marks an unknown gap.
 7. When space returns, the losses are reported and the reserve is rebuilt, with nobody's help.
+8. Errors never use the last quarter of the most that the reserve has held in the run.
 
 ## Other rules
 - Messages are lines on standard input. Senders are never slowed to avoid shedding.
@@ -48,7 +46,8 @@
 - The reserve is given up a piece at a time, so that the flood that filled the disk can't take it.
   During an outage, an error is therefore written ahead of older messages.
 - Errors may use three quarters of the reserve, and the writer's records all of it. At the end of a
-  run, other waiting messages may use it down to half.
+  run, other waiting messages may use it down to half. Those are shares of the most that it has held
+  in this run, up to `--reserve`.
 - What's still waiting at the end of a run is written most important first, and within a severity
   one service at a time, from the quietest. So there a service loses its newest messages.
 - In those last writes, nothing passes a message that doesn't fit.

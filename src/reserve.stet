@@ -2,33 +2,28 @@
 import file_details
 import io
 import system
+import ./shares { Purpose, Shares, block_bytes }
 
-// The file's size on the disk is the only state, and no handle is kept. So if an operator removes
-// it, the space is really freed, and it's rebuilt like one that was given up.
-pub type Reserve { path: Path, full_size: Size }
-
-// What space is wanted for, and how many quarters of the reserve that has to leave.
-pub table Purpose | quarters_left: Int {
-  leftovers       | 2  // Other messages, at the end of a run. The next run's errors need the rest.
-  errors          | 1  // The last quarter is for saying what was lost.
-  records         | 0
-}
-
-// The usual size of a disk's block. Giving up less may free nothing.
-pub const block_bytes = 4096
+// The file's size is read afresh each time, and no handle is kept. So if an operator removes it,
+// the space is really freed, and it's rebuilt like one that was given up.
+pub type Reserve { path: Path, shares: Shares }
 
 const max_step_bytes = 1 << 20
 
-pub fn Reserve.new(path: Path, full_size: Size) -> Reserve { Reserve { path, full_size } }
+pub fn Reserve.new(path: Path, full_size: Size) -> Reserve {
+  Reserve { path, shares: Shares.new(full_size) }
+}
 
 // Takes back up to `at_most` bytes. If the disk has less than that, it keeps what it got and fails.
-pub fn Reserve.rebuild(self, at_most: Size = system.no_limit) {
-  if io.stat(@path)?.size == @full_size { return }
+pub fn Reserve.rebuild(edit self, at_most: Size = system.no_limit) {
+  full_size = @shares.full_size
+  if io.stat(@path)?.size == full_size { return @shares.note_size(full_size) }
 
   file = io.open_to_write(@path, durable: false)
   var held = file.size(), step = block_bytes
-  if held > @full_size { file.resize(@full_size) }
-  goal = min(held + at_most, @full_size)
+  @shares.note_size(held)
+  if held > full_size { file.resize(full_size) }
+  goal = min(held + at_most, full_size)
   while held < goal {
     count = min(step, goal - held)
     allocate(file, held, count) catch e {
@@ -38,6 +33,7 @@ pub fn Reserve.rebuild(self, at_most: Size = system.no_limit) {
     }
 
     held += count
+    @shares.note_size(held)
     step = min(step * 2, max_step_bytes)
   }
 }
@@ -59,22 +55,15 @@ pub fn Reserve.discard_if_hollow(self) {
 
 // Frees space for `wanted` bytes, or as much as this purpose may have. Returns false if that's
 // none.
-pub fn Reserve.give_up(self, wanted: Size, purpose: Purpose) -> Bool {
+pub fn Reserve.give_up(edit self, wanted: Size, purpose: Purpose) -> Bool {
   file = io.open_to_write(@path, create: false)
   held = file.size()
-  kept = size_after_giving(held, wanted, @full_size / 4 * purpose.quarters_left)
-  if kept == held { return false }
-  file.resize(kept)
+  @shares.note_size(held)
+  @shares.give(wanted, purpose)
+  if @shares.held == held { return false }
+  file.resize(@shares.held)
 
   // A journaling file system may not reuse the blocks until the change is committed.
   file.sync()
   true
-}
-
-fn size_after_giving(held: Size, wanted: Size, floor: Int) -> Int {
-  claim min(held, floor) <= result <= held
-  claim held - result >= wanted or result <= floor
-  claim held - result < wanted + block_bytes
-
-  max(held - wanted.round_up(block_bytes), min(held, floor))
 }

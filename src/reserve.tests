@@ -12,7 +12,7 @@ test "the reserve takes real space, with or without fallocate" {
 }
 
 test "it's rebuilt as far as there's space" {
-  reserve = Reserve.new("reserve", 50_000)
+  var reserve = Reserve.new("reserve", 50_000)
   Fs.free_bytes = 5000
   expect reserve.rebuild() fails io.Error { reason: :full, .. }
   expect held() == 4096
@@ -25,7 +25,7 @@ test "it's rebuilt as far as there's space" {
 }
 
 test "each purpose leaves its share for the more important ones" {
-  reserve = Reserve.new("reserve", 65_536)
+  var reserve = Reserve.new("reserve", 65_536)
   reserve.rebuild()
   expect reserve.give_up(1, :errors) and held() == 61_440
   expect reserve.give_up(1 << 20, :leftovers) and held() == 32_768
@@ -42,7 +42,7 @@ test "a reserve from a run with a larger one is cut down" {
 
 // The fake disk counts a hole's blocks as used, so test/run.sh tries one that's hollow.
 test "a reserve that holds its space isn't discarded" {
-  reserve = Reserve.new("reserve", 8192)
+  var reserve = Reserve.new("reserve", 8192)
   reserve.rebuild()
   reserve.discard_if_hollow()
   expect held() == 8192

@@ -8,7 +8,8 @@ import ./log_folder { LogFolder }
 import ./messages { Key, Message, Severity, Tags }
 import ./notices { Notices }
 import ./records
-import ./reserve { Purpose, Reserve, block_bytes }
+import ./reserve { Reserve }
+import ./shares { Purpose, block_bytes }
 
 // Messages are gathered for this long, or up to this size, so that they share one sync.
 const gather_time = 10ms
