@@ -2,7 +2,9 @@
 import server/scenarios { wait, write_file }
 import ./auditor { Level }
 import ./main
-import ./scene { finish, log_text, reserve_size, set_free_bytes, start_writer }
+import ./scene {
+  end_outage, finish, log_lines, log_text, reserve_size, set_free_bytes, start_writer,
+}
 
 with scenarios
 
@@ -11,12 +13,27 @@ fn with_tool(steps: fn()) { scenarios.run(main.main, autostart: false, steps) }
 const default_reserve = 4 << 20
 const block = 4096
 
+const storm_text = "upstream timed out while reading the response header"
+const root_cause = "db error checkpoint failed\n"
+
+fn storm(service: Str) -> Text { "{service} error {storm_text}\n".repeat(60_000) }
+
+// The size of this service's errors in the log.
+fn logged_bytes(service: Str) -> Int {
+  tags = " {service} error "
+  log_text().lines().filter(line => line.contains(tags)).sum(line => line.size + 1)
+}
+
+fn logged_numbers() -> List<Int> { log_lines().filter_map(line => line.cut(' ').0.to_int()) }
+fn numbers_up_to(last: Size) -> List<Int> { List.filled_by(last, i => i + 1) }
+fn is_about(bytes: Int, kilobytes: Int) -> Bool { (bytes - kilobytes * 1024).abs() <= block }
+
 test "errors get through on a reserve that was never whole" {
   with_tool(() => {
     set_free_bytes(900 << 10)
     process = start_writer("--linger 0s", default_reserve)
     wait(3s)
-    process.type_text("db error checkpoint failed\n".repeat(1000))
+    process.type_text(root_cause.repeat(1000))
     wait(1s)
     expect log_text().count(" db error ") == 1000
     expect finish(process) == 0
@@ -51,5 +68,80 @@ test "however much the reserve came to hold, a flood gets its share of that and 
     expect floor - block <= (reserve_size() else 0) <= floor
     saved = log_text().lines().filter(line => line.ends_with("x")).sum(line => line.size + 1)
     expect most - floor - 1000 < saved <= most - floor
+  })
+}
+
+test "a storm of errors leaves room for another service's" {
+  with_tool(() => {
+    process = start_writer("", default_reserve)
+    set_free_bytes(0)
+    process.type_text(storm("web") + root_cause)
+    wait(1s)
+    process.signal(:kill)
+    expect log_lines().last() == "60001 db error checkpoint failed"
+    expect is_about(logged_bytes("web"), 1536)
+    numbers = logged_numbers()
+    expect numbers == numbers_up_to(numbers.size - 1) + [60_001]
+  })
+}
+
+test "each storm gets half of what's left, and the rest is written when space returns" {
+  with_tool(() => {
+    process = start_writer("--buffer 64M", default_reserve)
+    set_free_bytes(0)
+    for input in [storm("web"), storm("api"), storm("job"), root_cause] {
+      process.type_text(input)
+      wait(1s)
+    }
+
+    expect is_about(logged_bytes("web"), 1536)
+    expect is_about(logged_bytes("api"), 768)
+    expect is_about(logged_bytes("job"), 384)
+    expect log_lines().last() == "180001 db error checkpoint failed"
+
+    end_outage()
+    expect finish(process) == 0 and reserve_size() == default_reserve
+    expect logged_numbers().sorted() == numbers_up_to(180_001)
+  })
+}
+
+test "an error that's too large for its share spends nothing, and holds up no other service" {
+  with_tool(() => {
+    process = start_writer("", default_reserve)
+    set_free_bytes(0)
+    process.type_text("web error {"x".repeat(3584 << 10)}\n" + root_cause.repeat(20))
+    wait(1s)
+    expect logged_numbers() == numbers_up_to(21)[1..]
+    expect (reserve_size() else 0) >= default_reserve - 2 * block
+
+    end_outage()
+    expect finish(process) == 0 and logged_numbers().last() == 1
+  })
+}
+
+test "a service's share is new once the reserve has been rebuilt" {
+  with_tool(() => {
+    process = start_writer("", default_reserve)
+    for _ in 0..2 {
+      before = logged_bytes("web")
+      set_free_bytes(0)
+      process.type_text(storm("web"))
+      wait(1s)
+      expect is_about(logged_bytes("web") - before, 1536)
+      end_outage()
+      wait(1s)
+    }
+  })
+}
+
+test "in a run's last writes, one service may have all that's for errors" {
+  with_tool(() => {
+    process = start_writer("--linger 0s", default_reserve)
+    set_free_bytes(0)
+    process.type_text(storm("web"))
+    expect finish(process) == 1 and is_about(logged_bytes("web"), 3072)
+    numbers = logged_numbers()
+    expect numbers == numbers_up_to(numbers.size)
+    expect log_text().contains(" lost service=web severity=error messages={60_000 - numbers.size} ")
   })
 }
