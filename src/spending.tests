@@ -1,6 +1,6 @@
 // Checks who gets how much of the reserve, in whole runs on a full disk.
 import server/scenarios { wait, write_file }
-import ./auditor { Level }
+import ./auditor { Level, Name, Sent, add_burst, audit, input_of, whole_lines, written_in }
 import ./main
 import ./scene {
   end_outage, finish, log_lines, log_text, reserve_size, set_free_bytes, start_writer,
@@ -143,5 +143,93 @@ test "in a run's last writes, one service may have all that's for errors" {
     numbers = logged_numbers()
     expect numbers == numbers_up_to(numbers.size)
     expect log_text().contains(" lost service=web severity=error messages={60_000 - numbers.size} ")
+  })
+}
+
+// What the log shows of the errors that were sent since the disk filled, with the reserve whole.
+type Spending { left: Int, waiting: List<Sent>, had: [Int; 3] = [0; 3] }
+
+fn Spending.next_from(self, name: Name) -> Sent? { @waiting.first_where(one => one.name == name) }
+
+// How much more its service would have had than is left, if this error were written.
+fn Spending.excess(self, error: Sent) -> Int {
+  (@had[Int(error.name)] + error.logged_size()) - (@left - error.logged_size())
+}
+
+fn Spending.check_all_refused(self, before_number: Int) {
+  for name in Name.all {
+    if @next_from(name) is some(error) and error.number < before_number {
+      expect @excess(error) > -block
+    }
+  }
+}
+
+fn Spending.follow(edit self, error: Sent) {
+  expect @next_from(error.name) == error and @excess(error) <= block
+  @check_all_refused(before_number: error.number)
+  @waiting.retain(other => other.number != error.number)
+  @had[Int(error.name)] += error.logged_size()
+  @left -= error.logged_size()
+}
+
+const small_reserve = 32 * block
+
+fn check_spending(sent: [Sent], sent_before_outage: Size) {
+  var spending = Spending { left: small_reserve / 4 * 3, waiting: sent[sent_before_outage..] }
+  for error in written_in(whole_lines(log_text()), sent)[sent_before_outage..] {
+    spending.follow(error)
+  }
+
+  spending.check_all_refused(before_number: sent.size + 1)
+
+  // Nothing was given up in vain.
+  left_in_file = (reserve_size() else 0) - small_reserve / 4
+  expect max(spending.left - block, 0) <= left_in_file <= spending.left
+}
+
+table Length | bytes: Int {
+  short      | 40
+  medium     | 1000
+  long       | 4200
+  huge       | 30_000
+}
+
+type Rounds = Int where 1 <= it <= 40
+type Turns = List<(Name, Length)> where 1 <= it.size <= 3
+type Pace = at_once | each_flush | each_retry
+type Step = errors(Turns, Rounds, Pace) | recover_and_fill
+type Steps = List<Step> where it.size <= 5
+
+test "an error gets the reserve just if its service then has had no more than is left" (
+  steps: Steps,
+) {
+  with_tool(() => {
+    process = start_writer("--buffer 64M", small_reserve)
+    var sent = List<Sent>(), sent_before_outage = 0
+    set_free_bytes(0)
+    for step in steps {
+      match step {
+        :errors(turns, rounds, pace) => for _ in 0..rounds {
+          for (name, length) in turns {
+            add_burst(edit sent, name, :error, 1, "x".repeat(length.bytes))
+            process.type_text(input_of(sent.last_items(1)))
+            if pace is :each_flush { wait(30ms) } else if pace is :each_retry { wait(300ms) }
+          }
+        }
+        :recover_and_fill => {
+          end_outage()
+          wait(1s)
+          set_free_bytes(0)
+          sent_before_outage = sent.size
+        }
+      }
+
+      wait(1s)
+      check_spending(sent, sent_before_outage)
+    }
+
+    end_outage()
+    expect finish(process) == 0
+    audit(whole_lines(log_text()), sent)
   })
 }
