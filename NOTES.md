@@ -5,12 +5,6 @@
   kept outside the buffer. But lines such as `09:00:01.120 INFO hello` each name a new service. An
   outage with 3 million of those took 380 MB of memory, and its summaries were four times the size
   of the input. A limit would have to count the services beyond it together.
-- **May a message pass one that's too large for the space?** Here it may not. So an error of 3.5M
-  has the errors' share of the default reserve given up in vain, and holds back the errors after
-  it.
-- **Does fairness cover the disk too?** Here it covers the buffer, and the last writes of a run.
-  Before those, space goes to the oldest message that may use it. So a flood of errors can spend the
-  errors' share of the reserve before a quiet service's error arrives.
 
 ## Rules that must always hold
 1. Within a run, every message is written once, is waiting, or is counted as dropped, and the loss
@@ -22,6 +16,8 @@
 6. A restart after a kill marks an unknown gap.
 7. When space returns, the losses are reported and the reserve is rebuilt, with nobody's help.
 8. Errors never use the last quarter of the most that the reserve has held in the run.
+9. Until a run's last writes, space is never given up for a service's error if that service would
+   then have had more of the reserve than is left for errors, to within a block.
 
 ## Other rules
 - Messages are lines on standard input. Senders are never slowed to avoid shedding.
@@ -48,6 +44,12 @@
 - Errors may use three quarters of the reserve, and the writer's records all of it. At the end of a
   run, other waiting messages may use it down to half. Those are shares of the most that it has held
   in this run, up to `--reserve`.
+- What a service has had is counted from when the reserve was last at its fullest in this run. Space
+  counts once it's granted, even if another program takes it or the disk then fails.
+- An error that's refused waits in the buffer, with its service's later errors, and other services'
+  errors pass them. It's considered again every 250 ms. It can't use what's left of a block that was
+  given up for another, but it has the first use of space that returns, after one block for the
+  reserve. A run's last writes have no limit for each service.
 - What's still waiting at the end of a run is written most important first, and within a severity
   one service at a time, from the quietest. So there a service loses its newest messages.
 - In those last writes, nothing passes a message that doesn't fit.

@@ -81,11 +81,13 @@ pub fn written_in(lines: [Line], sent: [Sent]) -> List<Sent> {
   written
 }
 
-// While a run goes on, only an error gets ahead of an older message, and not of an older error.
+// While a run goes on, only an error gets ahead of an older message, and not of an older error from
+// its own service. When it may pass another's is checked in spending.tests.
 pub fn check_order(written: [Sent]) {
-  var newest = 0, newest_error = 0
+  var newest = 0, newest_errors = [0; 3]
   for message in written {
     if message.level is :error {
+      edit newest_error = newest_errors[Int(message.name)]
       expect message.number > max(newest, newest_error)
       newest_error = message.number
     } else {

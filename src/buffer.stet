@@ -127,6 +127,43 @@ pub fn Buffer.oldest(self, severities: [Severity], enough_bytes: Size) -> List<r
   candidates
 }
 
+// Whether some service's oldest error has a number above `seen`.
+pub fn Buffer.has_errors_to_pick(self, seen: Int) -> Bool {
+  @waiting.noise.first_errors.last() is some(number) and number > seen
+}
+
+// Goes through the errors after the number `seen`, which it moves along, and returns those that
+// `accepts` takes. None passes an older error of its own service. It stops at the one that brings
+// their lines to `enough_bytes`.
+pub fn Buffer.pick_errors(
+  self,
+  edit seen: Int,
+  enough_bytes: Size,
+  accepts: fn(Message) -> Bool,
+) -> List<Key> {
+  // This merges the services' queues, so a storm that waits behind a refused error costs nothing.
+  // `next` has each candidate's number, and its position in its queue.
+  var firsts = @waiting.noise.first_errors.iter().greater_than(seen), next = Heap<(Int, Int)>()
+  if firsts.next() is some(first) { next.push((first, 0), sorted.lt) }
+
+  var picked = List<Key>(), bytes = 0
+  while bytes < enough_bytes {
+    (number, position) = next.pop(sorted.lt) else break
+    if position == 0 and firsts.next() is some(first) { next.push((first, 0), sorted.lt) }
+
+    seen = number
+    error = @get((Int(Severity.error), number))
+    if not accepts(error) { continue }
+    picked.push(error.key())
+    bytes += error.line.size
+    if @waiting.noise.number_at(error.tags, position + 1) is some(later) {
+      next.push((later, position + 1), sorted.lt)
+    }
+  }
+
+  picked
+}
+
 type Turn { key: Key, noise: Int, service: Str }
 
 spec fn Turn.is_true_of(self, held: Messages) -> Bool {
@@ -175,7 +212,9 @@ pub fn Buffer.saving_order(self) -> List<Key> {
   turns.map(turn => turn.key)
 }
 
-pub fn Buffer.get(self, key: Key) -> read Message? { @waiting.messages.get(key) }
+pub fn Buffer.get(self, key: Key) -> read Message {
+  @waiting.messages.get(key) else panic("it's still waiting")
+}
 
 // The message has to be the oldest of those with its tags.
 pub fn Buffer.remove(edit self, key: Key) -> Message {

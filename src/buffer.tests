@@ -73,6 +73,19 @@ fn model_victim(waiting: [Message]) -> Int {
   position else panic("the model is empty")
 }
 
+fn is_small(message: Message) -> Bool { message.cost() < 400 }
+
+// An error is picked if it and all the older ones of its service are new and are accepted.
+fn model_picks(waiting: [Message], seen: Int) -> List<Key> {
+  errors = waiting.filter(message => message.tags.severity == :error)
+  picked = errors.filter(error => {
+    queue = errors.filter(other => other.tags == error.tags and other.number <= error.number)
+    queue.all(other => other.number > seen and is_small(other))
+  })
+
+  picked.map(error => error.key())
+}
+
 test "the buffer agrees with a plain list" (rounds: [List<Step>; 4], enough_bytes: u8) {
   var buffer = Buffer.new(1400), model = List<Message>()
   for number, step in rounds.flat_map(round => round) {
@@ -103,6 +116,10 @@ test "the buffer agrees with a plain list" (rounds: [List<Step>; 4], enough_byte
 
     expect buffer.numbers() == numbers(model)
     expect buffer.numbers([:error]) == numbers(model.filter(kept => kept.tags.severity == :error))
+    for start in [-1, number / 2] {
+      var seen = start
+      expect buffer.pick_errors(edit seen, 1 << 30, is_small) == model_picks(model, start)
+    }
 
     var batch = 0
     while batch < model.size and model[..batch].sum(kept => kept.line.size) < enough_bytes {

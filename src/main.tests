@@ -144,12 +144,13 @@ test "when a little space returns, the summaries come first, and then the reserv
 
 test "errors leave enough of the reserve to say what was lost" {
   with_tool(() => {
-    process = start_writer("--buffer 4K")
+    process = start_writer()
     set_free_bytes(0)
     send(process, "a error {"x".repeat(900)}\n".repeat(40))
-    wait(1s)  // That takes many syncs.
-    expect reserve_size() == reserve_bytes / 4 and message_lines().size == 26
+    wait(1s)
+    expect reserve_size() == reserve_bytes / 8 * 5 and message_lines().size == 13
     expect finish(process) == 1
+    expect reserve_size() == reserve_bytes / 4 and message_lines().size == 26
     expect loss_lines() == ["! lost service=a severity=error messages=14 bytes=13118"]
   })
 }

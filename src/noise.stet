@@ -1,8 +1,8 @@
 // Ranks the services in the buffer, to say who loses the next message. A service's noise is how
 // much of the buffer it takes up, at all severities together.
-import sorted { SortedMap }
+import sorted { SortedMap, SortedSet }
 import ./fairness { cost_to }
-import ./messages { Key, Message }
+import ./messages { Key, Message, Severity, Tags }
 
 // `numbers` has a queue for each severity, with the oldest message first.
 type Service { noise: Int = 0, numbers: [Deque<Int>; 4] = [Deque(), Deque(), Deque(), Deque()] }
@@ -13,7 +13,11 @@ data Rank { least_severity: Int, minus_noise: Int, name: Text }
 
 Rank is Ordered
 
-pub type Noise { services: Map<Text, Service> = Map(), ranking: SortedMap<Rank, ()> }
+pub type Noise {
+  services: Map<Text, Service> = Map(),
+  ranking: SortedMap<Rank, ()>,
+  pub readonly first_errors: SortedSet<Int>,  // the number of each service's oldest error
+}
   claim @ranking.is_valid()
   // Every service is ranked as it stands now, and no rank is out of date.
   claim every name, service in @services { service.rank(name) is some(rank) and @ranking.has(rank) }
@@ -21,9 +25,16 @@ pub type Noise { services: Map<Text, Service> = Map(), ranking: SortedMap<Rank, 
     @services.get(entry.key.name) is some(service) and service.rank(entry.key.name) == entry.key
   }
 
-pub fn Noise.new() -> Noise { Noise { ranking: SortedMap.new() } }
+pub fn Noise.new() -> Noise {
+  Noise { ranking: SortedMap.new(), first_errors: SortedSet.new() }
+}
 
 pub fn Noise.of(self, name: Str) -> Int { @services.get(name)?.noise else 0 }
+
+// The number of the message that has `position` older ones with these tags.
+pub fn Noise.number_at(self, tags: Tags, position: Int) -> Int? {
+  (try @services.get(tags.service)).numbers[Int(tags.severity)].get(position)
+}
 
 // How many times a message is listed as this service's.
 pub spec fn Noise.listings(self, name: Str, key: Key) -> Int {
@@ -55,6 +66,8 @@ fn Service.rank(self, name: Str) -> Rank? {
   least_severity = try @numbers.find_where(queue => not queue.is_empty())
   Rank { least_severity, minus_noise: -@noise, name }
 }
+
+fn Service.first_error(self) -> Int? { @numbers[Int(Severity.error)].first() }
 
 pub fn Noise.add(edit self, message: Message) {
   claim every name: Text { @of(name) == (old self).of(name) + cost_to(name, message) }
@@ -95,7 +108,13 @@ fn Noise.change(edit self, name: Str, apply: fn(edit Service)) {
       and other.rank(entry.key.name) == entry.key
   }
 
+  old_first = service.first_error()
   apply(edit service)
+  if service.first_error() != old_first {
+    if old_first is some(number) { _ = @first_errors.remove(number) }
+    if service.first_error() is some(number) { _ = @first_errors.add(number) }
+  }
+
   if service.rank(name) is some(new_rank) {
     _ = @ranking.put(new_rank, ())
   } else {

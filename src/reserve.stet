@@ -6,7 +6,7 @@ import ./shares { Purpose, Shares, block_bytes }
 
 // The file's size is read afresh each time, and no handle is kept. So if an operator removes it,
 // the space is really freed, and it's rebuilt like one that was given up.
-pub type Reserve { path: Path, shares: Shares }
+pub type Reserve { path: Path, pub readonly shares: Shares }
 
 const max_step_bytes = 1 << 20
 
@@ -56,14 +56,23 @@ pub fn Reserve.discard_if_hollow(self) {
 // Frees space for `wanted` bytes, or as much as this purpose may have. Returns false if that's
 // none.
 pub fn Reserve.give_up(edit self, wanted: Size, purpose: Purpose) -> Bool {
-  file = io.open_to_write(@path, create: false)
-  held = file.size()
+  @give_up_by((edit books) => books.give(wanted, purpose))
+}
+
+// Frees the space that `decide` gives up. Returns false if that's none.
+pub fn Reserve.give_up_by(edit self, decide: fn(edit Shares)) -> Bool {
+  // A reserve that can't be looked at has nothing to give.
+  held = (io.stat(@path) catch _ { none })?.size else 0
   @shares.note_size(held)
-  @shares.give(wanted, purpose)
+  decide(edit @shares)
   if @shares.held == held { return false }
-  file.resize(@shares.held)
+
+  file = io.open_to_write(@path, create: false)
+  if file.size() > @shares.held { file.resize(@shares.held) }
 
   // A journaling file system may not reuse the blocks until the change is committed.
   file.sync()
   true
 }
+
+pub fn Reserve.forfeit_spare(edit self, service: Str) { @shares.forfeit_spare(service) }

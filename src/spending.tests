@@ -1,9 +1,9 @@
 // Checks who gets how much of the reserve, in whole runs on a full disk.
-import server/scenarios { wait, write_file }
+import server/scenarios { main_host, remove_file, wait, write_file }
 import ./auditor { Level, Name, Sent, add_burst, audit, input_of, whole_lines, written_in }
 import ./main
 import ./scene {
-  end_outage, finish, log_lines, log_text, reserve_size, set_free_bytes, start_writer,
+  end_outage, finish, log_lines, log_text, reserve_size, send, set_free_bytes, start_writer,
 }
 
 with scenarios
@@ -12,6 +12,7 @@ fn with_tool(steps: fn()) { scenarios.run(main.main, autostart: false, steps) }
 
 const default_reserve = 4 << 20
 const block = 4096
+const small_reserve = 32 * block
 
 const storm_text = "upstream timed out while reading the response header"
 const root_cause = "db error checkpoint failed\n"
@@ -146,6 +147,76 @@ test "in a run's last writes, one service may have all that's for errors" {
   })
 }
 
+test "a crowd of services gets all that's for errors, promptly, and no more" {
+  with_tool(() => {
+    process = start_writer("", default_reserve)
+    set_free_bytes(0)
+    process.type_text(numbers_up_to(80_000).map(number => "s{number} error x\n").join(""))
+    wait(1s)
+    expect 0 <= (reserve_size() else 0) - default_reserve / 4 <= block
+    expect log_text().size > default_reserve / 4 * 3 - 2 * block
+  })
+}
+
+test "space that another program takes counts against the service that it was given up for" {
+  with_tool(() => {
+    process = start_writer("", small_reserve)
+    main_host().edit_disk(disk => { disk.fullness = :full })
+    process.type_text("web error x\n")
+    wait(5s)
+    expect logged_numbers().is_empty() and reserve_size() == small_reserve / 8 * 5
+  })
+}
+
+test "a refused error still has the first use of space that returns" {
+  with_tool(() => {
+    process = start_writer("", small_reserve)
+    set_free_bytes(0)
+    send(process, "api info x\n" + "web error x\n".repeat(5000))
+    expect is_about(logged_bytes("web"), 48)
+
+    // The reserve takes back a block, which is how the writer learns that there's space.
+    set_free_bytes((40 << 10) + block)
+    wait(1s)
+    expect is_about(logged_bytes("web"), 48 + 40) and not logged_numbers().has(1)
+  })
+}
+
+test "an error that fits in the free space passes one that doesn't, whatever its share" {
+  with_tool(() => {
+    reserve = each(0, small_reserve)
+    process = start_writer("", reserve)
+    set_free_bytes(70_000)
+    send(process, "web error {"x".repeat(80_000)}\nweb error x\ndb error {"x".repeat(60_000)}\n")
+    expect logged_numbers() == [3] and reserve_size() == reserve
+  })
+}
+
+test "once a refused error is shed, its service's later ones go ahead" {
+  with_tool(() => {
+    process = start_writer("--buffer 256K", small_reserve)
+    set_free_bytes(0)
+    send(process, "web error {"x".repeat(60_000)}\nweb error x\n" + root_cause)
+    wait(1s)
+    expect logged_numbers() == [3]
+
+    send(process, "web error x\n".repeat(1200))
+    wait(1s)
+    expect logged_numbers().first_items(3) == [3, 2, 4]
+  })
+}
+
+test "the last quarter is of the most that was held, even after an operator removes the reserve" {
+  with_tool(() => {
+    process = start_writer("", small_reserve)
+    remove_file("logs/reserve")
+    set_free_bytes(small_reserve / 4)
+    wait(3s)
+    send(process, root_cause)
+    expect logged_numbers().is_empty() and reserve_size() == small_reserve / 4
+  })
+}
+
 // What the log shows of the errors that were sent since the disk filled, with the reserve whole.
 type Spending { left: Int, waiting: List<Sent>, had: [Int; 3] = [0; 3] }
 
@@ -171,8 +242,6 @@ fn Spending.follow(edit self, error: Sent) {
   @had[Int(error.name)] += error.logged_size()
   @left -= error.logged_size()
 }
-
-const small_reserve = 32 * block
 
 fn check_spending(sent: [Sent], sent_before_outage: Size) {
   var spending = Spending { left: small_reserve / 4 * 3, waiting: sent[sent_before_outage..] }

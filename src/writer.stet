@@ -25,7 +25,15 @@ const max_fresh_starts = 3
 type State =
   | flowing      // Everything is written, in order.
   | errors_only  // Writes have failed. Errors go ahead, and the rest wait for the next retry.
-  | stuck        // Errors can't be written either, so they wait too.
+  | stuck        // Giving up space wouldn't help, or can't be done, so errors wait too.
+
+// What has been learned from writing errors, since the outage began or the last retry.
+type Round {
+  seen: Int = 0,                    // the errors up to this number are written or refused
+  max_free: Int = system.no_limit,  // the most free space that there may be, going by failed writes
+}
+
+type Source = free_space | reserve
 
 pub table Outcome | exit_code: u8 {
   complete        | 0
@@ -42,6 +50,7 @@ pub type Writer {
   opening: List<Text>? = none,  // the first records, until they're written. None if not yet known
   state: State = :flowing,
   gathered: Int = 0,  // the cost of the messages that have come since the last flush
+  round: Round = Round {},
   flush_at: MonotonicTime? = none,
   retry_at: MonotonicTime,
   has_warned_of_reserve: Bool = false,
@@ -124,7 +133,7 @@ fn Writer.flush(edit self) {
   if @state is :flowing {
     @catch_up() catch reason {
       @notices.post("holding messages back: {reason}")
-      @state = :errors_only
+      (@state, @round) = (:errors_only, Round {})
     }
   }
 
@@ -140,6 +149,7 @@ pub fn Writer.retry(edit self) {
   // An outage can go on for long without an append.
   @log.roll_back() catch _ {}
   if @state is :stuck { @state = :errors_only }
+  @round = Round {}
   was_in_outage = @state is :errors_only
   @flush()
   if was_in_outage and @state is :errors_only { @try_to_recover() }
@@ -170,7 +180,7 @@ fn Writer.catch_up(edit self) {
 
   // The reserve comes before the backlog, which could take all the space that has returned.
   @rebuild_reserve()
-  @write_messages(Severity.all)
+  @write_backlog()
 }
 
 // Fails only for lack of space. Any other trouble with the reserve mustn't hold up the log.
@@ -189,7 +199,60 @@ fn Writer.warn_of_reserve(edit self, e: io.Error) {
 
 fn Writer.write_urgent(edit self) {
   @write_opening(spending: :records)
-  @write_messages([:error], spending: :errors)
+  @write_errors()
+}
+
+// Writes each error that fits in the free space, or else in its service's share of the reserve.
+fn Writer.write_errors(edit self) {
+  claim @ledger.buffer.used() <= (old @ledger).buffer.used()
+
+  if not @ledger.buffer.has_errors_to_pick(@round.seen) { return }
+  if @round.max_free > 0 and not @may_have_free_space() { @round.max_free = 0 }
+  loop {
+    invariant @ledger.buffer.used() <= (old @ledger).buffer.used()
+
+    next = @make_room_for_errors() catch e { fail e.reason }
+    (batch, source) = next else return
+    if source is :reserve { @round.max_free = 0 }
+
+    var lines = List<u8>()
+    for key in batch { lines.extend(@ledger.buffer.get(key).line) }
+    (count, failure) = @write_batch(batch, lines, none)
+    reason = failure else continue
+    if reason is not :full { fail reason }
+
+    misfit = @ledger.buffer.get(batch.get(count) else continue)
+    @round.seen = misfit.number - 1
+    @round.max_free = min(@round.max_free, misfit.line.size - 1)
+    if source is :reserve { @reserve.forfeit_spare(misfit.tags.service) }
+  }
+}
+
+// Errors leave over less than a block of what they take from the reserve. That mustn't pass for
+// free space, or a service that has had its share would live on what's given up for others.
+fn Writer.may_have_free_space(edit self) -> Bool {
+  if @reserve.shares.is_drawn_on() {
+    @rebuild_reserve(at_most: block_bytes) catch _ { return false }
+  }
+
+  true
+}
+
+// Returns the next errors to write, and where their space comes from. The first decides that for
+// all of them, so that none takes what was given up for another.
+fn Writer.make_room_for_errors(edit self) -> (List<Key>, Source)? {
+  var batch = List<Key>(), chosen: Source? = none
+  _ = @reserve.give_up_by((edit books) => {
+    batch = @ledger.buffer.pick_errors(edit @round.seen, batch_bytes, error => {
+      size = error.line.size
+      source: Source = chosen else (if size <= @round.max_free { :free_space } else { :reserve })
+      if source is :reserve and not books.grant(error.tags.service, size) { return false }
+      chosen = source
+      true
+    })
+  })
+
+  (batch, try chosen)
 }
 
 // Ends the run. What can't be written now, most important first, is counted as dropped. If
@@ -240,8 +303,7 @@ fn Writer.write_leftovers(edit self) {
     severity = order[done].0
     var lines = List<u8>(), end = done
     while end < order.size and order[end].0 == severity and lines.size < batch_bytes {
-      message = @ledger.buffer.get(order[end]) else panic("it's still waiting")
-      lines.extend(message.line)
+      lines.extend(@ledger.buffer.get(order[end]).line)
       end += 1
     }
 
@@ -284,26 +346,21 @@ fn Writer.write_opening(edit self, spending: Purpose? = none) {
   if failure is some(reason) { fail reason }
 }
 
-fn Writer.write_messages(edit self, severities: [Severity], spending: Purpose? = none) {
-  claim if succeeds {
-    every entry in @ledger.buffer.messages().entries() {
-      not severities.has(entry.value.tags.severity)
-    }
-  }
-
+fn Writer.write_backlog(edit self) {
+  claim if succeeds { @ledger.buffer.size() == 0 }
   claim @ledger.buffer.used() <= (old @ledger).buffer.used()
 
   loop {
     invariant @ledger.buffer.used() <= (old @ledger).buffer.used()
 
     var lines = List<u8>(), batch = List<Key>()
-    for message in @ledger.buffer.oldest(severities, batch_bytes) {
+    for message in @ledger.buffer.oldest(Severity.all, batch_bytes) {
       lines.extend(message.line)
       batch.push(message.key())
     }
 
     if batch.is_empty() { return }
-    if @write_batch(batch, lines, spending).1 is some(reason) { fail reason }
+    if @write_batch(batch, lines, none).1 is some(reason) { fail reason }
   }
 }
 

@@ -108,6 +108,20 @@ def errors_leave_a_quarter_for_the_records():
     assert writer.lines()[-1] == "! stop received=100 written=51 dropped=49"
 
 
+def a_storm_leaves_room_for_a_quiet_service():
+    writer = Writer("storm")
+    writer.send("web error", 100)
+    for count in range(1, 11):
+        writer.send("db error")
+        wait_until(lambda: len(writer.numbers("db error")) == count)
+
+    # That's the rest of the log's first block, and half of the twelve blocks that are for errors.
+    assert writer.numbers("web error") == list(range(1, 27))
+    os.truncate("storm/hog", 0)
+    assert writer.finish() == 0
+    assert writer.numbers("web error") == list(range(1, 101)) and writer.reserve() == RESERVE
+
+
 probe = subprocess.run(on_small_disk(".", sys.executable, "-c", ""))
 if probe.returncode == small_disk.CANNOT_TRACE:
     with open(os.environ["SKIP_FILE"], "w") as reason:
@@ -117,3 +131,4 @@ if probe.returncode == small_disk.CANNOT_TRACE:
 errors_get_through_and_the_reserve_comes_back()
 the_last_writes_are_fair_and_take_half()
 errors_leave_a_quarter_for_the_records()
+a_storm_leaves_room_for_a_quiet_service()
