@@ -18,6 +18,9 @@ pub type Ledger {
   claim @received == @written + @buffer.size() + @dropped and @dropped >= 0
   // Every dropped message is in one summary, which is either in the log or still to be written.
   claim @dropped == @reported + @losses.values().sum(loss => loss.messages)
+  // Whatever the input, the counts are bounded in number and in size.
+  claim @losses.size <= 4 * 501
+  claim every tags, _ in @losses { tags.service.size <= 255 }
 
 pub fn Ledger.new(capacity: Size) -> Ledger { Ledger { buffer: Buffer.new(capacity) } }
 
