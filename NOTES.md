@@ -1,10 +1,7 @@
 # Notes
 
 ## Open questions about the spec
-- **How many services can there be?** Here there's no limit, and each has an exact loss count that's
-  kept outside the buffer. But lines such as `09:00:01.120 INFO hello` each name a new service. An
-  outage with 3 million of those took 380 MB of memory, and its summaries were four times the size
-  of the input. A limit would have to count the services beyond it together.
+None.
 
 ## Rules that must always hold
 1. Within a run, every message is written once, is waiting, or is counted as dropped, and the loss
@@ -18,6 +15,7 @@
 8. Errors never use the last quarter of the most that the reserve has held in the run.
 9. Until a run's last writes, space is never given up for a service's error if that service would
    then have had more of the reserve than is left for errors, to within a block.
+10. The loss counts are bounded in number and size, whatever the input.
 
 ## Other rules
 - Messages are lines on standard input. Senders are never slowed to avoid shedding.
@@ -29,13 +27,17 @@
 - A line that's longer than a quarter of the buffer becomes several messages with the same tags.
   Those after the first begin with `(continued)`.
 - A message takes up its line, its service's name and 128 bytes of the buffer, which is at least 1K.
-  Loss counts are kept outside it, one for each service and severity, until they're reported.
+  Loss counts are kept outside it until they're reported.
+- For each severity, the first 500 services to lose a message have counts of their own, and a place
+  is freed when its summary is written. Any further service, or one whose name is over 255 bytes, is
+  counted with the others of that severity. That has no effect on what's shed.
 - Severity decides before noise. So a quiet service's debug message is shed before a noisy one's
   info message.
 - Among a service's messages of one severity, the oldest is shed first. Between equally noisy
   services, the first by name pays.
 - A summary covers what was dropped since the last one with those tags. Its `bytes` is the size that
-  the lines would have had in the log, and `first` and `last` are when they arrived.
+  the lines would have had in the log, and `first` and `last` are when they arrived. For the
+  others, those are the earliest and the latest of their times.
 - Messages are gathered for 10 ms before a write. In an outage it looks for space every 250 ms.
   Until it has looked, a full buffer still sheds.
 - Any failed write or sync begins an outage, but the reserve is given up only for lack of space.

@@ -1,3 +1,6 @@
+import ./losses { Loss }
+import ./messages { Tags }
+
 // It arrives at second `number`. Its line has 36 bytes, and a buffer of 400 holds two.
 fn sample(number: Int, service: Str) -> Message {
   Message.new(number, Tags { service, severity: :info }, Moment.from_seconds(number), "x")
@@ -13,15 +16,15 @@ fn loss_of(count: Int, first: Int, last: Int) -> Loss {
 }
 
 test "a loss is counted under the dropped message's tags, and starts again after its summary" {
-  noisy = Tags { service: "a", severity: :info }
+  noisy = Account { service: "a", severity: :info }
   var books = Ledger.new(400)
   for number in 1..=4 { books.receive(sample(number, "a")) }
   books.receive(sample(5, "b"))
-  expect books.losses == Map.of_pairs([(noisy, loss_of(3, 1, 3))])
+  expect books.losses.counts == Map.of_pairs([(noisy, loss_of(3, 1, 3))])
 
   books.mark_reported(noisy)
   books.receive(sample(6, "a"))
-  expect books.losses == Map.of_pairs([(noisy, loss_of(1, 4, 4))])
+  expect books.losses.counts == Map.of_pairs([(noisy, loss_of(1, 4, 4))])
   expect (books.received, books.dropped, books.reported) == (6, 4, 3)
 }
 
@@ -32,5 +35,5 @@ test "what's waiting at the end is counted as dropped" {
   books.mark_written(sample(1, "a").key())
   books.drop_waiting()
   expect (books.written, books.buffer.size(), books.dropped) == (1, 0, 3)
-  expect books.losses.get(Tags { service: "a", severity: :info }) == loss_of(2, 2, 3)
+  expect books.losses.counts.get(Account { service: "a", severity: :info }) == loss_of(2, 2, 3)
 }

@@ -5,7 +5,7 @@ import ./fairness { have_left, saved_fairly }
 import ./ledger { Ledger }
 import ./log_file { Appended, LogFile }
 import ./log_folder { LogFolder }
-import ./messages { Key, Message, Severity, Tags }
+import ./messages { Key, Message, Severity }
 import ./notices { Notices }
 import ./records
 import ./reserve { Reserve }
@@ -171,7 +171,7 @@ fn Writer.catch_up(edit self) {
   claim @ledger.buffer.used() <= (old @ledger).buffer.used()
 
   @write_opening()
-  if not @ledger.losses.is_empty() {
+  if not @ledger.losses.counts.is_empty() {
     // An error leaves over less than a block of what it took from the reserve. So if a block can be
     // taken back, space has really returned, and the summaries aren't eating the reserve.
     @rebuild_reserve(at_most: block_bytes)
@@ -275,7 +275,7 @@ pub fn Writer.close(edit self, has_lost_input: Bool) -> Outcome {
   @write_closing() catch reason {
     io.print_error("logkeep: the log couldn't take these records: {reason}")
     now = Clock.now()
-    for tags, loss in @ledger.losses { io.print_error(records.lost(now, tags, loss).trim()) }
+    for line in records.summaries(now, @ledger.losses) { io.print_error(line.trim()) }
     io.print_error(records.stop(now, @ledger).trim())
     return :unrecorded
   }
@@ -380,17 +380,11 @@ fn Writer.write_batch(edit self, batch: [Key], lines: [u8], spending: Purpose?) 
   (count, failure)
 }
 
+// There are few enough for one batch.
 fn Writer.write_summaries(edit self, spending: Purpose? = none) {
-  while not @ledger.losses.is_empty() {
-    var lines = "", batch = List<Tags>()
-    for tags, loss in @ledger.losses {
-      if lines.size >= batch_bytes { break }
-      lines.add(records.lost(Clock.now(), tags, loss))
-      batch.push(tags)
-    }
-
-    (count, failure) = @append(lines, spending)
-    for tags in batch[..count] { @ledger.mark_reported(tags) }
+  while not @ledger.losses.counts.is_empty() {
+    (count, failure) = @append(records.summaries(Clock.now(), @ledger.losses).join(""), spending)
+    for account in @ledger.losses.accounts()[..count] { @ledger.mark_reported(account) }
     if failure is some(reason) { fail reason }
   }
 }

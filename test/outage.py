@@ -41,7 +41,7 @@ def read_log(folder):
 
 
 def flood_during_outage(folder, count, services):
-    """Returns how many messages were lost, for each service and severity."""
+    """Returns how many messages were lost, for each service and severity. None is the others."""
     process = start(folder, "--reserve", "64K", "--linger", "60s")
     limit_size(process, 100_003)
     sent = [message(number, services) for number in range(1, count + 1)]
@@ -54,15 +54,16 @@ def flood_during_outage(folder, count, services):
     lines = read_log(folder)
     written, reported = set(), collections.Counter()
     for line in lines:
-        if summary := re.match(r"! lost service=(\S+) severity=(\w+) messages=(\d+)", line):
+        if summary := re.match(r"! lost (?:service=(\S+)|others) severity=(\w+) messages=(\d+)", line):
             reported[summary[1], summary[2]] += int(summary[3])
         elif not line.startswith("!"):
             number, text = line.split(" ", 1)
             assert text == sent[int(number) - 1] and int(number) not in written, line
             written.add(int(number))
 
-    missing = (line for number, line in enumerate(sent, 1) if number not in written)
-    assert reported == collections.Counter(tuple(line.split()[:2]) for line in missing)
+    missing = (tuple(line.split()[:2]) for at, line in enumerate(sent, 1) if at not in written)
+    accounts = (tags if tags in reported else (None, tags[1]) for tags in missing)
+    assert reported == collections.Counter(accounts)
     dropped = count - len(written)
     assert lines[-1] == f"! stop received={count} written={len(written)} dropped={dropped}"
     return reported
@@ -103,7 +104,7 @@ def late_sender(folder):
     message was taken. The last records are too many for the pipe, which keeps the writer alive."""
     process = start(folder, "--linger", "0s", stderr=subprocess.PIPE, bufsize=0)
     limit_size(process, 0)
-    process.stdin.write("".join(f"s{number} info x\n" for number in range(20_000)).encode())
+    process.stdin.write("".join(f"s{number:0250} info x\n" for number in range(20_000)).encode())
     process.terminate()
     assert any(b"couldn't take these records" in line for line in process.stderr)
     try:
@@ -145,6 +146,7 @@ lost = flood_during_outage("few", 1_000_000, services=5)
 assert all(service.startswith("noisy") for service, _ in lost), lost
 lost = flood_during_outage("many", 300_000, services=300_000)
 assert all(severity == "debug" for _, severity in lost)
+assert len(lost) == 501 and list(lost)[-1] == (None, "debug")
 kills("killed", 15)
 rotations("rotated", 500_000)
 late_sender("late")
