@@ -14,7 +14,7 @@ pub type Ledger {
   // Every message is written, waiting or counted as dropped.
   claim @received == @written + @buffer.size() + @dropped and @dropped >= 0
   // Every dropped message is in one summary, which is either in the log or still to be written.
-  claim @dropped == @reported + @losses.counts.values().sum(loss => loss.messages)
+  claim @dropped == @reported + @losses.total()
 
 pub fn Ledger.new(capacity: Size) -> Ledger { Ledger { buffer: Buffer.new(capacity) } }
 
@@ -24,7 +24,12 @@ pub fn Ledger.receive(edit self, take message: Message) {
 
   @received += 1
   shed = @buffer.add(message)
-  for lost in shed { count_loss(edit @losses, lost, proof_only(@buffer)) }
+  for at, lost in shed {
+    invariant @losses.total() == (old @losses).total() + at
+
+    count_loss(edit @losses, lost, proof_only(@buffer))
+  }
+
   @dropped += shed.size
 }
 

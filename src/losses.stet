@@ -17,6 +17,7 @@ pub type Losses {
   named: [Int; 4] = [0; 4],  // how many services have a count, for each severity
 }
   claim every severity: Severity { @named[Int(severity)] == @places_taken(severity) }
+  claim @counts.size == @size_of(:debug) + @size_of(:info) + @size_of(:warn) + @size_of(:error)
   // Whatever the input, the counts are bounded in number and in size.
   claim every severity: Severity { @places_taken(severity) <= 500 }
   claim @counts.size <= 4 * 501
@@ -24,8 +25,14 @@ pub type Losses {
 
 pub fn Losses.new() -> Losses { Losses {} }
 
+pub spec fn Losses.total(self) -> Int { @counts.values().sum(loss => loss.messages) }
+
 spec fn Losses.places_taken(self, severity: Severity) -> Int {
   @counts.keys().count(account => account.service is not none and account.severity == severity)
+}
+
+spec fn Losses.size_of(self, severity: Severity) -> Int {
+  @named[Int(severity)] + if @counts.has(Account { service: none, severity }) { 1 } else { 0 }
 }
 
 // A service keeps its own count, and gets one if its name is short enough and there's a place.
@@ -59,6 +66,8 @@ pub fn Losses.add(edit self, lost: Message) {
   claim every other: Account {
     other == counted or @counts.get(other) == (old @counts).get(other)
   }
+
+  claim @total() == (old self).total() + 1
 
   var account = Account { service: none, severity: lost.tags.severity }
   if lost.tags.service.size <= max_name_bytes {

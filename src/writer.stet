@@ -129,6 +129,9 @@ pub fn Writer.is_caught_up(self) -> Bool { @state is :flowing and @gathered == 0
 
 // Writes what was gathered, as far as the state allows.
 fn Writer.flush(edit self) {
+  // While a run goes on, only the writer's records get the reserve without a grant.
+  claim before Reserve.give_up(_, _, purpose) { purpose is :records }
+
   (@gathered, @flush_at) = (0, none)
   if @state is :flowing {
     @catch_up() catch reason {
@@ -145,6 +148,7 @@ fn Writer.flush(edit self) {
 // Tries to write everything, whatever happened last time.
 pub fn Writer.retry(edit self) {
   claim @ledger.dropped == old @ledger.dropped
+  claim before Reserve.give_up(_, _, purpose) { purpose is :records }
 
   // An outage can go on for long without an append.
   @log.roll_back() catch _ {}
@@ -382,6 +386,8 @@ fn Writer.write_batch(edit self, batch: [Key], lines: [u8], spending: Purpose?) 
 
 // There are few enough for one batch.
 fn Writer.write_summaries(edit self, spending: Purpose? = none) {
+  claim if succeeds { @ledger.reported == @ledger.dropped }
+
   while not @ledger.losses.counts.is_empty() {
     (count, failure) = @append(records.summaries(Clock.now(), @ledger.losses).join(""), spending)
     for account in @ledger.losses.accounts()[..count] { @ledger.mark_reported(account) }
