@@ -168,6 +168,22 @@ test "space that another program takes counts against the service that it was gi
   })
 }
 
+test "a fault that space wouldn't cure doesn't wear a service's share away" {
+  with_tool(() => {
+    process = start_writer("", small_reserve)
+    set_free_bytes(0)
+    send(process, root_cause)
+    main_host().edit_disk(disk => { disk.denied = ["logs/messages.log"] })
+    send(process, root_cause.repeat(100))
+    wait(30s)
+    expect logged_numbers() == [1]
+
+    main_host().edit_disk(disk => { disk.denied = [] })
+    wait(300ms)
+    expect logged_numbers() == numbers_up_to(101)
+  })
+}
+
 test "a refused error still has the first use of space that returns" {
   with_tool(() => {
     process = start_writer("", small_reserve)
