@@ -31,6 +31,7 @@ type State =
 type Round {
   seen: Int = 0,                    // the errors up to this number are written or refused
   max_free: Int = system.no_limit,  // the most free space that there may be, going by failed writes
+  follows_fault: Bool = false,      // the last round was stuck
 }
 
 type Source = free_space | reserve
@@ -152,8 +153,8 @@ pub fn Writer.retry(edit self) {
 
   // An outage can go on for long without an append.
   @log.roll_back() catch _ {}
+  @round = Round { follows_fault: @state is :stuck }
   if @state is :stuck { @state = :errors_only }
-  @round = Round {}
   was_in_outage = @state is :errors_only
   @flush()
   if was_in_outage and @state is :errors_only { @try_to_recover() }
@@ -211,7 +212,12 @@ fn Writer.write_errors(edit self) {
   claim @ledger.buffer.used() <= (old @ledger).buffer.used()
 
   if not @ledger.buffer.has_errors_to_pick(@round.seen) { return }
-  if @round.max_free > 0 and not @may_have_free_space() { @round.max_free = 0 }
+
+  // After a fault, a write is tried first. Each retry would otherwise count against the shares.
+  if @round.max_free > 0 and not @round.follows_fault and not @may_have_free_space() {
+    @round.max_free = 0
+  }
+
   loop {
     invariant @ledger.buffer.used() <= (old @ledger).buffer.used()
 
