@@ -331,6 +331,7 @@ fn Writer.write_leftovers(edit self) {
 fn Writer.write_closing(edit self) {
   proved require @ledger.buffer.size() == 0
   claim if succeeds { Writer.write_stop returned _ }
+  claim if succeeds { @ledger.reported == @ledger.dropped }
 
   @write_opening(spending: :records)
   @write_summaries(spending: :records)
@@ -347,6 +348,8 @@ fn Writer.write_stop(edit self) {
 
 // This has to succeed before anything else in the folder is touched.
 fn Writer.write_opening(edit self, spending: Purpose? = none) {
+  claim before Reserve.give_up(_, _, purpose) { spending == purpose }
+
   @take_folder() catch e { fail e.reason }
   lines = copy (@opening else panic("take_folder sets it"))
   if lines.is_empty() { return }
@@ -403,6 +406,8 @@ fn Writer.write_summaries(edit self, spending: Purpose? = none) {
 
 // Returns how many of the lines are now in the log, and why the rest aren't.
 fn Writer.append(edit self, lines: [u8], spending: Purpose?) -> (Int, FsError?) {
+  claim before Reserve.give_up(_, _, purpose) { spending == purpose }
+
   var done = 0, fresh_starts = 0
   loop {
     appended = {
