@@ -39,7 +39,7 @@ None.
   the lines would have had in the log, and `first` and `last` are when they arrived. For the
   others, those are the earliest and the latest of their times.
 - Messages are gathered for 10 ms before a write. In an outage it looks for space every 250 ms.
-  Until it has looked, a full buffer still sheds.
+  Until it has looked, a full buffer still sheds, and errors still go by their shares.
 - Any failed write or sync begins an outage, but the reserve is given up only for lack of space.
 - The reserve is given up a piece at a time, so that the flood that filled the disk can't take it.
   During an outage, an error is therefore written ahead of older messages.
