@@ -319,6 +319,8 @@ fn Writer.write_leftovers(edit self) {
 
     purpose: Purpose = if severity == Int(Severity.error) { :errors } else { :leftovers }
     (count, failure) = @write_batch(order[done..end], lines, purpose)
+
+    // What has been written is still the start of the order.
     prove order[..done + count] == order[..done] + order[done..end][..count]
     done += count
     prove have_left(order[..done], held, @ledger.buffer.messages())
