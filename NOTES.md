@@ -1,7 +1,9 @@
 # Notes
 
 ## Open questions about the spec
-None.
+- Should an emptied sealed file always expire in its turn? Its record takes more than it frees, so
+  a few dozen in a row would take the log past SIZE. For now the size wins: when the log is within
+  800 bytes of SIZE, files under 400 bytes wait, and the oldest larger one that isn't spared expires.
 
 ## Rules that must always hold
 1. Within a run, every message is written once, is waiting, or is counted as dropped, and the loss
@@ -16,6 +18,13 @@ None.
 9. Until a run's last writes, space is never given up for a service's error if that service would
    then have had more of the reserve than is left for errors, to within a block.
 10. The loss counts are bounded in number and size, whatever the input.
+11. The writer removes nothing unrecorded, and counts nothing twice. Unless an operator interferes,
+    the log and its newest totals account for every message, reported loss and gap ever written.
+12. Once a start's expiries are done, the log never exceeds `--keep`, except after a warning that a
+    file can't be sealed, read or removed.
+13. No file expires while it's spared, or while the sealed files take seven eighths of `--keep` or
+    less, however full the disk is. Without `--keep`, nothing is sealed or removed.
+14. A sealed file ends in a whole line, and the writer never changes it.
 
 ## Other rules
 - Messages are lines on standard input. Senders are never slowed to avoid shedding.
@@ -24,8 +33,8 @@ None.
   critical, alert and emerg mean error.
 - A message's bytes are written as they came, less a CR before the newline. An unfinished last line
   is a message too.
-- A line that's longer than a quarter of the buffer becomes several messages with the same tags.
-  Those after the first begin with `(continued)`.
+- A line that's longer than a quarter of the buffer, or a sixty-fourth of `--keep`, becomes several
+  messages with the same tags. Those after the first begin with `(continued)`.
 - A message takes up its line, its service's name and 128 bytes of the buffer, which is at least 1K.
   Loss counts are kept outside it until they're reported.
 - For each severity, the first 500 services to lose a message have counts of their own, and a place
@@ -81,3 +90,17 @@ None.
 - During a run, a notice that standard error has no room for is left out. What it prints there at
   the end, such as the last records, waits for a reader.
 - A second writer on the same folder is refused, and so is input that's redirected from the log.
+- A sealed file is a plain file with just the name that the writer would give it. So
+  `messages.0000001.log` isn't one. Nor is a folder or a link, though its number is passed over.
+  Sealed files are part of the log for gap marks and refused input too, even without `--keep`.
+- A line counts in an expiry record only if it's whole and has the exact form of a message or a
+  record. If a file has no such line, `first` and `last` are `none`.
+- Only the gap and start records go ahead of an expiry that's waiting for space. A file that a kill
+  left behind is removed even before those.
+- Lack of space to seal or remove a file is an outage, and a removal may use the reserve as its
+  record does. What an expiry takes from the reserve in the middle of a write is put back before
+  more messages are written, or else the disk counts as full.
+- The warning that a file can't be sealed, read or removed comes once in a run. Sealing is tried
+  again at each write, and expiry after each sealing and every 250 ms. While one file can't be read
+  or removed, no other expires.
+- A run keeps its totals and its numbering if the log or the folder is taken away.
