@@ -29,6 +29,13 @@ pub fn LogFile.ends_mid_line(self) -> Bool {
   last_line_end(file, size) < size
 }
 
+// Leaves the file with only whole lines that count, and returns its size.
+pub fn LogFile.settle(edit self) -> Size {
+  @roll_back()
+  file = io.open_to_write(@path, durable: false)
+  trim(file, file.size())
+}
+
 // `lines` ends with a newline.
 pub fn LogFile.append(edit self, lines: [u8]) -> Appended {
   @try_append(lines) catch e { Appended { bytes: 0, failure: e.reason } }
@@ -123,6 +130,11 @@ fn last_line_end(file: io.File, limit: Size) -> Size {
   }
 
   0
+}
+
+// Returns as many of the first lines as fit in `room` bytes.
+pub fn lines_within(lines: [u8], room: Size) -> [u8] {
+  lines[..whole_lines_size(lines.first_items(room))]
 }
 
 fn whole_lines_size(bytes: [u8]) -> Size {

@@ -1,6 +1,7 @@
 // The folder that a writer keeps to itself, and the marker that says how its last run ended.
 import io
 import system { Stat }
+import ./retention { sealed_name, sealed_number }
 
 pub type LastRun = not_known | never_ran | stopped | unfinished
 
@@ -19,6 +20,29 @@ pub fn LogFolder.log_path(self) -> Path { "{@path}/messages.log" }
 pub fn LogFolder.reserve_path(self) -> Path { "{@path}/reserve" }
 fn LogFolder.marker_path(self) -> Path { "{@path}/stopped" }
 fn LogFolder.used_path(self) -> Path { "{@path}/used" }
+pub fn LogFolder.sealed_path(self, number: Int) -> Path { "{@path}/{sealed_name(number)}" }
+
+// Returns the numbers whose names are taken, in order.
+pub fn LogFolder.sealed_numbers(self) -> List<Int> {
+  names = io.list_names(@path) catch io.Error { reason: :missing, .. } { return [] }
+  names.filter_map(name => sealed_number(name)).sorted()
+}
+
+// Returns none if it's gone, or if something other than a file has its name.
+pub fn LogFolder.stat_sealed(self, number: Int) -> Stat? {
+  found = try io.stat_no_follow(@sealed_path(number))
+  if found.kind is :file { found } else { none }
+}
+
+pub fn LogFolder.is_input_sealed(self) -> Bool {
+  :ok(input) = Stdin.stat_file() else return false
+
+  // A file that can't be looked at mustn't keep the writer from starting.
+  numbers = @sealed_numbers() catch _ { return false }
+  numbers.any(number => {
+    (@stat_sealed(number) catch _ { none }) is some(found) and found.is_same_file(input)
+  })
+}
 
 // Makes sure that the folder exists, is locked by this process and has no marker, even if someone
 // has replaced it since the last call. Fails with `busy` if another writer has it.
@@ -50,7 +74,7 @@ pub fn LogFolder.sync(edit self) {
 fn LogFolder.look_at_last_run(self) -> LastRun {
   if io.exists(@marker_path()) { return :stopped }
   was_used = io.exists(@used_path()) or io.exists(@log_path()) or io.exists(@reserve_path())
-  if was_used { :unfinished } else { :never_ran }
+  if was_used or not @sealed_numbers().is_empty() { :unfinished } else { :never_ran }
 }
 
 // Leaves a sign of this run that takes no space, so that it outlasts an operator who removes the

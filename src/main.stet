@@ -1,4 +1,4 @@
-// logkeep FOLDER [--buffer SIZE] [--reserve SIZE] [--linger DURATION]
+// logkeep FOLDER [--buffer SIZE] [--reserve SIZE] [--keep SIZE] [--linger DURATION]
 //
 // Reads tagged messages from standard input, and appends them to FOLDER/messages.log.
 import cli
@@ -8,6 +8,7 @@ import sockets
 import ./event_loop
 import ./intake { Intake }
 import ./notices
+import ./retention { Keep, min_keep_bytes }
 import ./writer { InputIsLog, Writer }
 
 // Appends lines of "SERVICE SEVERITY TEXT" from standard input to FOLDER/messages.log, and keeps
@@ -16,13 +17,17 @@ data Options {
   folder: cli.File,
   buffer: ByteSize = ByteSize { bytes: 16 << 20 },  // memory for the messages that have to wait
   reserve: ByteSize = ByteSize { bytes: 4 << 20 },  // disk space to hold for an emergency
-  linger: Linger = 5s,                              // how long to wait for space before exiting
-} where buffer.bytes >= 1024, "--buffer has to be at least 1K"
+  keep: ByteSize?,  // the most that the log may take. Its old files are removed
+  linger: Linger = 5s,  // how long to wait for space before exiting
+}
+  where buffer.bytes >= 1024, "--buffer has to be at least 1K",
+    (keep?.bytes else min_keep_bytes) >= min_keep_bytes, "--keep has to be at least 64K"
 
 Options is cli.Cli {
   folder as "FOLDER"
   buffer as "--buffer SIZE"
   reserve as "--reserve SIZE"
+  keep as "--keep SIZE"
   linger as "--linger DURATION"
 }
 
@@ -48,10 +53,15 @@ fn main() -> u8 {
 
   options = cli.read<Options>("logkeep") catch e { return cli.report(e) }
   folder = options.folder.path()
+  keep: Keep? = options.keep?.bytes
+
+  // With a quarter, a message always fits in the buffer, even with a name as long as its text.
+  var max_piece = options.buffer.bytes / 4
+  if keep is some(size) { max_piece = min(max_piece, retention.max_piece_bytes(size)) }
 
   // SIGHUP is caught only to be ignored. Log rotation sends it, and the log is always reopened.
   sockets.receive_signals([:term, :int, :hup], signals => {
-    output = Writer.open(folder, options.buffer.bytes, options.reserve.bytes) catch e {
+    output = Writer.open(folder, options.buffer.bytes, options.reserve.bytes, keep) catch e {
       reason: LogLine = match e {
         InputIsLog(_) => "the input is its own log"
         io.Error { reason: :busy, .. } => "another writer is using {options.folder}"
@@ -61,7 +71,6 @@ fn main() -> u8 {
       return io.report(2, "logkeep: {reason}")
     }
 
-    // With a quarter, a message always fits in the buffer, even with a name as long as its text.
-    event_loop.run(Intake.new(options.buffer.bytes / 4), output, signals, options.linger)
+    event_loop.run(Intake.new(max_piece), output, signals, options.linger)
   })
 }

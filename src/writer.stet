@@ -1,14 +1,16 @@
 // Decides what to write and when, as the disk fails and recovers.
 import io
 import system { FsError }
+import ./archive { Archive }
 import ./fairness { have_left, saved_fairly }
 import ./ledger { Ledger }
-import ./log_file { Appended, LogFile }
+import ./log_file { Appended, LogFile, lines_within }
 import ./log_folder { LogFolder }
 import ./messages { Key, Message, Severity }
 import ./notices { Notices }
 import ./records
 import ./reserve { Reserve }
+import ./retention { Keep }
 import ./shares { Purpose, block_bytes }
 
 // Messages are gathered for this long, or up to this size, so that they share one sync.
@@ -45,6 +47,7 @@ pub table Outcome | exit_code: u8 {
 pub type Writer {
   folder: LogFolder,
   log: LogFile,
+  archive: Archive?,  // none if the log may grow without limit
   reserve: Reserve,
   ledger: Ledger,
   notices: Notices,
@@ -55,6 +58,7 @@ pub type Writer {
   flush_at: MonotonicTime? = none,
   retry_at: MonotonicTime,
   has_warned_of_reserve: Bool = false,
+  has_warned_of_size: Bool = false,
 }
   claim every pub method {
     if (old self).has_no_backlog() { @has_no_backlog() }
@@ -69,12 +73,13 @@ spec fn Writer.has_no_backlog(self) -> Bool {
 pub type InputIsLog {}
 
 // Fails if the folder can't be used. A full disk isn't a failure, even now.
-pub fn Writer.open(path: Path, capacity: Size, reserve_size: Size) -> Writer {
+pub fn Writer.open(path: Path, capacity: Size, reserve_size: Size, keep: Keep?) -> Writer {
   claim if succeeds { result.has_no_backlog() }
 
   folder = LogFolder.new(path)
   var output = Writer {
     log: LogFile.new(folder.log_path()),
+    archive: keep.map(size => Archive.new(size)),
     reserve: Reserve.new(folder.reserve_path(), reserve_size),
     folder,
     ledger: Ledger.new(capacity),
@@ -82,7 +87,7 @@ pub fn Writer.open(path: Path, capacity: Size, reserve_size: Size) -> Writer {
     retry_at: Clock.monotonic(),
   }
 
-  if output.log.is_standard_input() { fail InputIsLog {} }
+  if output.log.is_standard_input() or output.folder.is_input_sealed() { fail InputIsLog {} }
   output.take_folder() catch io.Error { reason: :full, .. } {}
   output
 }
@@ -200,6 +205,12 @@ fn Writer.warn_of_reserve(edit self, e: io.Error) {
   if not @has_warned_of_reserve { @notices.post("going on without a whole reserve: {e}") }
 
   @has_warned_of_reserve = true
+}
+
+fn Writer.warn_of_size(edit self, e: io.Error) {
+  if not @has_warned_of_size { @notices.post("the log may grow past --keep: {e}") }
+
+  @has_warned_of_size = true
 }
 
 fn Writer.write_urgent(edit self) {
@@ -410,12 +421,31 @@ fn Writer.write_summaries(edit self, spending: Purpose? = none) {
 fn Writer.append(edit self, lines: [u8], spending: Purpose?) -> (Int, FsError?) {
   claim before Reserve.give_up(_, _, purpose) { spending == purpose }
 
+  max_bytes = @archive.map(sealed => retention.max_file_bytes(sealed.keep)) else lines.size
+  var done = 0, failure: FsError? = none
+  while done < lines.size and failure is none {
+    // With a file's worth at a time, a sealing that fails is soon tried again.
+    part = lines_within(lines[done..], max_bytes)
+    if part.is_empty() { panic("input is split so that every line fits in a file") }
+
+    appended = @append_to_file(part, spending)
+    done += appended.bytes
+    failure = appended.failure
+  }
+
+  (lines[..done].count(byte => byte == '\n'), failure)
+}
+
+// It stops early, with no failure, if it has filled messages.log or sealed it.
+fn Writer.append_to_file(edit self, lines: [u8], spending: Purpose?) -> Appended {
+  claim before Reserve.give_up(_, _, purpose) { spending == purpose }
+
   var done = 0, fresh_starts = 0
   loop {
     appended = {
       @folder.hold()
       @folder.sync()
-      @log.append(lines[done..])
+      @write_or_seal(lines[done..])
     } catch e {
       Appended { bytes: 0, failure: e.reason }
     }
@@ -433,6 +463,22 @@ fn Writer.append(edit self, lines: [u8], spending: Purpose?) -> (Int, FsError?) 
       if (@reserve.give_up(lines.size - done, purpose) catch _ { false }) { continue }
     }
 
-    return (lines[..done].count(byte => byte == '\n'), appended.failure)
+    return Appended { bytes: done, failure: appended.failure }
   }
+}
+
+// Writes the lines that messages.log has room for, or seals it if that's none.
+fn Writer.write_or_seal(edit self, lines: [u8]) -> Appended {
+  edit sealed = @archive else return @log.append(lines)
+  room = max(retention.max_file_bytes(sealed.keep) - @log.settle(), 0)
+  fitting = lines_within(lines, room)
+  if not fitting.is_empty() { return @log.append(fitting) }
+
+  sealed.seal(@folder) catch e {
+    if e.reason is :full | :missing { fail e }
+    @warn_of_size(e)
+    return @log.append(lines)
+  }
+
+  Appended { bytes: 0, failure: none }
 }

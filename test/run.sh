@@ -17,7 +17,8 @@ echo 'api info hello' | "$PROGRAM" hollow --reserve 1M
 seq 100000 | "$PROGRAM" own
 cp own/messages.log before
 ln own/messages.log linked
-for input in own/messages.log linked; do
+cp before own/messages.000001.log
+for input in own/messages.log linked own/messages.000001.log; do
   code=0
   prlimit --fsize=50000000 "$PROGRAM" own --linger 0s < $input 2> said || code=$?
   [ $code = 2 ] && grep -q 'its own log' said || { echo "it read its own log"; exit 1; }

@@ -1,0 +1,26 @@
+// The rules for keeping the log within a size. It uses no ports, so they can be proved.
+
+pub const min_keep_bytes = 64 << 10
+
+// The most that the whole log may take.
+pub type Keep = Size where it >= min_keep_bytes
+
+pub fn max_file_bytes(keep: Keep) -> Size { keep / 16 }
+
+// A line fits in a file even if its service's name is as long as its text.
+pub fn max_piece_bytes(keep: Keep) -> Size { keep / 64 }
+
+pub fn sealed_name(number: Int) -> Text { "messages.{number.zero_pad(6)}.log" }
+
+// Returns none unless the writer could have given a file this name.
+pub fn sealed_number(name: [u8]) -> Int? {
+  number = try (try name.split('.').get(1)).to_int()
+  if number >= 1 and name == sealed_name(number).bytes { number } else { none }
+}
+
+expect sealed_number("messages.000012.log") == 12
+expect sealed_number("messages.1000000.log") == 1_000_000
+
+expect sealed_number(
+  each("messages.log", "messages.12.log", "messages.0000012.log", "messages.000012.log.gz")
+) is none
