@@ -1,14 +1,16 @@
 // The writer's own lines in the log. Each has a "!" where a message has its number, so no input can
 // pass for one.
 import time
+import ./contents { Contents, Expired }
 import ./ledger { Ledger }
 import ./losses { Account, Loss, Losses }
+import ./retention { sealed_name }
 
 fn record(now: Moment, text: Str) -> Text { "{time.format_ms(now)} ! {text}\n" }
 
-pub fn gap(now: Moment) -> Text {
-  record(now, "gap messages=unknown (the last run didn't finish its log)")
-}
+pub const gap_text = "gap messages=unknown (the last run didn't finish its log)"
+
+pub fn gap(now: Moment) -> Text { record(now, gap_text) }
 
 pub fn start(now: Moment) -> Text { record(now, "start") }
 
@@ -27,6 +29,23 @@ pub fn summaries(now: Moment, owed: Losses) -> List<Text> {
 fn lost(now: Moment, account: Account, loss: Loss) -> Text {
   whose: Text = if account.service is some(name) { "service={name}" } else { "others" }
   who = "{whose} severity={account.severity.name}"
-  when = "first={time.format_ms(loss.first)} last={time.format_ms(loss.last)}"
+  when = period(loss.first, loss.last)
   record(now, "lost {who} messages={loss.messages} bytes={loss.bytes} {when}")
+}
+
+pub fn expired(now: Moment, file: Expired, held: Contents) -> Text {
+  counts = "messages={held.counts.messages} errors={held.counts.errors}"
+  when = if held.times is some((first, last)) {
+    period(first, last)
+  } else {
+    "first=none last=none"
+  }
+
+  written = "total_messages={file.totals.messages} total_errors={file.totals.errors}"
+  missed = "total_lost={file.totals.lost} total_gaps={file.totals.gaps}"
+  record(now, "expired file={sealed_name(file.number)} {counts} {when} {written} {missed}")
+}
+
+fn period(first: Moment, last: Moment) -> Text {
+  "first={time.format_ms(first)} last={time.format_ms(last)}"
 }

@@ -1,0 +1,83 @@
+import ./intake { Intake }
+import ./losses { Losses }
+import ./messages { Message, Tags }
+
+fn contents_of(file: [u8], chunk_size: Int = 4096) -> Contents {
+  var scan = Scan.new()
+  for chunk in file.chunks(chunk_size) {
+    scan.add(chunk)
+    expect scan.unfinished.size < 5000
+  }
+
+  scan.contents
+}
+
+fn at(seconds: u8) -> Moment { Moment.from_seconds(seconds) }
+
+fn message(service: Str, severity: Severity, seconds: u8) -> Message {
+  Message.new(7, Tags { service, severity }, at(seconds), "an error in the text ".repeat(400))
+}
+
+test "each kind of line that the writer makes is read back, wherever the chunks end" {
+  long_name = "€".repeat(3000)
+  var owed = Losses.new()
+  for name in ["a", "a", "others", long_name[..]] { owed.add(message(name, :error, 1)) }
+  totals = Counts { messages: 40, errors: 30, lost: 20, gaps: 10 }
+  file = concat([
+    records.gap(at(5)),
+    records.start(at(3)),
+    records.expired(at(5), Expired { number: 9, totals: Counts {} }, Contents {}),
+    message("error", :debug, 4).line,
+    message(long_name, :error, 4).line,
+    records.summaries(at(8), owed).join(""),
+    records.expired(at(6), Expired { number: 2, totals }, Contents { times: (at(0), at(9)) }),
+  ])
+
+  expect contents_of(file, each(1, 2, 7, 300, 4096, 100_000)) == Contents {
+    counts: Counts { messages: 2, errors: 1, lost: 4, gaps: 1 },
+    times: (at(3), at(8)),
+    newest_expired: Expired { number: 2, totals },
+    highest_expired: 9,
+  }
+}
+
+const stamp = "1970-01-01T00:00:01.000Z"
+
+expect contents_of("{stamp} ! stop received=1 written=1 dropped=0\n").times == (at(1), at(1))
+
+test "lines that the writer couldn't have written count for nothing" {
+  when = "first={stamp} last={stamp}"
+  totals = "total_messages=1 total_errors=0 total_lost=0 total_gaps=0"
+  line: Text = each(
+    "\n",
+    " 1 a error x\n",
+    "1970-01-01T00:00:01Z 1 a error x\n",
+    "1970-13-01T00:00:01.000Z 1 a error x\n",
+    "{stamp} 1 a error no newline",
+    "{stamp} 0 a error x\n",
+    "{stamp} 01 a error x\n",
+    "{stamp} +1 a error x\n",
+    "{stamp} 1  error x\n",
+    "{stamp} 1 a\tb error x\n",
+    "{stamp} 1 a ERROR x\n",
+    "{stamp} 1 a error\n",
+    "{stamp} ! gap\n",
+    "{stamp} ! start again\n",
+    "{stamp} ! lost others severity=info messages=-1 bytes=1 {when}\n",
+    "{stamp} ! lost others severity=info messages={Int.max_value()} bytes=1 {when}\n",
+    "{stamp} ! lost others severity=info messages=1\n",
+    "{stamp} ! expired file=notes.txt messages=1 errors=0 {when} {totals}\n",
+  )
+
+  expect contents_of(line) == Contents {}
+}
+
+test "whatever is sent, it reads back as just its messages" (parts: List<(List<u8>, u8)>) {
+  tokens = [" error ", "\n", "\r", " ", "!", "a", records.gap(at(2))]
+  input = parts.map(((bytes, pick)) => concat([bytes, tokens[pick % 7]])).join("")
+  var lines = Intake.new(100)
+  sent = lines.add(input, at(1))
+  errors = sent.count(one => one.tags.severity is :error)
+  expect contents_of(sent.flat_map(one => copy one.line), 50).counts
+    == Counts { messages: sent.size, errors }
+}
