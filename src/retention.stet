@@ -24,3 +24,28 @@ expect sealed_number("messages.1000000.log") == 1_000_000
 expect sealed_number(
   each("messages.log", "messages.12.log", "messages.0000012.log", "messages.000012.log.gz")
 ) is none
+
+pub data Sealed { bytes: Size, has_error: Bool }
+
+// No expiry record is longer than this.
+const max_record_bytes = 400
+
+// Returns the position of the file that expires next, if any does. The oldest file is first, and
+// `unsealed_bytes` is the size of messages.log.
+pub fn next_to_expire(files: [Sealed], unsealed_bytes: Size, keep: Keep) -> Int? {
+  sealed_bytes = files.sum(file => file.bytes)
+  if 8 * sealed_bytes <= 7 * keep { return none }
+
+  // The records of many emptied files, which free nothing, would take the log past its size.
+  is_tight = 0 <= keep - sealed_bytes - unsealed_bytes < 2 * max_record_bytes
+
+  var oldest: Int? = none, oldest_large: Int? = none, error_bytes = 0
+  for at, file in reverse files {
+    if file.has_error { error_bytes += file.bytes }
+    if file.has_error and 2 * error_bytes <= keep { continue }
+    oldest = at
+    if file.bytes >= max_record_bytes { oldest_large = at }
+  }
+
+  if is_tight { oldest_large else oldest } else { oldest }
+}
