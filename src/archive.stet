@@ -1,19 +1,151 @@
 // The sealed files of a log that's kept within a size.
 import io
+import system { Stat }
+import ./contents { Contents, Counts, Expired, Scan }
 import ./log_folder { LogFolder }
-import ./retention { Keep }
+import ./retention { Keep, Sealed }
+
+// What has been read of a file. It's only good while the file still has this Stat.
+type Reading { stat: Stat, scan: Scan = Scan.new() }
+
+// A file that's to expire, and what its record says.
+pub data Expiry { file: Expired, held: Contents, stat: Stat }
+
+// How much of what earlier runs left has been searched for expiry records.
+type Searched = nothing | unsealed_file | all_files
 
 pub type Archive {
   pub readonly keep: Keep,
-  highest: Int = 0,  // the highest number that this run has used
+  pub readonly is_due: Bool = true,     // whether files may have to expire before more is written
+  readings: Map<Int, Reading> = Map(),  // by number
+  searched: Searched = :nothing,
+  highest: Int = 0,               // of the numbers in records, or used in this run
+  newest: Expired? = none,        // the newest expiry record
+  recorded: (Int, Stat)? = none,  // a file whose record is durable, until it's removed
 }
+
+// This stands for messages.log in `readings`.
+const unsealed = 0
+
+const chunk_bytes = 64 << 10
+
+// How many times a survey looks at files that keep changing.
+const max_passes = 4
 
 pub fn Archive.new(keep: Keep) -> Archive { Archive { keep } }
 
 // Renames messages.log, which has to end in a whole line.
 pub fn Archive.seal(edit self, folder: LogFolder) {
+  // Its records may name a higher number than any that's left in the folder.
+  if @searched is :nothing { fail io.error(folder.log_path(), :busy) }
+
   highest = max(@highest, folder.sealed_numbers().last() else 0)
   number = highest.checked_add(1) else fail io.error(folder.sealed_path(highest), :too_large)
+
+  // A rename that fails may still have been done.
+  @is_due = true
   io.rename_new(folder.log_path(), folder.sealed_path(number))
   @highest = number
+  if @readings.swap_remove(unsealed) is some(reading) { @readings[number] = reading }
+}
+
+// Finds out where earlier runs left off, and removes a file that already has its record.
+pub fn Archive.resume(edit self, folder: LogFolder) {
+  if @searched is not :all_files { @read_records(folder) }
+  (number, stat) = @recorded else return
+
+  // An operator may have put another file in its place.
+  is_replaced = folder.stat_sealed(number) is some(found) and not found.is_same_file(stat)
+  if not is_replaced { io.remove(folder.sealed_path(number)) }
+  @recorded = none
+}
+
+fn Archive.read_records(edit self, folder: LogFolder) {
+  // This is a step of its own, so that a sealed file that can't be read doesn't stop the sealing.
+  if @searched is :nothing {
+    @read(unsealed, folder.log_path())
+    held = @readings.get(unsealed)?.scan.contents else Contents {}
+    (@highest, @newest) = (held.highest_expired, held.newest_expired)
+    @searched = :unsealed_file
+  }
+
+  numbers = @survey(folder)
+  for number in reverse numbers {
+    held = @readings[number].scan.contents
+    @highest = max(@highest, held.highest_expired)
+    @newest = @newest else held.newest_expired
+  }
+
+  if @newest is some(expired) and numbers.has(expired.number) {
+    // The kill may have come before the record's sync.
+    io.sync(folder.log_path())
+    @recorded = (expired.number, @readings[expired.number].stat)
+  }
+
+  @searched = :all_files
+}
+
+// Finishes the last expiry, and returns the next one, if another is needed.
+pub fn Archive.next_expiry(edit self, folder: LogFolder) -> Expiry? {
+  @resume(folder)
+  numbers = @survey(folder)
+  files = numbers.map(number => {
+    scan = @readings[number].scan
+    Sealed { bytes: scan.bytes, has_error: scan.contents.counts.errors > 0 }
+  })
+
+  at = retention.next_to_expire(files, io.stat(folder.log_path())?.size else 0, @keep) else {
+    @is_due = false
+    return none
+  }
+
+  chosen = @readings[numbers[at]]
+  held = chosen.scan.contents
+  totals = (@newest?.totals else Counts {}).plus(held.counts)
+  Expiry { file: Expired { number: numbers[at], totals }, held, stat: chosen.stat }
+}
+
+// Notes that this expiry's record is durable, so that its file may be removed.
+pub fn Archive.mark_recorded(edit self, expiry: Expiry) {
+  @highest = max(@highest, expiry.file.number)
+  @newest = expiry.file
+  @recorded = (expiry.file.number, expiry.stat)
+}
+
+// Brings the readings up to date, and returns the sealed files' numbers in order. Reading can be
+// slow, so it then looks again, in case an operator has been at work.
+fn Archive.survey(edit self, folder: LogFolder) -> List<Int> {
+  var passes = 0
+  loop {
+    passes += 1
+    var numbers = List<Int>(), is_settled = true
+    for number in folder.sealed_numbers() {
+      found = folder.stat_sealed(number) else continue
+      numbers.push(number)
+      if @readings.get(number) is some(reading) and reading.covers(found) { continue }
+      if passes == max_passes { fail io.error(folder.sealed_path(number), :changed) }
+      @read(number, folder.sealed_path(number))
+      is_settled = false
+    }
+
+    if is_settled {
+      present = Set.of(numbers)
+      @readings.retain((number, _) => number == unsealed or present.has(number))
+      return numbers
+    }
+  }
+}
+
+fn Reading.covers(self, file: Stat) -> Bool { @stat == file and @scan.bytes == file.size }
+
+// It goes on from where it last failed, so a fault deep in a large file doesn't slow every retry.
+fn Archive.read(edit self, number: Int, path: Path) {
+  file = io.open(path) catch io.Error { reason: :missing, .. } { return }
+  stat = file.stat()
+  if @readings.get(number)?.stat != stat { @readings[number] = Reading { stat } }
+
+  edit scan = @readings[number].scan
+  while scan.bytes < stat.size {
+    scan.add(file.read_exact(scan.bytes, min(stat.size - scan.bytes, chunk_bytes)) else return)
+  }
 }

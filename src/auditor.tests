@@ -36,14 +36,15 @@ pub fn whole_lines(log: Str) -> List<Line> {
   expect log.is_empty() or log.ends_with("\n")
   log.lines().map(line => {
     (stamp, some(text)) = line.cut(' ') else panic("a line has only one word: {line}")
-    expect text.starts_with("! lost") or not text.contains("2027-")
+    has_period = text.starts_with("! lost") or text.starts_with("! expired")
+    expect text.count("2027-") == if has_period and not text.contains("=none ") { 2 } else { 0 }
     Line { at: moment(stamp), text }
   })
 }
 
 fn moment(stamp: Str) -> Moment { time.parse(stamp) else panic("{stamp} isn't a time") }
 
-fn Line.field(self, name: Str) -> Str {
+pub fn Line.field(self, name: Str) -> Str {
   value = @text.cut_text(" {name}=").1 else panic("{@text} has no {name}")
   value.cut(' ').0
 }

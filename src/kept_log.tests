@@ -35,3 +35,11 @@ pub fn whole_log() -> Text {
 
 pub fn all_lines() -> List<Line> { whole_lines(whole_log()) }
 pub fn message_numbers() -> List<Int> { all_lines().filter_map(line => line.number()) }
+
+pub fn expiries() -> List<Line> {
+  all_lines().filter(line => line.text.starts_with("! expired "))
+}
+
+pub fn total(name: Str) -> Int {
+  if expiries().last() is some(newest) { newest.count("total_{name}") } else { 0 }
+}

@@ -1,7 +1,7 @@
 // Decides what to write and when, as the disk fails and recovers.
 import io
 import system { FsError }
-import ./archive { Archive }
+import ./archive { Archive, Expiry }
 import ./fairness { have_left, saved_fairly }
 import ./ledger { Ledger }
 import ./log_file { Appended, LogFile, lines_within }
@@ -359,17 +359,51 @@ fn Writer.write_stop(edit self) {
   if @append(records.stop(Clock.now(), @ledger), :records).1 is some(reason) { fail reason }
 }
 
-// This has to succeed before anything else in the folder is touched.
+// Writes the first records, and any expiries that are due. This has to succeed before anything else
+// in the folder is touched.
 fn Writer.write_opening(edit self, spending: Purpose? = none) {
   claim before Reserve.give_up(_, _, purpose) { spending == purpose }
 
   @take_folder() catch e { fail e.reason }
   lines = copy (@opening else panic("take_folder sets it"))
-  if lines.is_empty() { return }
+  if not lines.is_empty() {
+    // If this fails, it's tried again for the expiries.
+    if edit @archive is some(sealed) {
+      sealed.resume(@folder) catch e {
+        if e.reason is not :full { @warn_of_size(e) }
+      }
+    }
 
-  (count, failure) = @append(lines.join(""), spending)
-  @opening = lines[count..]
-  if failure is some(reason) { fail reason }
+    (count, failure) = @append(lines.join(""), spending)
+    @opening = lines[count..]
+    if failure is some(reason) { fail reason }
+  }
+
+  @expire(spending)
+}
+
+// Records and removes files until the sealed ones are within their limit.
+fn Writer.expire(edit self, spending: Purpose?) {
+  // A start's expiries come after its gap and start records.
+  if @opening?.size != 0 { return }
+
+  while @next_expiry() is some(expiry) {
+    record = records.expired(Clock.now(), expiry.file, expiry.held)
+    appended = @append_to_file(record, spending)
+
+    // If a file was sealed instead, that can change what's spared, so the choice is made again.
+    if appended.bytes == record.size and edit @archive is some(sealed) {
+      sealed.mark_recorded(expiry)
+    }
+
+    if appended.failure is some(reason) { fail reason }
+  }
+}
+
+fn Writer.next_expiry(edit self) -> Expiry? {
+  edit sealed = @archive else return none
+  if not sealed.is_due { return none }
+  sealed.next_expiry(@folder) catch e { fail e.reason }
 }
 
 fn Writer.write_backlog(edit self) {
@@ -424,6 +458,11 @@ fn Writer.append(edit self, lines: [u8], spending: Purpose?) -> (Int, FsError?) 
   max_bytes = @archive.map(sealed => retention.max_file_bytes(sealed.keep)) else lines.size
   var done = 0, failure: FsError? = none
   while done < lines.size and failure is none {
+    @expire(spending) catch reason {
+      failure = reason
+      break
+    }
+
     // With a file's worth at a time, a sealing that fails is soon tried again.
     part = lines_within(lines[done..], max_bytes)
     if part.is_empty() { panic("input is split so that every line fits in a file") }
