@@ -362,7 +362,7 @@ fn Writer.write_stop(edit self) {
 // Writes the first records, and any expiries that are due. This has to succeed before anything else
 // in the folder is touched.
 fn Writer.write_opening(edit self, spending: Purpose? = none) {
-  claim before Reserve.give_up(_, _, purpose) { spending == purpose }
+  claim before Reserve.give_up(_, _, purpose) { spending == purpose or purpose is :records }
 
   @take_folder() catch e { fail e.reason }
   lines = copy (@opening else panic("take_folder sets it"))
@@ -379,17 +379,17 @@ fn Writer.write_opening(edit self, spending: Purpose? = none) {
     if failure is some(reason) { fail reason }
   }
 
-  @expire(spending)
+  @expire()
 }
 
 // Records and removes files until the sealed ones are within their limit.
-fn Writer.expire(edit self, spending: Purpose?) {
+fn Writer.expire(edit self) {
   // A start's expiries come after its gap and start records.
   if @opening?.size != 0 { return }
 
   while @next_expiry() is some(expiry) {
     record = records.expired(Clock.now(), expiry.file, expiry.held)
-    appended = @append_to_file(record, spending)
+    appended = @append_to_file(record, :records)
 
     // If a file was sealed instead, that can change what's spared, so the choice is made again.
     if appended.bytes == record.size and edit @archive is some(sealed) {
@@ -401,9 +401,30 @@ fn Writer.expire(edit self, spending: Purpose?) {
 }
 
 fn Writer.next_expiry(edit self) -> Expiry? {
-  edit sealed = @archive else return none
-  if not sealed.is_due { return none }
-  sealed.next_expiry(@folder) catch e { fail e.reason }
+  loop {
+    edit sealed = @archive else return none
+    if not sealed.is_due { return none }
+
+    return sealed.next_expiry(@folder) catch e {
+      // Some disks need space to remove a file.
+      if e.reason is :full and @give_up(block_bytes, :records) { continue }
+      fail e.reason
+    }
+  }
+}
+
+// An expiry may free nothing, as when another program has the file open. The lines after it mustn't
+// then live on what was given up for its record, or they could run through the whole reserve.
+fn Writer.expire_between_lines(edit self, spending: Purpose?) {
+  held = @reserve.shares.held
+  @expire()
+  taken = held - @reserve.shares.held
+  if taken <= 0 or spending == :records { return }
+
+  @rebuild_reserve(at_most: taken) catch reason {
+    @round.max_free = 0
+    if not @give_up(block_bytes, spending) { fail reason }
+  }
 }
 
 fn Writer.write_backlog(edit self) {
@@ -453,12 +474,12 @@ fn Writer.write_summaries(edit self, spending: Purpose? = none) {
 
 // Returns how many of the lines are now in the log, and why the rest aren't.
 fn Writer.append(edit self, lines: [u8], spending: Purpose?) -> (Int, FsError?) {
-  claim before Reserve.give_up(_, _, purpose) { spending == purpose }
+  claim before Reserve.give_up(_, _, purpose) { spending == purpose or purpose is :records }
 
   max_bytes = @archive.map(sealed => retention.max_file_bytes(sealed.keep)) else lines.size
   var done = 0, failure: FsError? = none
   while done < lines.size and failure is none {
-    @expire(spending) catch reason {
+    @expire_between_lines(spending) catch reason {
       failure = reason
       break
     }
@@ -498,12 +519,15 @@ fn Writer.append_to_file(edit self, lines: [u8], spending: Purpose?) -> Appended
     }
 
     // Another program may take the space first, so this can go round several times.
-    if appended.failure == :full and spending is some(purpose) {
-      if (@reserve.give_up(lines.size - done, purpose) catch _ { false }) { continue }
-    }
+    if appended.failure == :full and @give_up(lines.size - done, spending) { continue }
 
     return Appended { bytes: done, failure: appended.failure }
   }
+}
+
+// Returns whether any of the reserve was freed.
+fn Writer.give_up(edit self, wanted: Size, spending: Purpose?) -> Bool {
+  spending is some(purpose) and (@reserve.give_up(wanted, purpose) catch _ { false })
 }
 
 // Writes the lines that messages.log has room for, or seals it if that's none.

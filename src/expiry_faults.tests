@@ -1,0 +1,123 @@
+// Checks sealing and expiry on a disk that's full or failing, and while an operator is at work.
+import file_details
+import io
+import server/scenarios { HostProcess, main_host, remove_file, wait, write_file }
+import ./kept_log {
+  all_lines, expiries, hits, message_numbers, root_cause, run_keeping, sealed_files, sealed_numbers,
+  sealed_path, span, total, whole_log,
+}
+import ./main
+import ./scene {
+  end_outage, finish, log_lines, log_text, reserve_bytes, reserve_size, send, set_free_bytes,
+  start_writer,
+}
+
+with scenarios
+
+fn with_tool(steps: fn()) { scenarios.run(main.main, autostart: false, steps) }
+
+// Starts a run whose first sealing makes file 1 expire.
+fn start_at_limit(options: Str = "") -> HostProcess {
+  run_keeping(hits(1020))
+  process = start_writer("--keep 64K {options}")
+  wait(1s)
+  process
+}
+
+fn flood(process: HostProcess, lines: Str) {
+  process.type_text(lines)
+  wait(5s)
+}
+
+test "a restart with --keep frees a disk that the old log filled" {
+  with_tool(() => {
+    set_free_bytes(10 << 20)
+    old_run = start_writer("", 4 << 20)
+    flood(old_run, hits(110_000))
+    old_run.signal(:kill)
+    count = log_text().count(" web debug ")
+    expect count < 110_000 and reserve_size() == 4 << 20
+
+    start_writer("--keep 1M", 4 << 20).type_text("db info later\n")
+    wait(1900ms)
+    expect sealed_numbers().is_empty() and reserve_size() == 4 << 20
+    expect log_lines() == [
+      "! gap messages=unknown (the last run didn't finish its log)",
+      "! start",
+      "! expired file=messages.000001.log messages={count} errors=0",
+      "1 db info later",
+    ]
+  })
+}
+
+test "the totals keep the losses and the gaps whose records have expired" {
+  with_tool(() => {
+    process = start_writer("--keep 64K --buffer 4K")
+    for _ in 0..2 {
+      set_free_bytes(0)
+      send(process, hits(100))
+      end_outage()
+    }
+
+    process.signal(:kill)
+    summaries = all_lines().filter(line => line.text.starts_with("! lost "))
+    run_keeping(hits(10_000))
+    expect not whole_log().contains("! lost") and not whole_log().contains("! gap")
+    expect total("gaps") == 1 and summaries.size == 2
+    expect total("lost") == summaries.sum(line => line.count("messages"))
+  })
+}
+
+test "a full disk makes no file expire early" {
+  with_tool(() => {
+    process = start_at_limit()
+    set_free_bytes(0)
+    flood(process, hits(1000))
+    expect sealed_numbers() == span(1, 14) and message_numbers().size == 1020
+  })
+}
+
+test "an expiry borrows from the reserve, and pays it back from the space that it frees" {
+  with_tool(() => {
+    process = start_at_limit("--buffer 4K")
+    set_free_bytes(4096 - log_text().size)
+    flood(process, hits(90))
+    expect expiries().size == 1 and reserve_size() == reserve_bytes
+    expect finish(process) == 0 and process.stderr() == ""
+  })
+}
+
+test "messages get no more of the reserve through expiries that free nothing" {
+  with_tool(() => {
+    process = start_at_limit("--linger 0s")
+    main_host().run_function(() => {
+      for name in io.list_names("logs").filter(name => name.starts_with("messages.0")) {
+        file_details.make_hard_link("logs/{name}", "./{name}")
+      }
+    })
+
+    set_free_bytes(4096 - log_text().size)
+    are_errors = each(false, true)
+    flood(process, if are_errors { root_cause.repeat(2000) } else { hits(2000) })
+    expect finish(process) == 1 and not expiries().is_empty()
+
+    // The records may have taken a block more.
+    floor = if are_errors { reserve_bytes / 4 } else { reserve_bytes / 2 }
+    expect reserve_size() is some(left) and floor - 4096 <= left <= floor
+  })
+}
+
+test "a file that a kill left behind makes room for the start of a run with no reserve" {
+  with_tool(() => {
+    process = start_at_limit()
+    (_, first_file) = sealed_files()[0]
+    flood(process, hits(50))
+    process.signal(:kill)
+    write_file(sealed_path(1), first_file)
+    remove_file("logs/reserve")
+    set_free_bytes(0)
+
+    expect finish(start_writer("--keep 64K", 0)) == 0
+    expect sealed_numbers() == span(2, 15) and expiries().size == 1
+  })
+}
