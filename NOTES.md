@@ -100,7 +100,7 @@
 - Lack of space to seal or remove a file is an outage, and a removal may use the reserve as its
   record does. What an expiry takes from the reserve in the middle of a write is put back before
   more messages are written, or else the disk counts as full.
-- The warning that a file can't be sealed, read or removed comes once in a run. Sealing is tried
-  again at each write, and expiry after each sealing and every 250 ms. While one file can't be read
-  or removed, no other expires.
+- The warning that a file can't be sealed, read or removed comes once in a run. It's tried again
+  every 250 ms, and whenever a line doesn't fit in `messages.log`. While one file can't be read or
+  removed, no other expires.
 - A run keeps its totals and its numbering if the log or the folder is taken away.

@@ -2,6 +2,7 @@
 import io
 import system { Stat }
 import ./contents { Contents, Counts, Expired, Scan }
+import ./log_file { LogFile }
 import ./log_folder { LogFolder }
 import ./retention { Keep, Sealed }
 
@@ -14,9 +15,12 @@ pub data Expiry { file: Expired, held: Contents, stat: Stat }
 // How much of what earlier runs left has been searched for expiry records.
 type Searched = nothing | unsealed_file | all_files
 
+// While it's due, files may have to expire before more is written.
+pub type Upkeep = due | put_off | done
+
 pub type Archive {
   pub readonly keep: Keep,
-  pub readonly is_due: Bool = true,     // whether files may have to expire before more is written
+  pub readonly upkeep: Upkeep = :due,
   readings: Map<Int, Reading> = Map(),  // by number
   searched: Searched = :nothing,
   highest: Int = 0,               // of the numbers in records, or used in this run
@@ -43,7 +47,7 @@ pub fn Archive.seal(edit self, folder: LogFolder) {
   number = highest.checked_add(1) else fail io.error(folder.sealed_path(highest), :too_large)
 
   // A rename that fails may still have been done.
-  @is_due = true
+  @upkeep = :due
   io.rename_new(folder.log_path(), folder.sealed_path(number))
   @highest = number
   if @readings.swap_remove(unsealed) is some(reading) { @readings[number] = reading }
@@ -86,23 +90,41 @@ fn Archive.read_records(edit self, folder: LogFolder) {
 }
 
 // Finishes the last expiry, and returns the next one, if another is needed.
-pub fn Archive.next_expiry(edit self, folder: LogFolder) -> Expiry? {
+pub fn Archive.next_expiry(edit self, folder: LogFolder, edit log: LogFile) -> Expiry? {
   @resume(folder)
+  loop {
+    unsealed_bytes = io.stat(folder.log_path())?.size else 0
+    if @choose(folder, unsealed_bytes) is some(expiry) { return expiry }
+
+    // It's only too large if a sealing has failed.
+    limit = retention.max_file_bytes(@keep)
+    if unsealed_bytes <= limit or log.settle() <= limit { break }
+    @seal(folder)
+  }
+
+  @upkeep = :done
+  none
+}
+
+fn Archive.choose(edit self, folder: LogFolder, unsealed_bytes: Size) -> Expiry? {
   numbers = @survey(folder)
   files = numbers.map(number => {
     scan = @readings[number].scan
     Sealed { bytes: scan.bytes, has_error: scan.contents.counts.errors > 0 }
   })
 
-  at = retention.next_to_expire(files, io.stat(folder.log_path())?.size else 0, @keep) else {
-    @is_due = false
-    return none
-  }
-
-  chosen = @readings[numbers[at]]
+  number = numbers[try retention.next_to_expire(files, unsealed_bytes, @keep)]
+  chosen = @readings[number]
   held = chosen.scan.contents
   totals = (@newest?.totals else Counts {}).plus(held.counts)
-  Expiry { file: Expired { number: numbers[at], totals }, held, stat: chosen.stat }
+  Expiry { file: Expired { number, totals }, held, stat: chosen.stat }
+}
+
+// Lets the writing go on, until `try_again` or the next sealing.
+pub fn Archive.put_off(edit self) { @upkeep = :put_off }
+
+pub fn Archive.try_again(edit self) {
+  if @upkeep is :put_off { @upkeep = :due }
 }
 
 // Notes that this expiry's record is durable, so that its file may be removed.

@@ -1,6 +1,7 @@
 // Checks sealing and expiry on a disk that's full or failing, and while an operator is at work.
 import file_details
 import io
+import sim
 import server/scenarios { HostProcess, main_host, remove_file, wait, write_file }
 import ./kept_log {
   all_lines, expiries, hits, message_numbers, root_cause, run_keeping, sealed_files, sealed_numbers,
@@ -119,5 +120,107 @@ test "a file that a kill left behind makes room for the start of a run with no r
 
     expect finish(start_writer("--keep 64K", 0)) == 0
     expect sealed_numbers() == span(2, 15) and expiries().size == 1
+  })
+}
+
+fn deny(paths: List<Text>) {
+  main_host().edit_disk(disk => { disk.denied = paths })
+}
+
+test "wherever a file is locked away, it warns once, drops nothing and catches up later" {
+  with_tool(() => {
+    process = start_at_limit("--buffer 8K")
+    process.type_text(hits(150))
+    operation = each(1..=200)
+    _ = sim.pause_at_file_operation(operation, 1m, () => wait(2s), _ => deny([sealed_path(1)]))
+    is_stuck = sealed_numbers().has(1)
+    if operation == 200 { expect not is_stuck }  // So no operation was left out.
+    if is_stuck {
+      expect sealed_numbers() == span(1, 16) and message_numbers().size == 1170
+    }
+
+    deny([])
+    wait(400ms)
+    expect sealed_numbers() == span(3, 16) and message_numbers().size + total("messages") == 1170
+    expect finish(process) == 0 and not process.stderr().contains("holding")
+    if is_stuck { expect process.stderr().count("--keep") == 1 }
+  })
+}
+
+test "a file that can't be read at a start doesn't stop the sealing, or lose the totals" {
+  with_tool(() => {
+    run_keeping(hits(2000))
+    holder = (sealed_numbers().last() else panic("some are sealed")) + 1
+    run_keeping(hits(200), "128K")
+    expect not log_text().contains("! expired")
+
+    deny([sealed_path(holder)])
+    process = start_writer("--keep 64K")
+    flood(process, hits(500))
+    expect log_text().size <= 4096 and whole_log().size > 65_536
+
+    deny([])
+    expect finish(process) == 0 and process.stderr().lines().size == 1
+    expect whole_log().size <= 65_536 and message_numbers().size + total("messages") == 2700
+  })
+}
+
+type Chore = move | empty | remove
+
+fn Chore.run(self, number: Int) {
+  main_host().run_function(() => {
+    name = "messages.{number.zero_pad(6)}.log"
+    match self {
+      :move => io.rename("logs/{name}", "./{name}", durable: false)
+      :empty => io.open_to_write("logs/{name}", create: false, durable: false).resize(0)
+      :remove => io.remove("logs/{name}", durable: false)
+    }
+  })
+}
+
+test "what an operator takes no longer counts toward the size, or in the totals" {
+  with_tool(() => {
+    process = start_at_limit()
+    each(Chore.all).run(1)
+    flood(process, hits(50))
+    expect expiries().is_empty()
+
+    flood(process, hits(2000))
+    expect message_numbers().size + total("messages") == 3070 - 71
+    expect finish(process) == 0 and process.stderr() == ""
+  })
+}
+
+test "an operator may take a file at any point in a sealing or an expiry" {
+  with_tool(() => {
+    process = start_at_limit()
+    process.type_text(hits(50))
+    (chore, number, operation) = (each(Chore.all), each(1, 15), each(1..=180))
+    (_, done) = sim.pause_at_file_operation(
+      operation,
+      1m,
+      () => wait(200ms),
+      _ => {
+        if sealed_numbers().has(number) { chore.run(number) }
+      },
+    )
+
+    if operation == 180 { expect done is none }  // So no operation was left out.
+    expect finish(process) == 0 and process.stderr() == ""
+    expect span(2, 14).all(other => sealed_numbers().has(other)) and expiries().size <= 1
+  })
+}
+
+test "the records of many emptied files don't take the log past its size" {
+  with_tool(() => {
+    for number in 1..=60 { write_file(sealed_path(number), "") }
+    process = start_at_limit()
+    process.type_text(hits(1000))
+    for _ in 0..500 {
+      wait(3ms)
+      expect whole_log().size <= 65_536
+    }
+
+    expect finish(process) == 0 and sealed_numbers()[0] > 60
   })
 }

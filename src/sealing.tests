@@ -97,6 +97,11 @@ test "a file that can't be sealed gets one warning, takes more lines and is seal
     expect log_lines().size == 201
 
     main_host().edit_disk(disk => { disk.denied = [] })
+    if each(false, true) {
+      wait(300ms)
+      expect sealed_numbers() == [1]
+    }
+
     send(process, hits(1))
     expect finish(process) == 0 and message_numbers() == span(1, 201)
     expect read_file(sealed_path(1))?.count("\n") == 201

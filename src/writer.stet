@@ -158,6 +158,7 @@ pub fn Writer.retry(edit self) {
 
   // An outage can go on for long without an append.
   @log.roll_back() catch _ {}
+  if edit @archive is some(sealed) { sealed.try_again() }
   @round = Round { follows_fault: @state is :stuck }
   if @state is :stuck { @state = :errors_only }
   was_in_outage = @state is :errors_only
@@ -403,11 +404,17 @@ fn Writer.expire(edit self) {
 fn Writer.next_expiry(edit self) -> Expiry? {
   loop {
     edit sealed = @archive else return none
-    if not sealed.is_due { return none }
+    if sealed.upkeep is not :due { return none }
 
-    return sealed.next_expiry(@folder) catch e {
+    return sealed.next_expiry(@folder, edit @log) catch e {
+      if e.reason is not :full {
+        sealed.put_off()
+        @warn_of_size(e)
+        return none
+      }
+
       // Some disks need space to remove a file.
-      if e.reason is :full and @give_up(block_bytes, :records) { continue }
+      if @give_up(block_bytes, :records) { continue }
       fail e.reason
     }
   }
