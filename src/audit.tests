@@ -2,7 +2,7 @@
 // outside, knowing only what was sent.
 import io
 import sim
-import server/scenarios { HostProcess, main_host, run_command, wait }
+import server/scenarios { HostProcess, main_host, run_command, start_command, wait, write_file }
 import ./auditor { Level, Sent, add_burst, audit, input_of, whole_lines, written_in }
 import ./main
 import ./rig { Burst, Ending, Rig, Trouble }
@@ -161,6 +161,34 @@ test "on a healthy disk, nothing is dropped for an operator's chore, whenever it
     if operation == 100 { expect done is none }  // So no operation was left out.
     expect process.wait_for_exit(1m) == 0
     expect not process.stderr().contains("holding messages back")
+  })
+}
+
+test "the same holds for a chore that comes during a sealing or an expiry" {
+  with_tool(() => {
+    write_file("logs/messages.log", "\n".repeat(60_000))
+    process = start_command("logs --keep 64K --buffer 1K --reserve 4K --linger 0s")
+    wait(1ms)
+    process.type_text("a debug x\n".repeat(13))
+    process.close_input()
+
+    chore = each(Chore.all)
+    operation = each(1..=300)
+    (_, done) = sim.pause_at_file_operation(
+      operation,
+      1m,
+      () => wait(1s),
+      _ => {
+        main_host().run_function(() => {
+          chore.run() catch e { expect e.reason is :missing }
+        })
+      },
+    )
+
+    if operation == 300 { expect done is none }  // So no operation was left out.
+    expect process.wait_for_exit(1m) == 0
+    expect not process.stderr().contains("holding messages back")
+    expect not process.stderr().contains("--keep")
   })
 }
 

@@ -20,7 +20,7 @@ const batch_bytes = 1 << 20
 // How often it looks for space during an outage.
 pub const retry_interval = 250ms
 
-// How many times one write starts over because the log was moved, emptied or removed under it.
+// How many times a write or a start begins again because the log was moved, emptied or removed.
 // There's a limit since a name can stay missing, as when it's a link that leads nowhere.
 const max_fresh_starts = 3
 
@@ -88,8 +88,17 @@ pub fn Writer.open(path: Path, capacity: Size, reserve_size: Size, keep: Keep?) 
   }
 
   if output.log.is_standard_input() or output.folder.is_input_sealed() { fail InputIsLog {} }
-  output.take_folder() catch io.Error { reason: :full, .. } {}
-  output
+  var fresh_starts = 0
+  loop {
+    output.take_folder() catch e {
+      // A lock is also busy if its folder is moved just then.
+      fresh_starts += 1
+      if e.reason is :changed | :missing | :busy and fresh_starts <= max_fresh_starts { continue }
+      if e.reason is not :full { fail e }
+    }
+
+    return output
+  }
 }
 
 // Locks the folder, and the first time works out which records the run begins with.

@@ -1,6 +1,7 @@
 #!/usr/bin/env python3
 # Runs the built program, $PROGRAM, out of space, and watches it spend its reserve and rebuild it.
 import os
+import pathlib
 import subprocess
 import sys
 import time
@@ -13,8 +14,8 @@ CAPACITY = 1 << 20
 RESERVE = 16 * BLOCK
 
 
-def on_small_disk(disk, *command):
-    return [sys.executable, small_disk.__file__, disk, str(CAPACITY), *command]
+def on_small_disk(disk, *command, capacity=CAPACITY):
+    return [sys.executable, small_disk.__file__, disk, str(capacity), *command]
 
 
 def wait_until(is_done):
@@ -122,6 +123,28 @@ def a_storm_leaves_room_for_a_quiet_service():
     assert writer.numbers("web error") == list(range(1, 101)) and writer.reserve() == RESERVE
 
 
+def a_restart_with_keep_frees_the_disk():
+    capacity, reserve, logs = 10 << 20, 4 << 20, pathlib.Path("filled/logs")
+    hits = b"web debug GET /some/page 200\n" * 110_000
+    subprocess.run([os.environ["PROGRAM"], logs], input=hits, check=True)
+
+    # This is how a run leaves it that's killed as it fills the disk.
+    os.truncate(logs / "messages.log", capacity - reserve)
+    os.remove(logs / "stopped")
+    count = (logs / "messages.log").read_text().count("\n") - 1
+
+    command = on_small_disk("filled", os.environ["PROGRAM"], logs, "--keep", "1M", capacity=capacity)
+    with subprocess.Popen(command, stdin=subprocess.PIPE, bufsize=0) as process:
+        process.stdin.write(b"db info later\n")
+        wait_until(lambda: subprocess.call(["grep", "-qs", "later", logs / "messages.log"]) == 0)
+        lines = [line.split()[1:] for line in (logs / "messages.log").read_text().splitlines()]
+        assert [line[1] for line in lines] == ["gap", "start", "expired", "db"], lines
+        assert lines[2][2:4] == ["file=messages.000001.log", f"messages={count}"]
+        assert sorted(os.listdir(logs)) == ["messages.log", "reserve", "used"]
+        assert os.path.getsize(logs / "reserve") == reserve
+    assert process.returncode == 0
+
+
 probe = subprocess.run(on_small_disk(".", sys.executable, "-c", ""))
 if probe.returncode == small_disk.CANNOT_TRACE:
     with open(os.environ["SKIP_FILE"], "w") as reason:
@@ -132,3 +155,4 @@ errors_get_through_and_the_reserve_comes_back()
 the_last_writes_are_fair_and_take_half()
 errors_leave_a_quarter_for_the_records()
 a_storm_leaves_room_for_a_quiet_service()
+a_restart_with_keep_frees_the_disk()

@@ -13,6 +13,15 @@ truncate -s 1M hollow/reserve
 echo 'api info hello' | "$PROGRAM" hollow --reserve 1M
 [ "$(stat -c %b hollow/reserve)" -ge 2048 ] || { echo "the reserve holds no space"; exit 1; }
 
+# A flood stays within --keep, is all accounted for, and doesn't push out the error before it.
+(echo 'db error checkpoint failed'; yes 'web debug GET /some/page 200' | head -n 200000) |
+  "$PROGRAM" kept --keep 1M
+cat kept/messages.*.log kept/messages.log > whole
+[ "$(wc -c < whole)" -le 1048576 ]
+grep -q ' 1 db error ' whole
+expired=$(grep -o 'total_messages=[0-9]*' whole | tail -n 1 | cut -d = -f 2)
+[ $((expired + $(grep -c ' web debug ' whole))) = 200000 ]
+
 # Its own log, by any name, is refused as input. The limit stops a writer that feeds on itself.
 seq 100000 | "$PROGRAM" own
 cp own/messages.log before
