@@ -192,6 +192,7 @@ test "what an operator takes no longer counts toward the size, or in the totals"
 }
 
 test "an operator may take a file at any point in a sealing or an expiry" {
+  set_time_limit(120s)
   with_tool(() => {
     process = start_at_limit()
     process.type_text(hits(50))

@@ -134,6 +134,10 @@ fn last_line_end(file: io.File, limit: Size) -> Size {
 
 // Returns as many of the first lines as fit in `room` bytes.
 pub fn lines_within(lines: [u8], room: Size) -> [u8] {
+  claim result.size <= min(room, lines.size) and result == lines[..result.size]
+  claim result.is_empty() or result[result.size - 1] == '\n'
+  claim every at in result.size..min(room, lines.size) { lines[at] != '\n' }
+
   lines[..whole_lines_size(lines.first_items(room))]
 }
 

@@ -30,9 +30,35 @@ pub data Sealed { bytes: Size, has_error: Bool }
 // No expiry record is longer than this.
 const max_record_bytes = 400
 
+spec fn bytes_of(files: [Sealed]) -> Int { files.sum(file => file.bytes) }
+
+spec fn bytes_with_errors(files: [Sealed]) -> Int {
+  files.sum(file => if file.has_error { file.bytes } else { 0 })
+}
+
+spec fn is_spared(files: [Sealed], at: Int, keep: Int) -> Bool {
+  0 <= at < files.size and files[at].has_error and 2 * bytes_with_errors(files[at..]) <= keep
+}
+
 // Returns the position of the file that expires next, if any does. The oldest file is first, and
 // `unsealed_bytes` is the size of messages.log.
 pub fn next_to_expire(files: [Sealed], unsealed_bytes: Size, keep: Keep) -> Int? {
+  claim (result is none) == (8 * bytes_of(files) <= 7 * keep)
+  claim if result is some(chosen) {
+    0 <= chosen < files.size and not is_spared(files, chosen, keep)
+  }
+
+  // It's the oldest, except that tiny files may wait when the log is nearly at its size.
+  claim every older in 0..(result else 0) {
+    is_spared(files, older, keep)
+      or (files[older].bytes < 400 and keep - 800 < bytes_of(files) + unsealed_bytes <= keep)
+  }
+
+  // No flood without errors, however long, pushes out the last file that has one.
+  claim if result is some(chosen) and files[chosen].has_error and 2 * files[chosen].bytes <= keep {
+    files[chosen + 1..].any(newer => newer.has_error)
+  }
+
   sealed_bytes = files.sum(file => file.bytes)
   if 8 * sealed_bytes <= 7 * keep { return none }
 
@@ -41,6 +67,18 @@ pub fn next_to_expire(files: [Sealed], unsealed_bytes: Size, keep: Keep) -> Int?
 
   var oldest: Int? = none, oldest_large: Int? = none, error_bytes = 0
   for at, file in reverse files {
+    invariant error_bytes == bytes_with_errors(files[at..])
+    invariant if oldest is none {
+      error_bytes == bytes_of(files[at..]) and 2 * error_bytes <= keep
+    }
+
+    invariant if oldest is some(i) { at <= i < files.size and not is_spared(files, i, keep) }
+    invariant if oldest_large is some(i) { at <= i < files.size and not is_spared(files, i, keep) }
+    invariant every i in at..(oldest else files.size) { is_spared(files, i, keep) }
+    invariant every i in at..(oldest_large else files.size) {
+      is_spared(files, i, keep) or files[i].bytes < max_record_bytes
+    }
+
     if file.has_error { error_bytes += file.bytes }
     if file.has_error and 2 * error_bytes <= keep { continue }
     oldest = at

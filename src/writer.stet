@@ -394,6 +394,13 @@ fn Writer.write_opening(edit self, spending: Purpose? = none) {
 
 // Records and removes files until the sealed ones are within their limit.
 fn Writer.expire(edit self) {
+  // A file is only marked for removal once all of its record counts as written.
+  claim before Archive.mark_recorded(_, marked) {
+    last records.expired(_, marked.file, marked.held) returned line
+      and last Writer.append_to_file returned appended
+      and appended.bytes == line.size
+  }
+
   // A start's expiries come after its gap and start records.
   if @opening?.size != 0 { return }
 
