@@ -22,6 +22,7 @@ pub type Archive {
   pub readonly keep: Keep,
   pub readonly upkeep: Upkeep = :due,
   readings: Map<Int, Reading> = Map(),  // by number
+  listed: List<Sealed> = [],  // what the last survey found, until the next sealing or trouble
   searched: Searched = :nothing,
   highest: Int = 0,               // of the numbers in records, or used in this run
   newest: Expired? = none,        // the newest expiry record
@@ -47,7 +48,7 @@ pub fn Archive.seal(edit self, folder: LogFolder) {
   number = highest.checked_add(1) else fail io.error(folder.sealed_path(highest), :too_large)
 
   // A rename that fails may still have been done.
-  @upkeep = :due
+  (@upkeep, @listed) = (:due, [])
   io.rename_new(folder.log_path(), folder.sealed_path(number))
   @highest = number
   if @readings.swap_remove(unsealed) is some(reading) { @readings[number] = reading }
@@ -107,21 +108,35 @@ pub fn Archive.next_expiry(edit self, folder: LogFolder, edit log: LogFile) -> E
 }
 
 fn Archive.choose(edit self, folder: LogFolder, unsealed_bytes: Size) -> Expiry? {
-  numbers = @survey(folder)
-  files = numbers.map(number => {
+  // Long trouble can leave thousands of files, which are too many to survey for each expiry.
+  if @choose_listed(unsealed_bytes) is some(expiry)
+      and @are_unchanged(folder, [expiry.file.number] + retention.deciding(@listed, @keep)) {
+    return expiry
+  }
+
+  @listed.clear()  // A survey that fails may still change the readings.
+  @listed = @survey(folder).map(number => {
     scan = @readings[number].scan
-    Sealed { bytes: scan.bytes, has_error: scan.contents.counts.errors > 0 }
+    Sealed { number, bytes: scan.bytes, has_error: scan.contents.counts.errors > 0 }
   })
 
-  number = numbers[try retention.next_to_expire(files, unsealed_bytes, @keep)]
+  @choose_listed(unsealed_bytes)
+}
+
+fn Archive.choose_listed(self, unsealed_bytes: Size) -> Expiry? {
+  number = @listed[try retention.next_to_expire(@listed, unsealed_bytes, @keep)].number
   chosen = @readings[number]
   held = chosen.scan.contents
   totals = (@newest?.totals else Counts {}).plus(held.counts)
   Expiry { file: Expired { number, totals }, held, stat: chosen.stat }
 }
 
+fn Archive.are_unchanged(self, folder: LogFolder, numbers: [Int]) -> Bool {
+  numbers.all(number => folder.stat_sealed(number) == @readings[number].stat)
+}
+
 // Lets the writing go on, until `try_again` or the next sealing.
-pub fn Archive.put_off(edit self) { @upkeep = :put_off }
+pub fn Archive.put_off(edit self) { (@upkeep, @listed) = (:put_off, []) }
 
 pub fn Archive.try_again(edit self) {
   if @upkeep is :put_off { @upkeep = :due }
@@ -131,6 +146,7 @@ pub fn Archive.try_again(edit self) {
 pub fn Archive.mark_recorded(edit self, expiry: Expiry) {
   @highest = max(@highest, expiry.file.number)
   @newest = expiry.file
+  @listed.retain(file => file.number != expiry.file.number)
   @recorded = (expiry.file.number, expiry.stat)
 }
 

@@ -2,7 +2,7 @@
 import file_details
 import io
 import sim
-import server/scenarios { HostProcess, main_host, remove_file, wait, write_file }
+import server/scenarios { HostProcess, main_host, remove_file, start_command, wait, write_file }
 import ./kept_log {
   all_lines, expiries, hits, message_numbers, root_cause, run_keeping, sealed_files, sealed_numbers,
   sealed_path, span, total, whole_log,
@@ -223,5 +223,17 @@ test "the records of many emptied files don't take the log past its size" {
     }
 
     expect finish(process) == 0 and sealed_numbers()[0] > 60
+  })
+}
+
+test "a row of expiries stops when an operator takes the newer files" {
+  with_tool(() => {
+    run_keeping(each(hits(2000), root_cause.repeat(2000)), "128K")
+    process = start_command("logs --keep 64K")
+    while sealed_numbers().has(1) { wait(1ms) }
+    for number in sealed_numbers().last_items(8) { Chore.remove.run(number) }
+
+    // The record for file 2 was already being written.
+    expect finish(process) == 0 and sealed_numbers()[0] == 3
   })
 }

@@ -25,7 +25,7 @@ expect sealed_number(
   each("messages.log", "messages.12.log", "messages.0000012.log", "messages.000012.log.gz")
 ) is none
 
-pub data Sealed { bytes: Size, has_error: Bool }
+pub data Sealed { number: Int, bytes: Size, has_error: Bool }
 
 // No expiry record is longer than this.
 const max_record_bytes = 400
@@ -86,4 +86,18 @@ pub fn next_to_expire(files: [Sealed], unsealed_bytes: Size, keep: Keep) -> Int?
   }
 
   if is_tight { oldest_large else oldest } else { oldest }
+}
+
+// Returns the numbers of enough of the newest files to fill the log, and of enough of the newest
+// with errors. While those stay as they are, no change to the rest can spare a file or end the
+// expiries.
+pub fn deciding(files: [Sealed], keep: Keep) -> List<Int> {
+  var numbers = List<Int>(), bytes = 0, error_bytes = 0
+  for file in reverse files {
+    if bytes <= keep or (file.has_error and error_bytes <= keep) { numbers.push(file.number) }
+    bytes += file.bytes
+    if file.has_error { error_bytes += file.bytes }
+  }
+
+  numbers
 }

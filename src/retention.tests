@@ -1,7 +1,7 @@
 const keep = 80_000
 
-fn plain(bytes: Size) -> Sealed { Sealed { bytes, has_error: false } }
-fn with_error(bytes: Size) -> Sealed { Sealed { bytes, has_error: true } }
+fn plain(bytes: Size) -> Sealed { Sealed { number: 1, bytes, has_error: false } }
+fn with_error(bytes: Size) -> Sealed { Sealed { number: 1, bytes, has_error: true } }
 fn choice(files: [Sealed]) -> Int? { next_to_expire(files, 0, keep) }
 
 test "the oldest file expires once the sealed ones take more than seven eighths" {

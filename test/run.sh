@@ -22,6 +22,15 @@ grep -q ' 1 db error ' whole
 expired=$(grep -o 'total_messages=[0-9]*' whole | tail -n 1 | cut -d = -f 2)
 [ $((expired + $(grep -c ' web debug ' whole))) = 200000 ]
 
+# The thousands of files that long trouble can leave are soon worked through.
+mkdir backlog
+yes '2027-01-08T09:00:00.000Z 1 web debug GET /some/page 200' | head -n 210000 |
+  split -l 70 -a 6 --numeric-suffixes=1 --additional-suffix=.log - backlog/messages.
+"$PROGRAM" backlog --keep 64K < /dev/null
+cat backlog/messages.*.log backlog/messages.log > whole
+[ "$(wc -c < whole)" -le 65536 ]
+grep -q ' total_messages=210000 ' whole
+
 # Its own log, by any name, is refused as input. The limit stops a writer that feeds on itself.
 seq 100000 | "$PROGRAM" own
 cp own/messages.log before
