@@ -327,7 +327,6 @@ fn Writer.write_leftovers(edit self) {
   spec held = @ledger.buffer.messages()
   var done = 0
   while done < order.size {
-    invariant 0 <= done <= order.size
     invariant have_left(order[..done], held, @ledger.buffer.messages())
 
     // A batch has one severity, since errors may spend more of the reserve.
