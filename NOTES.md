@@ -1,15 +1,18 @@
 # Notes
 
 ## Open questions about the spec
-- Should an emptied sealed file always expire in its turn? Its record takes more than it frees, so
-  a few dozen in a row would take the log past SIZE. For now the size wins: when the log is within
-  800 bytes of SIZE, files under 400 bytes wait, and the oldest larger one that isn't spared expires.
+- May an error be dropped to keep a protected service's debug message? `--protect` has the noisiest
+  service pay, but SPEC.md says that an error is never dropped while a debug message remains. For
+  now SPEC.md wins: just when the noisiest service would pay with an error, the noisiest one that has
+  a debug message pays with that instead. So a storm of errors pushes out protected debug messages.
 
 ## Rules that must always hold
 1. Within a run, every message is written once, is waiting, or is counted as dropped, and the loss
    summaries add up to exactly what was dropped.
-2. An error is never dropped while a debug message remains in the buffer.
+2. An error is never dropped while a debug message remains in the buffer, even a protected one.
 3. A service never loses a message while a noisier one keeps a message that's no more important.
+   In a full buffer, a protected service's messages are as important as errors, except where that
+   would break rule 2. In a run's last writes, they come between the errors and the rest.
 4. Nothing is dropped on a healthy disk, or while the buffer has room and the run goes on.
 5. New text is never joined to half a line, and trimming never takes a line that counts as written.
 6. A restart after a kill marks an unknown gap.
@@ -25,6 +28,9 @@
 13. No file expires while it's spared, or while the sealed files take seven eighths of `--keep` or
     less, however full the disk is. Without `--keep`, nothing is sealed or removed.
 14. A sealed file ends in a whole line, and the writer never changes it.
+15. A protected service loses no message while an unprotected service's debug, info or warn message
+    is waiting.
+16. The buffer never holds more than its size.
 
 ## Other rules
 - Messages are lines on standard input. Senders are never slowed to avoid shedding.
@@ -41,9 +47,15 @@
   is freed when its summary is written. Any further service, or one whose name is over 255 bytes, is
   counted with the others of that severity. That has no effect on what's shed.
 - Severity decides before noise. So a quiet service's debug message is shed before a noisy one's
-  info message.
-- Among a service's messages of one severity, the oldest is shed first. Between equally noisy
-  services, the first by name pays.
+  info message, unless the quiet one is protected.
+- A service pays with its least severe message, and the oldest of those. Between equally noisy
+  services, the first by name pays, protected or not.
+- `--protect` matches a name exactly, in its case too, and `-` protects the untagged lines. A
+  repeated name, or one that never sends, is harmless. An empty one is refused with exit code 2. Any
+  other name that starts with a dash has to be joined to the option, as in `--protect=-x`.
+- A protected message keeps its own severity in the log and in loss summaries. Protection gives no
+  more of the reserve, lets no message go ahead while a run goes on, and spares no file from expiry.
+  Nor does it hold a place among the 500 loss counts.
 - A summary covers what was dropped since the last one with those tags. Its `bytes` is the size that
   the lines would have had in the log, and `first` and `last` are when they arrived. For the
   others, those are the earliest and the latest of their times.
@@ -61,8 +73,9 @@
   errors pass them. It's considered again every 250 ms. It can't use what's left of a block that was
   given up for another, but it has the first use of space that returns, after one block for the
   reserve. A run's last writes have no limit for each service.
-- What's still waiting at the end of a run is written most important first, and within a severity
-  one service at a time, from the quietest. So there a service loses its newest messages.
+- A run's last writes begin with the errors. The protected services' other messages come next, and
+  then the rest. Each group goes most severe first, and within a severity one service at a time,
+  from the quietest. So there a service loses its newest messages.
 - In those last writes, nothing passes a message that doesn't fit.
 - While the reserve is short for lack of space, messages other than errors wait. So a reserve that's
   larger than the free space acts as a full disk. Any other trouble with it only gets a warning.
@@ -95,6 +108,9 @@
   Sealed files are part of the log for gap marks and refused input too, even without `--keep`.
 - A line counts in an expiry record only if it's whole and has the exact form of a message or a
   record. If a file has no such line, `first` and `last` are `none`.
+- An emptied sealed file's record takes more than it frees, and the size wins. When the log is
+  within 800 bytes of `--keep`, files under 400 bytes wait, and the oldest larger one that isn't
+  spared expires.
 - Only the gap and start records go ahead of an expiry that's waiting for space. A file that a kill
   left behind is removed even before those.
 - Lack of space to seal or remove a file is an outage, and a removal may use the reserve as its
