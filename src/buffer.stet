@@ -18,8 +18,9 @@ type Waiting { messages: Messages, used: Int, noise: Noise }
 pub type Buffer { pub readonly capacity: Size, waiting: Waiting }
   claim @waiting.used <= @capacity
 
-pub fn Buffer.new(capacity: Size) -> Buffer {
-  Buffer { capacity, waiting: Waiting { messages: SortedMap.new(), used: 0, noise: Noise.new() } }
+pub fn Buffer.new(capacity: Size, take protected: Set<Text> = Set()) -> Buffer {
+  waiting = Waiting { messages: SortedMap.new(), used: 0, noise: Noise.new(protected) }
+  Buffer { capacity, waiting }
 }
 
 pub spec fn Buffer.messages(self) -> Messages { @waiting.messages }

@@ -43,6 +43,51 @@ test "a message that's larger than the buffer is shed" {
   expect numbers(buffer.add(sample(2, "b", :error, 501))) == [1, 2]
 }
 
+// `arrivals` fill the buffer exactly, and are numbered from 1. audit and pay are protected.
+fn full_of(arrivals: [(Str, Severity)]) -> Buffer {
+  var buffer = Buffer.new(200 * arrivals.size, Set.of(["audit", "pay"]))
+  for at, (service, severity) in arrivals {
+    expect buffer.add(sample(at + 1, service, severity)).is_empty()
+  }
+
+  buffer
+}
+
+test "a protected flood pushes out all that's unprotected, but for a quieter service's errors" {
+  var buffer = full_of([("db", :error), ("a", :warn), ("b", :info), ("c", :debug)])
+  severity = each(Severity.all)
+  for at, lost in [4, 3, 2, 5, 6] {
+    expect numbers(buffer.add(sample(at + 5, "audit", severity))) == [lost]
+  }
+}
+
+test "a noisy protected service pays before a quiet one's debug message goes" {
+  var buffer = full_of([("audit", :debug), ("pay", :warn), ("pay", :info), ("pay", :info)])
+  expect numbers(buffer.add(sample(5, "pay", :error))) == [3]
+}
+
+test "a protected debug message goes in place of an error, and no other protected one does" {
+  storm = each("web", "pay")
+  var buffer = full_of([("audit", :info), ("audit", :debug), (storm, :error), (storm, :error)])
+  expect numbers(buffer.add(sample(5, storm, :error))) == [2]
+  expect numbers(buffer.add(sample(6, storm, :error))) == [3]
+  expect numbers(buffer.add(sample(7, "audit", :debug))) == [7]
+}
+
+test "one service's debug message doesn't let a storm of errors push out another's trail" {
+  var buffer = full_of([("audit", :info), ("audit", :info), ("pay", :debug), ("web", :error)])
+  expect numbers(buffer.add(sample(5, "web", :error, 300))) == [3, 4]
+}
+
+test "between equally noisy services the first by name pays, protected or not" {
+  expect full_of([("audit", :info), ("api", :error)]).first_to_go() == 2
+  expect full_of([("web", :error), ("audit", :info)]).first_to_go() == 2
+  expect full_of([("pay", :debug), ("audit", :warn)]).first_to_go() == 2
+  expect full_of([("pay", :warn), ("audit", :debug)]).first_to_go() == 2
+}
+
+fn Buffer.first_to_go(take self) -> Int? { @shed()?.number }
+
 test "messages are saved by severity, then from the quietest service, and then by age" {
   var buffer = Buffer.new(2000)
   arrivals: List<(Str, Severity)> = [
@@ -62,15 +107,20 @@ type Name = a | b | c
 type Cost = Int where 180 <= it <= 600
 type Step = add(Name, Severity, Cost) | add_small(Name, Severity) | write(Severity) | shed
 
-// The spec's rule, the slow way. Ties go to the first name, and then to the oldest message.
-fn model_victim(waiting: [Message]) -> Int {
-  position = waiting.find_min_by(message => {
+// The spec's rule, the slow way. Ties go to the first name, and a service pays with the oldest of
+// its least severe messages. If that's an error, the first debug message in line goes instead.
+fn model_victim(waiting: [Message], protected: Set<Text>) -> Int {
+  in_line = waiting.sorted_by(message => {
     same_service = waiting.filter(other => other.tags.service == message.tags.service)
     noise = same_service.sum(other => other.cost())
-    (Int(message.tags.severity), -noise, copy message.tags.service, message.number)
+    severity = message.tags.severity
+    counts_as = if protected.has(message.tags.service) { Severity.error } else { severity }
+    (Int(counts_as), -noise, copy message.tags.service, Int(severity), message.number)
   })
 
-  position else panic("the model is empty")
+  debug = in_line.find_where(message => message.tags.severity is :debug)
+  turn = if in_line[0].tags.severity is :error { debug else 0 } else { 0 }
+  waiting.find(in_line[turn]) else panic("it's one of those waiting")
 }
 
 fn is_small(message: Message) -> Bool { message.cost() < 400 }
@@ -87,7 +137,19 @@ fn model_picks(waiting: [Message], seen: Int) -> List<Key> {
 }
 
 test "the buffer agrees with a plain list" (rounds: [List<Step>; 4], enough_bytes: u8) {
-  var buffer = Buffer.new(1400), model = List<Message>()
+  check_against_list(rounds, enough_bytes, Set())
+}
+
+test "it does so with protected services too" (
+  rounds: [List<Step>; 4],
+  enough_bytes: u8,
+  names: [Name; 3],
+) {
+  check_against_list(rounds, enough_bytes, Set.of(names.map(name => "{name.name}")))
+}
+
+fn check_against_list(rounds: [List<Step>], enough_bytes: u8, protected: Set<Text>) {
+  var buffer = Buffer.new(1400, protected), model = List<Message>()
   for number, step in rounds.flat_map(round => round) {
     arriving: Message? = match step {
       :add(name, severity, cost) => sample(number, name.name, severity, cost)
@@ -101,7 +163,12 @@ test "the buffer agrees with a plain list" (rounds: [List<Step>; 4], enough_byte
         none
       }
       :shed => {
-        expected: Message? = if model.is_empty() { none } else { model.remove(model_victim(model)) }
+        expected: Message? = if model.is_empty() {
+          none
+        } else {
+          model.remove(model_victim(model, protected))
+        }
+
         expect buffer.shed() == expected
         none
       }
@@ -110,7 +177,10 @@ test "the buffer agrees with a plain list" (rounds: [List<Step>; 4], enough_byte
     if arriving is some(message) {
       model.push(message)
       var shed = List<Message>()
-      while model.sum(kept => kept.cost()) > 1400 { shed.push(model.remove(model_victim(model))) }
+      while model.sum(kept => kept.cost()) > 1400 {
+        shed.push(model.remove(model_victim(model, protected)))
+      }
+
       expect buffer.add(message) == shed
     }
 

@@ -7,26 +7,32 @@ import ./messages { Key, Message, Severity, Tags }
 // `numbers` has a queue for each severity, with the oldest message first.
 type Service { noise: Int = 0, numbers: [Deque<Int>; 4] = [Deque(), Deque(), Deque(), Deque()] }
 
-// The least of these is next to lose a message: it has the least important severity of all, and is
-// the noisiest that has it.
-data Rank { least_severity: Int, minus_noise: Int, name: Text }
+// Services are ranked by their least important message, and then from the noisiest. Protected ones
+// that have a debug message come before the others of their importance, so that they can be found.
+data Rank { importance: Int, lacks_debug: Bool, minus_noise: Int, name: Text, least_severity: Int }
 
 Rank is Ordered
 
+const top_importance = Int(Severity.error)
+
 pub type Noise {
+  pub readonly protected: Set<Text>,  // the services whose messages are as important as errors
   services: Map<Text, Service> = Map(),
   ranking: SortedMap<Rank, ()>,
   pub readonly first_errors: SortedSet<Int>,  // the number of each service's oldest error
 }
   claim @ranking.is_valid()
   // Every service is ranked as it stands now, and no rank is out of date.
-  claim every name, service in @services { service.rank(name) is some(rank) and @ranking.has(rank) }
+  claim every name, service in @services {
+    service.rank(name, @protected) is some(rank) and @ranking.has(rank)
+  }
   claim every entry in @ranking.entries() {
-    @services.get(entry.key.name) is some(service) and service.rank(entry.key.name) == entry.key
+    @services.get(entry.key.name) is some(service)
+      and service.rank(entry.key.name, @protected) == entry.key
   }
 
-pub fn Noise.new() -> Noise {
-  Noise { ranking: SortedMap.new(), first_errors: SortedSet.new() }
+pub fn Noise.new(take protected: Set<Text>) -> Noise {
+  Noise { protected, ranking: SortedMap.new(), first_errors: SortedSet.new() }
 }
 
 pub fn Noise.of(self, name: Str) -> Int { @services.get(name)?.noise else 0 }
@@ -56,15 +62,21 @@ pub spec fn Noise.has_forgotten(self, name: Str) -> Bool {
 
 // The service that's next to lose a message.
 pub spec fn Noise.payer(self) -> Str {
-  if @ranking.first() is some(entry) { entry.key.name } else { "" }
+  if @next_to_pay() is some(rank) { rank.name } else { "" }
 }
 
 // Returns none if the service has no messages.
-fn Service.rank(self, name: Str) -> Rank? {
+fn Service.rank(self, name: Str, protected: Set<Text>) -> Rank? {
   claim if result is some(rank) { rank.name == name }
 
   least_severity = try @numbers.find_where(queue => not queue.is_empty())
-  Rank { least_severity, minus_noise: -@noise, name }
+  Rank {
+    importance: if protected.has(name) { top_importance } else { least_severity },
+    lacks_debug: least_severity != Int(Severity.debug),
+    minus_noise: -@noise,
+    name,
+    least_severity,
+  }
 }
 
 fn Service.first_error(self) -> Int? { @numbers[Int(Severity.error)].first() }
@@ -101,11 +113,11 @@ pub fn Noise.remove(edit self, message: Message) {
 
 fn Noise.change(edit self, name: Str, apply: fn(edit Service)) {
   edit service = @services.get_or_insert_by(name, () => Service {})
-  if service.rank(name) is some(old_rank) { _ = @ranking.remove(old_rank) }
+  if service.rank(name, @protected) is some(old_rank) { _ = @ranking.remove(old_rank) }
   prove every entry in @ranking.entries() { entry.key.name != name }
   prove every entry in @ranking.entries() {
     (old self).services.get(entry.key.name) is some(other)
-      and other.rank(entry.key.name) == entry.key
+      and other.rank(entry.key.name, @protected) == entry.key
   }
 
   old_first = service.first_error()
@@ -115,7 +127,7 @@ fn Noise.change(edit self, name: Str, apply: fn(edit Service)) {
     if service.first_error() is some(number) { _ = @first_errors.add(number) }
   }
 
-  if service.rank(name) is some(new_rank) {
+  if service.rank(name, @protected) is some(new_rank) {
     _ = @ranking.put(new_rank, ())
   } else {
     @services.swap_remove(name)
@@ -141,6 +153,19 @@ pub fn Noise.next_to_shed(self) -> Key? {
     }
   }
 
-  rank = (try @ranking.first()).key
+  rank = try @next_to_pay()
   (rank.least_severity, @services[rank.name].numbers[rank.least_severity][0])
+}
+
+fn Noise.next_to_pay(self) -> read Rank? {
+  first = (try @ranking.first()).key
+  if first.importance < top_importance or first.lacks_debug { return first }
+
+  // `first` has a protected debug message. A noisier service pays in its place, but not with an
+  // error, since none is ever dropped while a debug message remains.
+  start = Rank { ..first, lacks_debug: true, minus_noise: Int.min_value(), name: "" }
+  var others = @ranking.iter().at_least(start)
+  rival = (others.next() else return first).key
+  is_noisier = (rival.minus_noise, rival.name[..]) < (first.minus_noise, first.name[..])
+  if is_noisier and rival.least_severity != Int(Severity.error) { rival } else { first }
 }
