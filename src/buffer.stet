@@ -165,7 +165,8 @@ pub fn Buffer.pick_errors(
   picked
 }
 
-type Turn { key: Key, noise: Int, service: Str }
+// Errors and protected messages go first.
+type Turn { goes_first: Bool, key: Key, noise: Int, service: Str }
 
 spec fn Turn.is_true_of(self, held: Messages) -> Bool {
   held.get(@key) is some(message)
@@ -173,8 +174,9 @@ spec fn Turn.is_true_of(self, held: Messages) -> Bool {
     and @noise == share_of(held, message.tags.service)
 }
 
-// Returns all the messages, in the order to save them when there may not be room for all: the most
-// important first, and of those the quietest service's, from its oldest.
+// Returns all the messages, in the order to save them when there may not be room for all: the
+// errors, the protected services' others, and the rest. Each group has the most severe first, and
+// of those the quietest service's, from its oldest.
 pub fn Buffer.saving_order(self) -> List<Key> {
   claim fairness.is_saving_order(result, @messages())
 
@@ -185,11 +187,12 @@ pub fn Buffer.saving_order(self) -> List<Key> {
       == @messages().entries().map(held => held.key)
 
     service = entry.value.tags.service
-    turns.push(Turn { key: entry.key, noise: @waiting.noise.of(service), service })
+    goes_first = entry.value.tags.severity is :error or @waiting.noise.protected.has(service)
+    turns.push(Turn { goes_first, key: entry.key, noise: @waiting.noise.of(service), service })
   }
 
-  // This is the order of shedding, backward, except within a service.
-  turns.sort_by(turn => (turn.key.0, -turn.noise, turn.service, -turn.key.1))
+  // This is backward, so that ties between services go as they do in shedding.
+  turns.sort_by(turn => (turn.goes_first, turn.key.0, -turn.noise, turn.service, -turn.key.1))
   prove every i in 0..turns.size {
     every j in i..turns.size {
       turns[i].key.0 < turns[j].key.0

@@ -103,6 +103,20 @@ test "messages are saved by severity, then from the quietest service, and then b
   expect buffer.saving_order().map(key => key.1) == [6, 4, 2, 1, 3, 5]
 }
 
+test "protected messages are saved after the errors, which keep their order, and before the rest" {
+  buffer = full_of([
+    ("calm", :warn),
+    ("audit", :debug),
+    ("audit", :info),
+    ("pay", :info),
+    ("audit", :warn),
+    ("audit", :error),
+    ("db", :error),
+  ])
+
+  expect buffer.saving_order().map(key => key.1) == [7, 6, 5, 4, 3, 2, 1]
+}
+
 type Name = a | b | c
 type Cost = Int where 180 <= it <= 600
 type Step = add(Name, Severity, Cost) | add_small(Name, Severity) | write(Severity) | shed

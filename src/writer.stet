@@ -318,7 +318,7 @@ pub fn Writer.close(edit self, has_lost_input: Bool) -> Outcome {
   if @ledger.dropped > 0 { :dropped_some } else { :complete }
 }
 
-// What this doesn't write is dropped, so it goes by the rules for shedding and not by age.
+// What this doesn't write is dropped, so it goes by importance and noise, and not by age.
 fn Writer.write_leftovers(edit self) {
   claim saved_fairly((old @ledger).buffer.messages(), @ledger.buffer.messages())
 
