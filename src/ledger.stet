@@ -16,7 +16,9 @@ pub type Ledger {
   // Every dropped message is in one summary, which is either in the log or still to be written.
   claim @dropped == @reported + @losses.total()
 
-pub fn Ledger.new(capacity: Size) -> Ledger { Ledger { buffer: Buffer.new(capacity) } }
+pub fn Ledger.new(capacity: Size, take protected: Set<Text> = Set()) -> Ledger {
+  Ledger { buffer: Buffer.new(capacity, protected) }
+}
 
 pub fn Ledger.receive(edit self, take message: Message) {
   claim @received == old @received + 1 and @written == old @written

@@ -73,7 +73,13 @@ spec fn Writer.has_no_backlog(self) -> Bool {
 pub type InputIsLog {}
 
 // Fails if the folder can't be used. A full disk isn't a failure, even now.
-pub fn Writer.open(path: Path, capacity: Size, reserve_size: Size, keep: Keep?) -> Writer {
+pub fn Writer.open(
+  path: Path,
+  capacity: Size,
+  reserve_size: Size,
+  keep: Keep?,
+  take protected: Set<Text>,
+) -> Writer {
   claim if succeeds { result.has_no_backlog() }
 
   folder = LogFolder.new(path)
@@ -82,7 +88,7 @@ pub fn Writer.open(path: Path, capacity: Size, reserve_size: Size, keep: Keep?) 
     archive: keep.map(size => Archive.new(size)),
     reserve: Reserve.new(folder.reserve_path(), reserve_size),
     folder,
-    ledger: Ledger.new(capacity),
+    ledger: Ledger.new(capacity, protected),
     notices: Notices.open(),
     retry_at: Clock.monotonic(),
   }
