@@ -1,26 +1,45 @@
 // Checks which messages a whole run drops, and when, against a plain list that follows NOTES.md.
 // What the disk took is read from the log, and the list says what has to become of the rest.
 import server/scenarios { wait }
-import ./auditor { Sent, written_in }
+import ./auditor { Name, Sent, written_in }
 import ./main
 import ./rig { Burst, Ending, Rig, Trouble, buffer_bytes }
+import ./scene { reserve_bytes }
 
 with scenarios
 
 fn cost(message: Sent) -> Int { message.logged_size() + message.name.name.size + 128 }
 
-type Model { waiting: List<Sent> = [], written: List<Sent> = [] }
+type Model { protected: List<Name>, waiting: List<Sent> = [], written: List<Sent> = [] }
 
 fn Model.noise_of(self, message: Sent) -> Int {
   @waiting.filter(other => other.name == message.name).sum(cost)
 }
 
+fn Model.counts_as_error(self, message: Sent) -> Bool {
+  message.level is :error or @protected.has(message.name)
+}
+
+fn Model.victim(self) -> Sent {
+  lesser = @waiting.filter(one => not @counts_as_error(one))
+  if lesser.min_by(one => (Int(one.level), -@noise_of(one), one.name.name, one.number))
+      is some(one) {
+    return one
+  }
+
+  in_line = @waiting.sorted_by(one => (-@noise_of(one), one.name.name, Int(one.level), one.number))
+  if in_line[0].level is :error and in_line.first_where(one => one.level is :debug) is some(debug) {
+    return debug
+  }
+
+  in_line[0]
+}
+
 fn Model.receive(edit self, message: Sent) {
   @waiting.push(message)
   while @waiting.sum(cost) > buffer_bytes {
-    victim =
-      @waiting.find_min_by(one => (Int(one.level), -@noise_of(one), one.name.name, one.number))
-    @waiting.remove(victim else panic("something is waiting"))
+    victim = @victim()
+    @waiting.retain(other => other != victim)
   }
 }
 
@@ -36,9 +55,12 @@ fn Model.follow(edit self, written: [Sent]) {
 
 // The order of a run's last writes.
 fn Model.saving_order(self) -> List<Sent> {
-  @waiting
+  order = @waiting
     .sorted_by(one => (Int(one.level), -@noise_of(one), one.name.name, -one.number))
     .reversed()
+  order.filter(one => one.level is :error)
+    + order.filter(one => one.level is not :error and @protected.has(one.name))
+    + order.filter(one => not @counts_as_error(one))
 }
 
 // Lets the writer do all that the disk allows, so that it's at rest when the next message comes.
@@ -61,8 +83,22 @@ test "a run drops just the messages that the rules choose" (
   ending: Ending,
   has_small_reserve: Bool,
 ) {
+  check_run(steps, ending, has_small_reserve, [])
+}
+
+test "it does so with protected services too" (
+  steps: Steps,
+  ending: Ending,
+  has_small_reserve: Bool,
+  protected: [Name; 2],
+) {
+  check_run(steps, ending, has_small_reserve, protected)
+}
+
+fn check_run(steps: Steps, ending: Ending, has_small_reserve: Bool, protected: [Name]) {
   scenarios.run(main.main, autostart: false, () => {
-    var runs = if has_small_reserve { Rig.new(small_reserve) } else { Rig.new() }, model = Model {}
+    reserve = if has_small_reserve { small_reserve } else { reserve_bytes }
+    var runs = Rig.new(reserve, protected), model = Model { protected }
     runs.cause(:fill)
     for step in steps {
       match step {

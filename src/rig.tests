@@ -35,6 +35,7 @@ type OldLog = moved(Text) | destroyed(Text)
 pub type Rig {
   process: HostProcess,
   reserve: Int,
+  protected: List<Name>,
   pub readonly sent: List<Sent> = [],  // in this run
   earlier: List<Line> = [],            // the lines of earlier runs
   old_logs: List<OldLog> = [],
@@ -42,11 +43,14 @@ pub type Rig {
   had_whole_reserve: Bool = true,  // at this run's start, and nobody has removed it
 }
 
-fn start(reserve: Int) -> HostProcess {
-  start_writer("--buffer {buffer_bytes} --linger 0s", reserve)
+fn start(reserve: Int, protected: [Name]) -> HostProcess {
+  protection = protected.map(name => " --protect {name.name}").join("")
+  start_writer("--buffer {buffer_bytes} --linger 0s{protection}", reserve)
 }
 
-pub fn Rig.new(reserve: Int = reserve_bytes) -> Rig { Rig { process: start(reserve), reserve } }
+pub fn Rig.new(reserve: Int = reserve_bytes, protected: List<Name> = []) -> Rig {
+  Rig { process: start(reserve, protected), reserve, protected }
+}
 
 pub fn Rig.send(edit self, burst: Burst) {
   add_burst(
@@ -205,7 +209,7 @@ fn Rig.check_opening(self, lines: [Line]) {
 pub fn Rig.restart(edit self) {
   // A fault at the very start only makes it refuse the folder.
   _ = take_faults()
-  @process = start(@reserve)
+  @process = start(@reserve, @protected)
   @sent = []
   @had_whole_reserve = reserve_size() == @reserve
 }

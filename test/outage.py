@@ -40,9 +40,9 @@ def read_log(folder):
     return [line.split(" ", 1)[1] for line in lines]
 
 
-def flood_during_outage(folder, count, services):
+def flood_during_outage(folder, count, services, *options):
     """Returns how many messages were lost, for each service and severity. None is the others."""
-    process = start(folder, "--reserve", "64K", "--linger", "60s")
+    process = start(folder, "--reserve", "64K", "--linger", "60s", *options)
     limit_size(process, 100_003)
     sent = [message(number, services) for number in range(1, count + 1)]
     process.stdin.write("".join(f"{line}\n" for line in sent).encode())
@@ -147,6 +147,8 @@ assert all(service.startswith("noisy") for service, _ in lost), lost
 lost = flood_during_outage("many", 300_000, services=300_000)
 assert all(severity == "debug" for _, severity in lost)
 assert len(lost) == 501 and list(lost)[-1] == (None, "debug")
+lost = flood_during_outage("protected", 400_000, 5, "--protect", "noisy3", "--protect", "quiet")
+assert {service for service, _ in lost} == {"noisy0", "noisy1", "noisy2", "noisy4"}, lost
 kills("killed", 15)
 rotations("rotated", 500_000)
 late_sender("late")
