@@ -1,6 +1,8 @@
 // The messages that are waiting for the disk, and which of them are shed when there are too many.
 import sorted { SortedMap }
-import ./fairness { Messages, is_removal, may_go, not_crowded_out, share_of, went_fairly }
+import ./fairness {
+  Messages, is_removal, may_go, may_outlast, not_crowded_out, share_of, went_fairly,
+}
 import ./messages { Key, Message, Severity }
 import ./noise { Noise, listings_for }
 
@@ -17,6 +19,7 @@ type Waiting { messages: Messages, used: Int, noise: Noise }
 
 pub type Buffer { pub readonly capacity: Size, waiting: Waiting }
   claim @waiting.used <= @capacity
+  claim every pub method { identical(@protected(), (old self).protected()) }
 
 pub fn Buffer.new(capacity: Size, take protected: Set<Text> = Set()) -> Buffer {
   waiting = Waiting { messages: SortedMap.new(), used: 0, noise: Noise.new(protected) }
@@ -24,6 +27,8 @@ pub fn Buffer.new(capacity: Size, take protected: Set<Text> = Set()) -> Buffer {
 }
 
 pub spec fn Buffer.messages(self) -> Messages { @waiting.messages }
+
+pub spec fn Buffer.protected(self) -> Set<Text> { @waiting.noise.protected }
 
 pub spec fn Buffer.used(self) -> Int { @waiting.used }
 
@@ -49,10 +54,10 @@ pub fn Buffer.add(edit self, take message: Message) -> List<Message> {
     result.has(entry.value) or @waiting.messages.get(entry.key) == entry.value
   }
 
-  // What's kept is at least as important as what's shed.
+  // What's kept is at least as important as what's shed, and a service pays with its least severe.
   claim every shed in result {
     every kept in @waiting.messages.entries() {
-      Int(shed.tags.severity) <= Int(kept.value.tags.severity)
+      may_outlast(kept.value.tags, shed.tags, @protected())
     }
   }
 
@@ -61,15 +66,26 @@ pub fn Buffer.add(edit self, take message: Message) -> List<Message> {
     every kept in @waiting.messages.entries() { kept.value.tags.severity != :debug }
   }
 
-  // A service never loses a message while a noisier one keeps one that's no more important.
-  claim every turn in 0..result.size { went_fairly(result[turn..], @waiting.messages) }
-  claim every shed in result {
-    not_crowded_out(shed, (old self).waiting.messages, old message, @waiting.messages)
+  // A service never loses a message while a noisier one keeps one that's no more important, except
+  // for a debug message that goes in place of an error.
+  claim every turn in 0..result.size {
+    went_fairly(result[turn..], @waiting.messages, @protected())
   }
 
+  claim every shed in result {
+    not_crowded_out(shed, (old self).waiting.messages, old message, @waiting.messages, @protected())
+  }
+
+  spec protected = @protected()
   @waiting.add(message)
   var shed = List<Message>()
   while @waiting.used > @capacity {
+    invariant identical(@protected(), protected)
+    invariant @waiting.used + shed.sum(lost => lost.cost())
+      == (old self).used() + (old message).cost()
+    invariant @waiting.used <= (old self).used() + (old message).cost()
+    invariant shed.is_empty() or not (old self).has_room_for(old message)
+
     // The prover finds these by itself, but only after a long search.
     invariant if shed.last() is some(last) { @waiting.used + last.cost() > @capacity }
     invariant shed.has(old message) or @waiting.messages.get((old message).key()) == old message
@@ -77,19 +93,20 @@ pub fn Buffer.add(edit self, take message: Message) -> List<Message> {
       shed.has(entry.value) or @waiting.messages.get(entry.key) == entry.value
     }
 
-    invariant every turn in 0..shed.size { went_fairly(shed[turn..], @waiting.messages) }
+    invariant every turn in 0..shed.size { went_fairly(shed[turn..], @waiting.messages, protected) }
+
     invariant every name: Text {
       share_of(@waiting.messages, name)
         <= share_of((old self).waiting.messages, name) + fairness.cost_to(name, old message)
     }
 
     invariant every lost in shed {
-      not_crowded_out(lost, (old self).waiting.messages, old message, @waiting.messages)
+      not_crowded_out(lost, (old self).waiting.messages, old message, @waiting.messages, protected)
     }
 
     spec before = @waiting.messages
     next = @waiting.shed()
-    proof fairness.stays_fair(shed, before, next, @waiting.messages)
+    proof fairness.stays_fair(shed, before, next, @waiting.messages, protected)
     shed.push(next)
   }
 
@@ -168,21 +185,27 @@ pub fn Buffer.pick_errors(
 // Errors and protected messages go first.
 type Turn { goes_first: Bool, key: Key, noise: Int, service: Str }
 
-spec fn Turn.is_true_of(self, held: Messages) -> Bool {
+spec fn Turn.is_true_of(self, held: Messages, protected: Set<Text>) -> Bool {
   held.get(@key) is some(message)
     and @key == message.key()
+    and @goes_first == (fairness.saving_group(message.tags, protected) < 3)
     and @noise == share_of(held, message.tags.service)
+}
+
+spec fn Turn.may_precede(self, later: Turn) -> Bool {
+  if @goes_first != later.goes_first { return @goes_first }
+  @key.0 > later.key.0 or (@key.0 == later.key.0 and @noise <= later.noise)
 }
 
 // Returns all the messages, in the order to save them when there may not be room for all: the
 // errors, the protected services' others, and the rest. Each group has the most severe first, and
 // of those the quietest service's, from its oldest.
 pub fn Buffer.saving_order(self) -> List<Key> {
-  claim fairness.is_saving_order(result, @messages())
+  claim fairness.is_saving_order(result, @messages(), @protected())
 
   var turns = List<Turn>()
   for entry in @waiting.messages.iter() {
-    invariant every turn in turns { turn.is_true_of(@messages()) }
+    invariant every turn in turns { turn.is_true_of(@messages(), @protected()) }
     invariant turns.map(turn => turn.key) + _rest.entries().map(later => later.key)
       == @messages().entries().map(held => held.key)
 
@@ -194,23 +217,17 @@ pub fn Buffer.saving_order(self) -> List<Key> {
   // This is backward, so that ties between services go as they do in shedding.
   turns.sort_by(turn => (turn.goes_first, turn.key.0, -turn.noise, turn.service, -turn.key.1))
   prove every i in 0..turns.size {
-    every j in i..turns.size {
-      turns[i].key.0 < turns[j].key.0
-        or (turns[i].key.0 == turns[j].key.0 and turns[i].noise >= turns[j].noise)
-    }
+    every j in i..turns.size { turns[j].may_precede(turns[i]) }
   }
 
   turns.reverse()
-  prove every turn in turns { turn.is_true_of(@messages()) }
+  prove every turn in turns { turn.is_true_of(@messages(), @protected()) }
   prove every entry in @messages().entries() {
     any turn in turns { turn.key == entry.key }
   }
 
   prove every i in 0..turns.size {
-    every j in i..turns.size {
-      turns[i].key.0 > turns[j].key.0
-        or (turns[i].key.0 == turns[j].key.0 and turns[i].noise <= turns[j].noise)
-    }
+    every j in i..turns.size { turns[i].may_precede(turns[j]) }
   }
 
   turns.map(turn => turn.key)
@@ -235,7 +252,7 @@ pub fn Buffer.shed(edit self) -> Message? {
   claim @size() == (old self).size() - (if result is none { 0 } else { 1 })
   claim (result is none) == ((old self).size() == 0)
   claim if result is some(lost) {
-    every kept in @messages().entries() { Int(lost.tags.severity) <= Int(kept.value.tags.severity) }
+    every kept in @messages().entries() { may_outlast(kept.value.tags, lost.tags, @protected()) }
   }
 
   if @size() == 0 { none } else { @waiting.shed() }
@@ -254,7 +271,7 @@ fn Waiting.add(edit self, take message: Message) {
 }
 
 fn Waiting.shed(edit self) -> Message {
-  claim may_go(result, (old self).messages)
+  claim may_go(result, (old self).messages, @noise.protected)
   claim is_removal((old self).messages, result, @messages)
   claim @messages.size == (old self).messages.size - 1
   claim every entry in (old self).messages.entries() {
@@ -267,6 +284,9 @@ fn Waiting.shed(edit self) -> Message {
     and key == found.key()
   prove every kept in @messages.entries() { @messages.get(kept.key) == kept.value }
   prove every kept in @messages.entries() { @noise.listings(kept.value.tags.service, kept.key) > 0 }
+  spec storm = @noise.storm()
+  prove @noise.of(storm) == share_of(@messages, storm)
+  prove if @noise.has_only_errors(storm) { fairness.has_only_errors(@messages, storm) }
   @remove(key)
 }
 

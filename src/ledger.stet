@@ -1,5 +1,6 @@
 // Accounts for every message of a run. It uses no ports, so its rules can be proved.
 import ./buffer { Buffer }
+import ./fairness { may_outlast }
 import ./losses { Account, Losses }
 import ./messages { Key, Message }
 
@@ -65,12 +66,20 @@ pub fn Ledger.drop_waiting(edit self) {
 fn count_loss(edit counted: Losses, lost: Message, left: ProofOnly<Buffer>) {
   // Every drop comes through here, so this holds in an outage and at the end of a run alike.
   proved require every kept in left.messages().entries() {
-    Int(lost.tags.severity) <= Int(kept.value.tags.severity)
+    may_outlast(kept.value.tags, lost.tags, left.protected())
   }
 
   // An error is never dropped while a debug message remains in the buffer.
   proved require if lost.tags.severity == :error {
     every kept in left.messages().entries() { kept.value.tags.severity != :debug }
+  }
+
+  // A protected service loses nothing while another's debug, info or warn message is waiting,
+  // unless that's protected too.
+  proved require if left.protected().has(lost.tags.service) {
+    every kept in left.messages().entries() {
+      kept.value.tags.severity == :error or left.protected().has(kept.value.tags.service)
+    }
   }
 
   counted.add(lost)

@@ -1,7 +1,7 @@
 // Ranks the services in the buffer, to say who loses the next message. A service's noise is how
 // much of the buffer it takes up, at all severities together.
 import sorted { SortedMap, SortedSet }
-import ./fairness { cost_to }
+import ./fairness { cost_to, importance }
 import ./messages { Key, Message, Severity, Tags }
 
 // `numbers` has a queue for each severity, with the oldest message first.
@@ -63,6 +63,15 @@ pub spec fn Noise.has_forgotten(self, name: Str) -> Bool {
 // The service that's next to lose a message.
 pub spec fn Noise.payer(self) -> Str {
   if @next_to_pay() is some(rank) { rank.name } else { "" }
+}
+
+// The service whose error is spared, if a debug message is next to go in place of one.
+pub spec fn Noise.storm(self) -> Str {
+  if @noisiest_without_debug() is some(rank) { rank.name } else { "" }
+}
+
+pub spec fn Noise.has_only_errors(self, name: Str) -> Bool {
+  every key: Key { @listings(name, key) == 0 or key.0 == Int(Severity.error) }
 }
 
 // Returns none if the service has no messages.
@@ -148,7 +157,23 @@ pub fn Noise.next_to_shed(self) -> Key? {
   claim if result is some(chosen) {
     every name: Text, key: Key {
       if @listings(name, key) > 0 {
-        chosen.0 < key.0 or (chosen.0 == key.0 and @of(name) <= @of(@payer()))
+        importance(@payer(), chosen.0, @protected) <= importance(name, key.0, @protected)
+          and (name != @payer() or chosen.0 <= key.0)
+          and not (chosen.0 == Int(Severity.error) and key.0 == Int(Severity.debug))
+      }
+    }
+  }
+
+  // A noisier service is passed over only to spare an error.
+  claim if result is some(chosen) {
+    every name: Text, key: Key {
+      if @listings(name, key) > 0
+          and importance(@payer(), chosen.0, @protected) == importance(name, key.0, @protected)
+          and @of(name) > @of(@payer()) {
+        chosen.0 == Int(Severity.debug)
+          and key.0 != chosen.0
+          and @of(name) <= @of(@storm())
+          and @has_only_errors(@storm())
       }
     }
   }
@@ -163,9 +188,31 @@ fn Noise.next_to_pay(self) -> read Rank? {
 
   // `first` has a protected debug message. A noisier service pays in its place, but not with an
   // error, since none is ever dropped while a debug message remains.
-  start = Rank { ..first, lacks_debug: true, minus_noise: Int.min_value(), name: "" }
-  var others = @ranking.iter().at_least(start)
-  rival = (others.next() else return first).key
+  rival = @noisiest_without_debug() else return first
   is_noisier = (rival.minus_noise, rival.name[..]) < (first.minus_noise, first.name[..])
   if is_noisier and rival.least_severity != Int(Severity.error) { rival } else { first }
+}
+
+// It looks only at the services whose messages are all as important as errors.
+fn Noise.noisiest_without_debug(self) -> read Rank? {
+  claim if result is some(rank) {
+    @ranking.has(rank) and rank.importance == top_importance and rank.lacks_debug
+  }
+
+  claim every entry in @ranking.entries() {
+    if entry.key.importance == top_importance and entry.key.lacks_debug {
+      result is some(rank) and rank.minus_noise <= entry.key.minus_noise
+    }
+  }
+
+  start = Rank {
+    importance: top_importance,
+    lacks_debug: true,
+    minus_noise: Int.min_value(),
+    name: "",
+    least_severity: 0,
+  }
+
+  var ranks = @ranking.iter().at_least(start)
+  (try ranks.next()).key
 }

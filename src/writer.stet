@@ -81,6 +81,7 @@ pub fn Writer.open(
   take protected: Set<Text>,
 ) -> Writer {
   claim if succeeds { result.has_no_backlog() }
+  claim if succeeds { identical(result.ledger.buffer.protected(), old protected) }
 
   folder = LogFolder.new(path)
   var output = Writer {
@@ -326,7 +327,11 @@ pub fn Writer.close(edit self, has_lost_input: Bool) -> Outcome {
 
 // What this doesn't write is dropped, so it goes by importance and noise, and not by age.
 fn Writer.write_leftovers(edit self) {
-  claim saved_fairly((old @ledger).buffer.messages(), @ledger.buffer.messages())
+  claim saved_fairly(
+    (old @ledger).buffer.messages(),
+    @ledger.buffer.messages(),
+    (old @ledger).buffer.protected(),
+  )
 
   @write_opening(spending: :records)
   order = @ledger.buffer.saving_order()
@@ -353,7 +358,13 @@ fn Writer.write_leftovers(edit self) {
     if failure is not none { break }
   }
 
-  proof fairness.any_start_is_fair(order, done, held, @ledger.buffer.messages())
+  proof fairness.any_start_is_fair(
+    order,
+    done,
+    held,
+    @ledger.buffer.messages(),
+    (old @ledger).buffer.protected(),
+  )
 }
 
 fn Writer.write_closing(edit self) {
