@@ -274,6 +274,7 @@ fn Waiting.shed(edit self) -> Message {
   claim may_go(result, (old self).messages, @noise.protected)
   claim is_removal((old self).messages, result, @messages)
   claim @messages.size == (old self).messages.size - 1
+  claim @used == old @used - result.cost() and identical(@noise.protected, old @noise.protected)
   claim every entry in (old self).messages.entries() {
     entry.value == result or @messages.get(entry.key) == entry.value
   }

@@ -24,6 +24,7 @@ pub fn Ledger.new(capacity: Size, take protected: Set<Text> = Set()) -> Ledger {
 pub fn Ledger.receive(edit self, take message: Message) {
   claim @received == old @received + 1 and @written == old @written
   claim (@dropped == old @dropped) == (old @buffer).has_room_for(old message)
+  claim @buffer.used() <= (old @buffer).used() + (old message).cost()
 
   @received += 1
   shed = @buffer.add(message)

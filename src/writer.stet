@@ -133,6 +133,12 @@ pub fn Writer.receive(edit self, take message: Message) {
 
   @gathered += message.cost()
   if @flush_at is none { @flush_at = Clock.monotonic() + gather_time }
+
+  // This saves the prover a long search.
+  prove if @state is :flowing and (old self).has_no_backlog() {
+    @ledger.buffer.used() + message.cost() <= @gathered
+  }
+
   @ledger.receive(message)
 }
 
@@ -338,6 +344,7 @@ fn Writer.write_leftovers(edit self) {
   spec held = @ledger.buffer.messages()
   var done = 0
   while done < order.size {
+    // What has left the buffer is always the start of the order.
     invariant have_left(order[..done], held, @ledger.buffer.messages())
 
     // A batch has one severity, since errors may spend more of the reserve.
