@@ -7,13 +7,21 @@ import ./messages { Key, Message, Severity, Tags }
 // `numbers` has a queue for each severity, with the oldest message first.
 type Service { noise: Int = 0, numbers: [Deque<Int>; 4] = [Deque(), Deque(), Deque(), Deque()] }
 
-// Services are ranked by their least important message, and then from the noisiest. Protected ones
-// that have a debug message come before the others of their importance, so that they can be found.
-data Rank { importance: Int, lacks_debug: Bool, minus_noise: Int, name: Text, least_severity: Int }
+// Services are ranked by the tier of their least severe message, and then from the noisiest. Ranks
+// are compared several times for each message, so more fields here would slow every run down.
+data Rank { tier: Int, minus_noise: Int, name: Text }
 
 Rank is Ordered
 
-const top_importance = Int(Severity.error)
+// An unprotected debug, info or warn message's tier is its severity. The two tiers above those are
+// equally important, and are kept apart so that a debug message can be found.
+const protected_debug_tier = 3
+const top_tier = 4
+
+fn tier_of(severity: Int, is_protected: Bool) -> Int {
+  if is_protected and severity == Int(Severity.debug) { return protected_debug_tier }
+  if is_protected or severity == Int(Severity.error) { top_tier } else { severity }
+}
 
 pub type Noise {
   pub readonly protected: Set<Text>,  // the services whose messages are as important as errors
@@ -67,7 +75,7 @@ pub spec fn Noise.payer(self) -> Str {
 
 // The service whose error is spared, if a debug message is next to go in place of one.
 pub spec fn Noise.storm(self) -> Str {
-  if @noisiest_without_debug() is some(rank) { rank.name } else { "" }
+  if @noisiest_of_top_tier() is some(rank) { rank.name } else { "" }
 }
 
 pub spec fn Noise.has_only_errors(self, name: Str) -> Bool {
@@ -78,15 +86,10 @@ pub spec fn Noise.has_only_errors(self, name: Str) -> Bool {
 fn Service.rank(self, name: Str, protected: Set<Text>) -> Rank? {
   claim if result is some(rank) { rank.name == name }
 
-  least_severity = try @numbers.find_where(queue => not queue.is_empty())
-  Rank {
-    importance: if protected.has(name) { top_importance } else { least_severity },
-    lacks_debug: least_severity != Int(Severity.debug),
-    minus_noise: -@noise,
-    name,
-    least_severity,
-  }
+  Rank { tier: tier_of(try @least_severity(), protected.has(name)), minus_noise: -@noise, name }
 }
+
+fn Service.least_severity(self) -> Int? { @numbers.find_where(queue => not queue.is_empty()) }
 
 fn Service.first_error(self) -> Int? { @numbers[Int(Severity.error)].first() }
 
@@ -178,41 +181,33 @@ pub fn Noise.next_to_shed(self) -> Key? {
     }
   }
 
-  rank = try @next_to_pay()
-  (rank.least_severity, @services[rank.name].numbers[rank.least_severity][0])
+  service = @services[(try @next_to_pay()).name]
+  severity = service.least_severity() else panic("a ranked service has a message")
+  (severity, service.numbers[severity][0])
 }
 
 fn Noise.next_to_pay(self) -> read Rank? {
   first = (try @ranking.first()).key
-  if first.importance < top_importance or first.lacks_debug { return first }
+  if first.tier != protected_debug_tier { return first }
 
   // `first` has a protected debug message. A noisier service pays in its place, but not with an
   // error, since none is ever dropped while a debug message remains.
-  rival = @noisiest_without_debug() else return first
+  rival = @noisiest_of_top_tier() else return first
   is_noisier = (rival.minus_noise, rival.name[..]) < (first.minus_noise, first.name[..])
-  if is_noisier and rival.least_severity != Int(Severity.error) { rival } else { first }
+  has_only_errors = @services[rival.name].least_severity() == Int(Severity.error)
+  if is_noisier and not has_only_errors { rival } else { first }
 }
 
-// It looks only at the services whose messages are all as important as errors.
-fn Noise.noisiest_without_debug(self) -> read Rank? {
-  claim if result is some(rank) {
-    @ranking.has(rank) and rank.importance == top_importance and rank.lacks_debug
-  }
+fn Noise.noisiest_of_top_tier(self) -> read Rank? {
+  claim if result is some(rank) { @ranking.has(rank) and rank.tier == top_tier }
 
   claim every entry in @ranking.entries() {
-    if entry.key.importance == top_importance and entry.key.lacks_debug {
+    if entry.key.tier == top_tier {
       result is some(rank) and rank.minus_noise <= entry.key.minus_noise
     }
   }
 
-  start = Rank {
-    importance: top_importance,
-    lacks_debug: true,
-    minus_noise: Int.min_value(),
-    name: "",
-    least_severity: 0,
-  }
-
+  start = Rank { tier: top_tier, minus_noise: Int.min_value(), name: "" }
   var ranks = @ranking.iter().at_least(start)
   (try ranks.next()).key
 }
