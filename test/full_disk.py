@@ -8,6 +8,7 @@ import time
 
 sys.dont_write_bytecode = True
 import small_disk
+import tracer
 from small_disk import BLOCK
 
 CAPACITY = 1 << 20
@@ -145,12 +146,7 @@ def a_restart_with_keep_frees_the_disk():
     assert process.returncode == 0
 
 
-probe = subprocess.run(on_small_disk(".", sys.executable, "-c", ""))
-if probe.returncode == small_disk.CANNOT_TRACE:
-    with open(os.environ["SKIP_FILE"], "w") as reason:
-        reason.write("it needs ptrace, on x86-64")
-    sys.exit()
-
+tracer.skip_script_unless_able()
 errors_get_through_and_the_reserve_comes_back()
 the_last_writes_are_fair_and_take_half()
 errors_leave_a_quarter_for_the_records()
