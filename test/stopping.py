@@ -1,6 +1,8 @@
 #!/usr/bin/env python3
 # Sends messages to the built program, $PROGRAM, as it stops. Only a real pipe can show that each is
 # either written or refused.
+import errno
+import itertools
 import os
 import pathlib
 import resource
@@ -16,7 +18,10 @@ from tracer import CALL
 
 PROGRAM = os.environ["PROGRAM"]
 LAST_WORDS = b"db error last words\n"
-FSYNC, FDATASYNC = 74, 75
+READ, WRITE, FSYNC, FDATASYNC, EPOLL_WAIT = 0, 1, 74, 75, 232
+
+# How the runtime closes its input: epoll_ctl, close, and then openat, fstatfs and dup3 on /dev/null.
+CLOSING_CALLS = {233, 3, 257, 138, 292}
 
 
 def log_of(folder):
@@ -92,6 +97,74 @@ def errors_during_slow_syncs(folder):
     check_all_written(folder, sum(taken), sum(taken))
 
 
+class Stop:
+    """A run on a named pipe. As it stops, a new sender comes just after one of its reads, writes,
+    syncs or waits, which `turn` counts. An outage lasts until then."""
+
+    def __init__(self, folder, ending, is_in_outage, turn):
+        self.folder, self.ending, self.is_in_outage, self.turn = folder, ending, is_in_outage, turn
+        self.calls = None  # from when it's told to stop
+        self.calls_before_closing = []  # from when the new sender came
+        self.taken = None
+
+        os.mkfifo(f"{folder}.in")
+        reader = os.open(f"{folder}.in", os.O_RDONLY | os.O_NONBLOCK)
+        self.pipe = open(f"{folder}.in", "wb", buffering=0)
+        os.set_blocking(reader, True)
+        self.pid = tracer.start([PROGRAM, folder, "--reserve", "0", "--linger", "20ms"], reader)
+        os.close(reader)
+        with self.pipe:
+            assert tracer.follow(self.pid, self.before_call) == 0
+
+    def before_call(self, thread, registers):
+        if thread != self.pid:
+            return
+        if self.calls is None:
+            if registers[CALL] == EPOLL_WAIT and log_of(self.folder):
+                self.end_run()
+            return
+
+        slow_calls = sum(call in (READ, WRITE, FSYNC, FDATASYNC, EPOLL_WAIT) for call in self.calls)
+        if self.taken is None and slow_calls == self.turn:
+            self.send_late()
+        if self.taken and os.readlink(f"/proc/{self.pid}/fd/0") != "/dev/null":
+            self.calls_before_closing.append(registers[CALL])
+        self.calls.append(registers[CALL])
+
+    def end_run(self):
+        self.calls = []
+        if self.is_in_outage:
+            limit_size(self.pid, 0)
+        self.pipe.write(b"web info waiting\n")
+        if self.ending == "signal":
+            os.kill(self.pid, signal.SIGTERM)
+        else:
+            self.pipe.close()
+
+    def send_late(self):
+        limit_size(self.pid, resource.RLIM_INFINITY)
+        try:
+            pipe = os.open(f"{self.folder}.in", os.O_WRONLY | os.O_NONBLOCK)
+        except OSError as refusal:
+            assert refusal.errno == errno.ENXIO
+            self.taken = 0
+        else:
+            self.taken = send(pipe, LAST_WORDS)
+            os.close(pipe)
+
+
+def an_error_at_each_point_of_a_stop(ending, is_in_outage):
+    """It's written or refused, unless the writer has nothing left to do but close the pipe."""
+    for turn in itertools.count():
+        stop = Stop(f"{ending}-{is_in_outage}-{turn}", ending, is_in_outage, turn)
+        if stop.taken == 0:
+            return check_all_written(stop.folder, 1, 0)
+        written = 0 if set(stop.calls_before_closing) <= CLOSING_CALLS else 1
+        check_all_written(stop.folder, 1 + written, written)
+
+
 errors_during_the_backlog("backlog")
 tracer.skip_script_unless_able()
 errors_during_slow_syncs("slow")
+for ending, is_in_outage in itertools.product(("signal", "end"), (False, True)):
+    an_error_at_each_point_of_a_stop(ending, is_in_outage)
