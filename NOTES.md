@@ -31,6 +31,8 @@
 15. A protected service loses no message while an unprotected service's debug, info or warn message
     is waiting.
 16. The buffer never holds more than its size.
+17. Where the writer is its pipe's only reader, each line is written, counted as dropped or refused,
+    or else the run has lost input and a gap is marked. README.md gives the instant that's left out.
 
 ## Other rules
 - Messages are lines on standard input. Senders are never slowed to avoid shedding.
@@ -98,8 +100,10 @@
 - After SIGTERM or SIGINT it reads on until the input pauses for 50 ms, and a second look of 10 ms
   finds nothing, for at most a second. If it then waits for space, it keeps reading, and afterward
   looks for a pause again. Either signal ends that wait.
-- It closes its input before the last writes, so a later sender gets EPIPE. If another process holds
-  the pipe open for reading, such as a wrapper script, the message stays in the pipe instead.
+- Before the last writes, it takes whatever has come since that pause, in the same way and for at
+  most another second. It closes its input the moment that it finds it empty, or at its end, so a
+  later sender gets EPIPE. If another process holds the pipe open for reading, such as a wrapper
+  script, the message stays in the pipe instead.
 - During a run, a notice that standard error has no room for is left out. What it prints there at
   the end, such as the last records, waits for a reader.
 - A second writer on the same folder is refused, and so is input that's redirected from the log.

@@ -18,12 +18,17 @@ const emptying_time = 1s
 
 type Input = arrived | quiet | ended | broken(FsError)
 
-// `input` is what the last read found.
-type Run { intake: Intake, output: Writer, input: Input = :quiet }
+type Run {
+  intake: Intake,
+  output: Writer,
+  input: Input = :quiet,  // what the last read found
+  pipe: net.ConnId?,      // standard input, until it's closed. A simulated machine has none
+}
 
 // Returns the exit code.
 pub fn run(take input: Intake, take output: Writer, signals: SignalQueue, linger: Duration) -> u8 {
-  var state = Run { intake: input, output }
+  pipe: net.ConnId? = if Exec.standard_stream(:input) is :ok(stream) { stream } else { none }
+  var state = Run { intake: input, output, pipe }
   state.read_until_stopped(signals)
   state.empty_pipe()
   state.output.retry()
@@ -32,7 +37,10 @@ pub fn run(take input: Intake, take output: Writer, signals: SignalQueue, linger
     state.empty_pipe()
   }
 
-  if state.may_get_input() { state.close_input() }
+  // Nothing may come between these two, since what's sent there is lost.
+  if state.input is :quiet { state.read_the_rest() }
+  state.close_input()
+
   problem: LogLine? = match state.input {
     :quiet | :ended => none
     :arrived => "stopped while input was still coming"
@@ -78,6 +86,18 @@ fn Run.wait_for_space(edit self, signals: SignalQueue, linger: Duration) {
   }
 }
 
+// Takes what has come since the last pause, and leaves it for the last writes. If `input` is left
+// as `:quiet`, the last thing that it did was to find the pipe empty.
+fn Run.read_the_rest(edit self) {
+  deadline = Clock.monotonic() + emptying_time
+  loop {
+    is_overdue = Clock.monotonic() >= deadline
+    if @input is :arrived { @read_within(pause_time) }
+    if @input is :quiet { @take_in(@last_look()) }
+    if @input is not :arrived or is_overdue { return }
+  }
+}
+
 // Waits for input, a signal or the time that's given. Returns whether it was asked to stop.
 fn Run.listen(edit self, signals: SignalQueue, until: MonotonicTime) -> Bool {
   patience = time_until(until)
@@ -92,12 +112,28 @@ fn Run.listen(edit self, signals: SignalQueue, until: MonotonicTime) -> Bool {
   signal is some(:term | :int)
 }
 
-fn Run.read_within(edit self, patience: Duration) {
-  @take_in(tasks.limit_waits(patience, () => Stdin.read(chunk_bytes)))
+fn Run.read_within(edit self, patience: Duration) { @take_in(read_input(patience)) }
+
+fn read_input(patience: Duration) -> Stdin.read {
+  tasks.limit_waits(patience, () => Stdin.read(chunk_bytes))
 }
 
-fn Run.take_in(edit self, read: Stdin.read) {
-  @input = match read {
+// Unlike a wait that times out, this shows whether the pipe is empty just now.
+fn Run.last_look(self) -> Stdin.read {
+  pipe = @pipe else return read_input(second_look_time)
+  var chunk = List<u8>()
+  match Net.read_some(pipe, edit chunk, chunk_bytes) {
+    :ok(0) => :timed_out
+    :ok(_) => :ok(chunk)
+    :closed => :closed
+    :broken => :malformed
+  }
+}
+
+fn Run.take_in(edit self, take read: Stdin.read) {
+  // A named pipe can get a new sender after its end.
+  found: Stdin.read = if read is :closed and @last_look() is :ok(chunk) { :ok(chunk) } else { read }
+  @input = match found {
     :ok(chunk) => {
       for message in take @intake.add(chunk, Clock.now()) { @output.receive(message) }
       :arrived
@@ -108,16 +144,12 @@ fn Run.take_in(edit self, read: Stdin.read) {
     :malformed => :broken(:other)
   }
 
-  if not @may_get_input() { @take_last_line() }
+  if not @may_get_input() { @close_input() }
 }
 
 // The last writes can be slow. A sender now gets an error, and not a pipe that nobody will read.
 fn Run.close_input(edit self) {
-  if Exec.standard_stream(:input) is :ok(pipe) { Net.close(pipe) }
-  @take_last_line()
-}
-
-fn Run.take_last_line(edit self) {
+  if @pipe.take() is some(pipe) { Net.close(pipe) }
   if @intake.finish(Clock.now()) is some(last) { @output.receive(last) }
 }
 

@@ -2,6 +2,7 @@
 import sim
 import server/scenarios { wait }
 import ./auditor { Sent, add_burst, audit, input_of, whole_lines, written_in }
+import ./kept_log { all_lines }
 import ./main
 import ./rig { Burst }
 import ./scene { log_text, send, set_free_bytes, start_writer }
@@ -14,7 +15,7 @@ data Step { ms: Delay, event: Event }
 type Steps = List<Step> where it.size <= 12
 
 // The time that the last writes can take. The writer's end of the pipe is closed by then, which
-// only a real sender can see, so test/outage.py checks that.
+// only a real sender can see, so test/stopping.py checks that.
 const closing_time = 100ms
 
 test "whatever is sent before the last writes is in the run's account" (steps: Steps) {
@@ -82,5 +83,23 @@ test "wherever a stop is held up, it marks no gap if the senders have finished" 
     if operation == 150 { expect stall is none }  // So no operation was left out.
     expect process.wait_for_exit(1m) == 0
     audit(whole_lines(log_text()), sent)
+  })
+}
+
+test "errors that are sent while a stop writes the backlog are written too" {
+  scenarios.run(main.main, autostart: false, () => {
+    process = start_writer("--keep 1M", reserve: 0)
+    set_free_bytes(0)
+    var sent = List<Sent>()
+    add_burst(edit sent, :api, :warn, 9000, "slow")
+    send(process, input_of(sent))
+    set_free_bytes(1 << 20)
+    process.signal(:term)
+    while not log_text().contains(" warn ") { wait(1ms) }
+
+    add_burst(edit sent, :db, :error, 100, "last words")
+    process.type_text(input_of(sent[9000..]))
+    expect process.wait_for_exit(1m) == 0
+    audit(all_lines(), sent)
   })
 }

@@ -99,7 +99,7 @@ def errors_during_slow_syncs(folder):
 
 class Stop:
     """A run on a named pipe. As it stops, a new sender comes just after one of its reads, writes,
-    syncs or waits, which `turn` counts. An outage lasts until then."""
+    syncs or waits, which `turn` counts. An outage ends then, or before the last writes."""
 
     def __init__(self, folder, ending, is_in_outage, turn):
         self.folder, self.ending, self.is_in_outage, self.turn = folder, ending, is_in_outage, turn
@@ -127,7 +127,9 @@ class Stop:
         slow_calls = sum(call in (READ, WRITE, FSYNC, FDATASYNC, EPOLL_WAIT) for call in self.calls)
         if self.taken is None and slow_calls == self.turn:
             self.send_late()
-        if self.taken and os.readlink(f"/proc/{self.pid}/fd/0") != "/dev/null":
+        if os.readlink(f"/proc/{self.pid}/fd/0") == "/dev/null":
+            limit_size(self.pid, resource.RLIM_INFINITY)
+        elif self.taken:
             self.calls_before_closing.append(registers[CALL])
         self.calls.append(registers[CALL])
 
