@@ -1,10 +1,11 @@
 // Checks that a file is removed without a new record only to finish its own expiry.
 import io
-import server/scenarios { main_host, read_file, run_command, write_file }
+import server/scenarios { HostProcess, main_host, read_file, run_command, wait, write_file }
 import ./kept_log {
   expiries, hits, root_cause, run_keeping, sealed_files, sealed_numbers, sealed_path, total,
 }
 import ./main
+import ./scene { finish, log_text, start_writer }
 
 with scenarios
 
@@ -42,5 +43,87 @@ test "files that are restored after they expired stay, with no new record" {
 
     run_keeping("", "1G")
     expect sealed_files()[..3] == backup[..3] and expiries().size == 3
+  })
+}
+
+fn lock_file_1_away(is_locked: Bool) {
+  main_host().edit_disk(disk => {
+    disk.denied = if is_locked { [sealed_path(1)] } else { [] }
+  })
+}
+
+// Returns a run that has just written the record for file 1, and that file's text.
+fn start_expiry() -> (HostProcess, Text) {
+  run_keeping(hits(1020))
+  (_, text) = sealed_files()[0]
+  process = start_writer("--keep 64K")
+  wait(1s)
+  process.type_text(hits(50))
+  while not log_text().contains(" ! expired ") { wait(1ms) }
+  expect sealed_numbers().has(1)
+  (process, text)
+}
+
+fn end_run(process: HostProcess, is_killed: Bool) {
+  wait(500ms)
+  if is_killed { process.signal(:kill) } else { expect finish(process) == 0 }
+}
+
+// How a run gets on with removing the file. If the first doesn't try, it's killed before it can. If
+// a later one doesn't, it has no --keep.
+type Attempt = works | is_locked_out | not_made
+data Run { attempt: Attempt, is_killed: Bool }
+type Runs = List<Run> where it.size <= 3
+
+// What an operator does with the file's name afterward.
+type Meddling = nothing | restore_if_missing | put_other_lines | move_log_there
+
+test "whatever runs and operators came between, a start removes just what an expiry left behind" (
+  first: Run,
+  later: Runs,
+  meddling: Meddling,
+) {
+  with_tool(() => {
+    (process, original) = start_expiry()
+    if first.attempt is :not_made {
+      process.signal(:kill)
+    } else {
+      lock_file_1_away(first.attempt is :is_locked_out)
+      end_run(process, first.is_killed)
+    }
+
+    for run in later {
+      lock_file_1_away(run.attempt is :is_locked_out)
+      end_run(start_writer(if run.attempt is :not_made { "" } else { "--keep 1G" }), run.is_killed)
+    }
+
+    lock_file_1_away(false)
+    is_finished = ([first] + later).any(run => run.attempt is :works)
+    expect sealed_numbers().has(1) != is_finished
+
+    match meddling {
+      :nothing => {}
+      :restore_if_missing => if is_finished { write_file(sealed_path(1), original) }
+      :put_other_lines => write_file(sealed_path(1), original.replace(" web debug ", " web error "))
+      :move_log_there => move_log_to_file_1()
+    }
+
+    is_left_behind = not is_finished and meddling is :nothing | :restore_if_missing
+    expected = sealed_files().filter(file => file.0 != 1 or not is_left_behind)
+    run_keeping("", "1G")
+    expect sealed_files() == expected and expiries().size == 1
+  })
+}
+
+test "a file that's written over while its removal keeps failing is left alone" {
+  with_tool(() => {
+    (process, original) = start_expiry()
+    lock_file_1_away(true)
+    wait(1s)
+    first_line = "{original.lines()[0]}\n"
+    write_file(sealed_path(1), first_line)
+    lock_file_1_away(false)
+    end_run(process, is_killed: false)
+    expect read_file(sealed_path(1)) == first_line and expiries().size == 1
   })
 }
