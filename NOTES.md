@@ -115,6 +115,12 @@
 - An emptied sealed file's record takes more than it frees, and the size wins. When the log is
   within 800 bytes of `--keep`, files under 400 bytes wait, and the oldest larger one that isn't
   spared expires.
+- An expiry is unfinished if a start finds its record as the log's last line, with a file of that
+  name, or if the removal failed. The empty file `expiring` then says so, even after a run without
+  `--keep`, until the expiry is finished.
+- A start finishes it only if the file still has the counts and the times that the record gives. A
+  run that's still going also needs it to be the same file. Any other is an ordinary sealed file, so
+  one that's restored counts in the totals again when it expires again.
 - Only the gap and start records go ahead of an expiry that's waiting for space. A file that a kill
   left behind is removed even before those.
 - Lack of space to seal or remove a file is an outage, and a removal may use the reserve as its

@@ -10,7 +10,7 @@ import ./retention { Keep, Sealed }
 type Reading { stat: Stat, scan: Scan = Scan.new() }
 
 // A file that's to expire, and what its record says.
-pub data Expiry { file: Expired, held: Contents, stat: Stat }
+pub data Expiry { file: Expired, stat: Stat }
 
 // How much of what earlier runs left has been searched for expiry records.
 type Searched = nothing | unsealed_file | all_files
@@ -24,9 +24,9 @@ pub type Archive {
   readings: Map<Int, Reading> = Map(),  // by number
   listed: List<Sealed> = [],  // what the last survey found, until the next sealing or trouble
   searched: Searched = :nothing,
-  highest: Int = 0,               // of the numbers in records, or used in this run
-  newest: Expired? = none,        // the newest expiry record
-  recorded: (Int, Stat)? = none,  // a file whose record is durable, until it's removed
+  highest: Int = 0,          // of the numbers in records, or used in this run
+  newest: Expired? = none,   // the newest expiry record
+  recorded: Expiry? = none,  // a file whose record is durable, until it's removed
 }
 
 // This stands for messages.log in `readings`.
@@ -55,14 +55,34 @@ pub fn Archive.seal(edit self, folder: LogFolder) {
 }
 
 // Finds out where earlier runs left off, and removes a file that already has its record.
-pub fn Archive.resume(edit self, folder: LogFolder) {
+pub fn Archive.resume(edit self, edit folder: LogFolder) {
   if @searched is not :all_files { @read_records(folder) }
-  (number, stat) = @recorded else return
+  if @recorded is some(expiry) {
+    @remove(folder, expiry) catch e {
+      folder.mark_expiring()
+      fail e
+    }
+  }
 
-  // An operator may have put another file in its place.
-  is_replaced = folder.stat_sealed(number) is some(found) and not found.is_same_file(stat)
-  if not is_replaced { io.remove(folder.sealed_path(number)) }
   @recorded = none
+  folder.clear_expiring()
+}
+
+fn Archive.remove(edit self, folder: LogFolder, expiry: Expiry) {
+  number = expiry.file.number
+
+  // An operator may have put another file in its place, or other lines in it.
+  if folder.stat_sealed(number) is some(found) and found != expiry.stat {
+    if not found.is_same_file(expiry.stat) { return }
+    @read(number, folder.sealed_path(number))
+    if not @is_as_recorded(expiry.file) { return }
+  }
+
+  io.remove(folder.sealed_path(number))
+}
+
+fn Archive.is_as_recorded(self, file: Expired) -> Bool {
+  @readings.get(file.number) is some(reading) and reading.scan.contents.extent() == file.held
 }
 
 fn Archive.read_records(edit self, folder: LogFolder) {
@@ -81,18 +101,18 @@ fn Archive.read_records(edit self, folder: LogFolder) {
     @newest = @newest else held.newest_expired
   }
 
-  if @newest is some(expired) and numbers.has(expired.number) {
+  if folder.is_expiring and @newest is some(file) and @is_as_recorded(file) {
     // The kill may have come before the record's sync.
     io.sync(folder.log_path())
-    @recorded = (expired.number, @readings[expired.number].stat)
+    @recorded = Expiry { file, stat: @readings[file.number].stat }
   }
 
   @searched = :all_files
 }
 
 // Finishes the last expiry, and returns the next one, if another is needed.
-pub fn Archive.next_expiry(edit self, folder: LogFolder, edit log: LogFile) -> Expiry? {
-  @resume(folder)
+pub fn Archive.next_expiry(edit self, edit folder: LogFolder, edit log: LogFile) -> Expiry? {
+  @resume(edit folder)
   loop {
     unsealed_bytes = io.stat(folder.log_path())?.size else 0
     if @choose(folder, unsealed_bytes) is some(expiry) { return expiry }
@@ -128,7 +148,7 @@ fn Archive.choose_listed(self, unsealed_bytes: Size) -> Expiry? {
   chosen = @readings[number]
   held = chosen.scan.contents
   totals = (@newest?.totals else Counts {}).plus(held.counts)
-  Expiry { file: Expired { number, totals }, held, stat: chosen.stat }
+  Expiry { file: Expired { number, held: held.extent(), totals }, stat: chosen.stat }
 }
 
 fn Archive.are_unchanged(self, folder: LogFolder, numbers: [Int]) -> Bool {
@@ -147,7 +167,7 @@ pub fn Archive.mark_recorded(edit self, expiry: Expiry) {
   @highest = max(@highest, expiry.file.number)
   @newest = expiry.file
   @listed.retain(file => file.number != expiry.file.number)
-  @recorded = (expiry.file.number, expiry.stat)
+  @recorded = expiry
 }
 
 // Brings the readings up to date, and returns the sealed files' numbers in order. Reading can be

@@ -17,14 +17,21 @@ pub fn Counts.plus(self, other: Counts) -> Counts {
   }
 }
 
-// What a later run needs from an expiry record.
-pub data Expired { number: Int, totals: Counts }
+// What an expiry record says of its own file.
+pub data Extent { messages: i128 = 0, errors: i128 = 0, times: (Moment, Moment)? = none }
+
+// An expiry record.
+pub data Expired { number: Int, held: Extent, totals: Counts }
 
 pub data Contents {
   counts: Counts = Counts {},
   times: (Moment, Moment)? = none,  // the earliest and the latest
   newest_expired: Expired? = none,
   highest_expired: Int = 0,
+}
+
+pub fn Contents.extent(self) -> Extent {
+  Extent { messages: @counts.messages, errors: @counts.errors, times: @times }
 }
 
 // Takes a file in chunks of any size.
@@ -118,15 +125,17 @@ fn record_kind(text: [u8]) -> Kind? {
       if whose != "others" and not is_service(try whose.strip_prefix("service=")) { return none }
       _ = try read_severity(try severity.strip_prefix("severity="))
       _ = try count_in(bytes, "bytes=")
-      if not are_times(first, last) { return none }
+      _ = try period_in(first, last)
       :summary(try Size.of(try count_in(lost, "messages=")))
     }
-    ["expired", file, held, errors, first, last, all_messages, all_errors, lost, gaps] => {
-      _ = try count_in(held, "messages=")
-      _ = try count_in(errors, "errors=")
-      if not are_times(first, last) and (first != "first=none" or last != "last=none") {
-        return none
+    ["expired", file, in_file, errors, first, last, all_messages, all_errors, lost, gaps] => {
+      held = Extent {
+        messages: try count_in(in_file, "messages="),
+        errors: try count_in(errors, "errors="),
+        times: period_in(first, last),
       }
+
+      if held.times is none and (first != "first=none" or last != "last=none") { return none }
 
       totals = Counts {
         messages: try count_in(all_messages, "total_messages="),
@@ -135,7 +144,7 @@ fn record_kind(text: [u8]) -> Kind? {
         gaps: try count_in(gaps, "total_gaps="),
       }
 
-      :expiry(Expired { number: try sealed_number(try file.strip_prefix("file=")), totals })
+      :expiry(Expired { number: try sealed_number(try file.strip_prefix("file=")), held, totals })
     }
     else => none
   }
@@ -155,8 +164,8 @@ fn read_count(digits: [u8]) -> Int? {
   if digits == "0" or digits.first() is some('1'..='9') { digits.to_int() } else { none }
 }
 
-fn are_times(first: [u8], last: [u8]) -> Bool {
-  time_in(first, "first=") is not none and time_in(last, "last=") is not none
+fn period_in(first: [u8], last: [u8]) -> (Moment, Moment)? {
+  (try time_in(first, "first="), try time_in(last, "last="))
 }
 
 fn time_in(field: [u8], label: Str) -> Moment? { read_time(try field.strip_prefix(label)) }

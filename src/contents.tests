@@ -23,20 +23,22 @@ test "each kind of line that the writer makes is read back, wherever the chunks 
   var owed = Losses.new()
   for name in ["a", "a", "others", long_name[..]] { owed.add(message(name, :error, 1)) }
   totals = Counts { messages: 40, errors: 30, lost: 20, gaps: 10 }
+  held = Extent { messages: 6, errors: 5, times: (at(0), at(9)) }
+  newest = Expired { number: 2, held, totals }
   file = concat([
     records.gap(at(5)),
     records.start(at(3)),
-    records.expired(at(5), Expired { number: 9, totals: Counts {} }, Contents {}),
+    records.expired(at(5), Expired { number: 9, held: Extent {}, totals: Counts {} }),
     message("error", :debug, 4).line,
     message(long_name, :error, 4).line,
     records.summaries(at(8), owed).join(""),
-    records.expired(at(6), Expired { number: 2, totals }, Contents { times: (at(0), at(9)) }),
+    records.expired(at(6), newest),
   ])
 
   expect contents_of(file, each(1, 2, 7, 300, 4096, 100_000)) == Contents {
     counts: Counts { messages: 2, errors: 1, lost: 4, gaps: 1 },
     times: (at(3), at(8)),
-    newest_expired: Expired { number: 2, totals },
+    newest_expired: newest,
     highest_expired: 9,
   }
 }

@@ -108,21 +108,6 @@ test "messages get no more of the reserve through expiries that free nothing" {
   })
 }
 
-test "a file that a kill left behind makes room for the start of a run with no reserve" {
-  with_tool(() => {
-    process = start_at_limit()
-    (_, first_file) = sealed_files()[0]
-    flood(process, hits(50))
-    process.signal(:kill)
-    write_file(sealed_path(1), first_file)
-    remove_file("logs/reserve")
-    set_free_bytes(0)
-
-    expect finish(start_writer("--keep 64K", 0)) == 0
-    expect sealed_numbers() == span(2, 15) and expiries().size == 1
-  })
-}
-
 fn deny(paths: List<Text>) {
   main_host().edit_disk(disk => { disk.denied = paths })
 }

@@ -1,11 +1,13 @@
 // Checks that a file is removed without a new record only to finish its own expiry.
 import io
-import server/scenarios { HostProcess, main_host, read_file, run_command, wait, write_file }
+import server/scenarios {
+  HostProcess, main_host, read_file, remove_file, run_command, wait, write_file,
+}
 import ./kept_log {
-  expiries, hits, root_cause, run_keeping, sealed_files, sealed_numbers, sealed_path, total,
+  expiries, hits, root_cause, run_keeping, sealed_files, sealed_numbers, sealed_path, span, total,
 }
 import ./main
-import ./scene { finish, log_text, start_writer }
+import ./scene { finish, log_text, set_free_bytes, start_writer }
 
 with scenarios
 
@@ -64,6 +66,17 @@ fn start_expiry() -> (HostProcess, Text) {
   (process, text)
 }
 
+test "a file that a kill left behind makes room for the start of a run with no reserve" {
+  with_tool(() => {
+    start_expiry().0.signal(:kill)
+    remove_file("logs/reserve")
+    set_free_bytes(0)
+
+    expect finish(start_writer("--keep 64K", 0)) == 0
+    expect sealed_numbers() == span(2, 15) and expiries().size == 1
+  })
+}
+
 fn end_run(process: HostProcess, is_killed: Bool) {
   wait(500ms)
   if is_killed { process.signal(:kill) } else { expect finish(process) == 0 }
@@ -112,6 +125,7 @@ test "whatever runs and operators came between, a start removes just what an exp
     expected = sealed_files().filter(file => file.0 != 1 or not is_left_behind)
     run_keeping("", "1G")
     expect sealed_files() == expected and expiries().size == 1
+    expect read_file("logs/expiring") is none
   })
 }
 

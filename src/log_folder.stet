@@ -1,17 +1,19 @@
-// The folder that a writer keeps to itself, and the marker that says how its last run ended.
+// The folder that a writer keeps to itself, and the markers that say how its last run ended.
 import io
 import system { Stat }
 import ./retention { sealed_name, sealed_number }
 
 pub type LastRun = not_known | never_ran | stopped | unfinished
 
-// The marker is an empty file that a clean stop leaves, and a start removes. It's that way round
-// because a removal works on a full disk, so even a run that never writes a byte is noticed.
+// The marker `stopped` is an empty file that a clean stop leaves, and a start removes. It's that
+// way round because a removal works on a full disk, so even a run that never writes a byte is
+// noticed.
 pub type LogFolder {
   path: Path,
   lock: (io.Lock, Stat)? = none,
   is_synced: Bool = false,
   pub readonly last_run: LastRun = :not_known,
+  pub readonly is_expiring: Bool = false,  // the newest expiry record's file is still to be removed
 }
 
 pub fn LogFolder.new(path: Path) -> LogFolder { LogFolder { path } }
@@ -20,6 +22,7 @@ pub fn LogFolder.log_path(self) -> Path { "{@path}/messages.log" }
 pub fn LogFolder.reserve_path(self) -> Path { "{@path}/reserve" }
 fn LogFolder.marker_path(self) -> Path { "{@path}/stopped" }
 fn LogFolder.used_path(self) -> Path { "{@path}/used" }
+fn LogFolder.expiring_path(self) -> Path { "{@path}/expiring" }
 pub fn LogFolder.sealed_path(self, number: Int) -> Path { "{@path}/{sealed_name(number)}" }
 
 // Returns the numbers whose names are taken, in order.
@@ -32,6 +35,10 @@ pub fn LogFolder.sealed_numbers(self) -> List<Int> {
 pub fn LogFolder.stat_sealed(self, number: Int) -> Stat? {
   found = try io.stat_no_follow(@sealed_path(number))
   if found.kind is :file { found } else { none }
+}
+
+pub fn LogFolder.may_have_sealed(self, number: Int) -> Bool {
+  (@stat_sealed(number) is not none) catch _ { true }
 }
 
 pub fn LogFolder.is_input_sealed(self) -> Bool {
@@ -56,7 +63,11 @@ pub fn LogFolder.hold(edit self) {
   // If only its sync failed, `sync` makes up for that.
   io.make_folders(@path) catch _ { io.make_folders(@path, durable: false) }
   lock = io.lock("{@path}/", 0s)
-  if @last_run is :not_known { @last_run = @look_at_last_run() }
+  if @last_run is :not_known {
+    @is_expiring = io.exists(@expiring_path())
+    @last_run = @look_at_last_run()
+  }
+
   io.remove(@marker_path(), durable: false)
   @mark_used()
   @lock = (lock, io.stat(@path) else fail io.error(@path, :missing))
@@ -84,3 +95,16 @@ fn LogFolder.mark_used(self) {
 }
 
 pub fn LogFolder.mark_stopped(self) { _ = io.open_to_write(@marker_path()) }
+
+// Once a line follows an expiry's record, only this marker tells a file that was never removed from
+// one that was restored. If the disk refuses it, the log still mustn't be held up.
+pub fn LogFolder.mark_expiring(edit self) {
+  @is_expiring = true
+  _ = io.open_to_write(@expiring_path()) catch _ {}
+}
+
+pub fn LogFolder.clear_expiring(edit self) {
+  if not @is_expiring { return }
+  io.remove(@expiring_path()) catch _ { return }
+  @is_expiring = false
+}

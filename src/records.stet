@@ -1,7 +1,7 @@
 // The writer's own lines in the log. Each has a "!" where a message has its number, so no input can
 // pass for one.
 import time
-import ./contents { Contents, Expired }
+import ./contents { Expired }
 import ./ledger { Ledger }
 import ./losses { Account, Loss, Losses }
 import ./retention { sealed_name }
@@ -33,9 +33,9 @@ fn lost(now: Moment, account: Account, loss: Loss) -> Text {
   record(now, "lost {who} messages={loss.messages} bytes={loss.bytes} {when}")
 }
 
-pub fn expired(now: Moment, file: Expired, held: Contents) -> Text {
-  counts = "messages={held.counts.messages} errors={held.counts.errors}"
-  when = if held.times is some((first, last)) {
+pub fn expired(now: Moment, file: Expired) -> Text {
+  counts = "messages={file.held.messages} errors={file.held.errors}"
+  when = if file.held.times is some((first, last)) {
     period(first, last)
   } else {
     "first=none last=none"

@@ -113,7 +113,14 @@ fn Writer.take_folder(edit self) {
   @folder.hold()
   if @opening is not none { return }
 
-  has_gap = @log.ends_mid_line() or @folder.last_run is :unfinished
+  // Nothing is written between an expiry's record and the removal, so a kill there leaves it last.
+  // That's noted even without --keep, since this run's lines will hide it.
+  ending = @log.ending()
+  if ending.last_line.newest_expired is some(file) and @folder.may_have_sealed(file.number) {
+    @folder.mark_expiring()
+  }
+
+  has_gap = ending.is_torn or @folder.last_run is :unfinished
   now = Clock.now()
   @opening = if has_gap { [records.gap(now), records.start(now)] } else { [records.start(now)] }
   @reserve.discard_if_hollow() catch e { @warn_of_reserve(e) }
@@ -402,7 +409,7 @@ fn Writer.write_opening(edit self, spending: Purpose? = none) {
   if not lines.is_empty() {
     // If this fails, it's tried again for the expiries.
     if edit @archive is some(sealed) {
-      sealed.resume(@folder) catch e {
+      sealed.resume(edit @folder) catch e {
         if e.reason is not :full { @warn_of_size(e) }
       }
     }
@@ -419,7 +426,7 @@ fn Writer.write_opening(edit self, spending: Purpose? = none) {
 fn Writer.expire(edit self) {
   // A file is only marked for removal once all of its record counts as written.
   claim before Archive.mark_recorded(_, marked) {
-    last records.expired(_, marked.file, marked.held) returned line
+    last records.expired(_, marked.file) returned line
       and last Writer.append_to_file returned appended
       and appended.bytes == line.size
   }
@@ -428,7 +435,7 @@ fn Writer.expire(edit self) {
   if @opening?.size != 0 { return }
 
   while @next_expiry() is some(expiry) {
-    record = records.expired(Clock.now(), expiry.file, expiry.held)
+    record = records.expired(Clock.now(), expiry.file)
     appended = @append_to_file(record, :records)
 
     // If a file was sealed instead, that can change what's spared, so the choice is made again.
@@ -445,7 +452,7 @@ fn Writer.next_expiry(edit self) -> Expiry? {
     edit sealed = @archive else return none
     if sealed.upkeep is not :due { return none }
 
-    return sealed.next_expiry(@folder, edit @log) catch e {
+    return sealed.next_expiry(edit @folder, edit @log) catch e {
       if e.reason is not :full {
         sealed.put_off()
         @warn_of_size(e)
