@@ -146,9 +146,30 @@ def a_restart_with_keep_frees_the_disk():
     assert process.returncode == 0
 
 
+def it_does_so_after_many_restarts_on_the_full_disk():
+    logs = pathlib.Path("restarted/logs")
+
+    def run(lines, *options):
+        command = on_small_disk("restarted", os.environ["PROGRAM"], logs, *options, capacity=10 << 20)
+        return subprocess.run(command, input=lines, stderr=subprocess.DEVNULL).returncode
+
+    os.mkdir("restarted")
+    codes = [run(b"web error timeout\n" * 250_000, "--linger", "0s") for _ in range(20)]
+    count = (logs / "messages.log").read_text().count(" web error ")
+    assert run(b"db error x\n", "--keep", "1M") == 0
+
+    lines = [line.split()[1:] for line in (logs / "messages.log").read_text().splitlines()]
+    gap = ["gap"] if codes[-1] == 3 else []
+    assert [line[1] for line in lines] == [*gap, "start", "expired", "db", "stop"], lines
+    assert lines[-3][2:4] == ["file=messages.000001.log", f"messages={count}"]
+    assert sorted(os.listdir(logs)) == ["messages.log", "reserve", "stopped", "used"]
+    assert os.path.getsize(logs / "reserve") == 4 << 20
+
+
 tracer.skip_script_unless_able()
 errors_get_through_and_the_reserve_comes_back()
 the_last_writes_are_fair_and_take_half()
 errors_leave_a_quarter_for_the_records()
 a_storm_leaves_room_for_a_quiet_service()
 a_restart_with_keep_frees_the_disk()
+it_does_so_after_many_restarts_on_the_full_disk()
