@@ -1,0 +1,78 @@
+// Checks that a start with --keep frees a full disk, whatever runs came before it.
+import sim
+import server/scenarios { run_command, start_command, wait, write_file }
+import ./auditor { Level }
+import ./kept_log { hits, total, whole_log }
+import ./main
+import ./scene { set_free_bytes }
+
+with scenarios
+
+fn with_tool(steps: fn()) { scenarios.run(main.main, autostart: false, steps) }
+
+// As earlier runs leave it: the log has all of the disk but what's left of the reserve.
+fn fill_disk(reserve_left: Int) {
+  expect run_command("logs --reserve 0", input: hits(2000)).exit_code == 0
+  write_file("logs/reserve", "r".repeat(reserve_left))
+  set_free_bytes(0)
+}
+
+table Keeping | option: Str {
+  no_limit    | ""
+  roomy       | "--keep 1G"
+  tight       | "--keep 64K"
+}
+
+type Operation = Int where 1 <= it <= 250
+data Run { keeping: Keeping, level: Level, killed_at: Operation? }
+type Runs = List<Run> where 1 <= it.size <= 3
+type Left = Int where 16 << 10 <= it <= 40 << 10
+
+fn Run.perform(self) {
+  process = start_command("logs --reserve 1M --linger 0s {@keeping.option}")
+  process.type_text("web {@level.name} {"x".repeat(100)}\n".repeat(150))
+  process.close_input()
+  if @killed_at is some(operation) {
+    _ = sim.pause_at_file_operation(operation, 1m, () => wait(1s), _ => process.signal(:kill))
+  }
+
+  _ = process.wait_for_exit(1m)
+}
+
+fn check_freed() {
+  expect run_command("logs --reserve 1M --linger 0s --keep 64K", input: "db error x\n").exit_code
+    == 0
+  expect whole_log().contains(" 1 db error x\n")
+  expect whole_log().size <= 65_536 and total("messages") >= 2000
+}
+
+test "however the runs before it went, a start with --keep frees the disk" (
+  reserve_left: Left,
+  runs: Runs,
+) {
+  set_time_limit(120s)
+  with_tool(() => {
+    fill_disk(reserve_left)
+
+    // They're repeated, so that any that wears the reserve down by a block uses it up.
+    for _ in 0..6 {
+      for run in runs { run.perform() }
+    }
+
+    check_freed()
+  })
+}
+
+test "the same holds wherever starts with --keep are killed, with storms of errors between them" {
+  set_time_limit(120s)
+  with_tool(() => {
+    fill_disk(16 << 10)
+    killed_at = each(1..=250)
+    for _ in 0..5 {
+      Run { keeping: :tight, level: :error, killed_at }.perform()
+      Run { keeping: :no_limit, level: :error, killed_at: none }.perform()
+    }
+
+    check_freed()
+  })
+}
