@@ -33,6 +33,8 @@
 16. The buffer never holds more than its size.
 17. Where the writer is its pipe's only reader, each line is written, counted as dropped or refused,
     or else the run has lost input and a gap is marked. README.md gives the instant that's left out.
+18. With `--reserve` of 1M or more, only an expiry uses the reserve's last 16K. So however many runs
+    came before, a start with `--keep` can free a full disk, within the limits in README.md.
 
 ## Other rules
 - Messages are lines on standard input. Senders are never slowed to avoid shedding.
@@ -68,7 +70,10 @@
   During an outage, an error is therefore written ahead of older messages.
 - Errors may use three quarters of the reserve, and the writer's records all of it. At the end of a
   run, other waiting messages may use it down to half. Those are shares of the most that it has held
-  in this run, up to `--reserve`.
+  in this run, up to `--reserve`. None of them gets the 16K that's held back for expiries, so a run
+  that has no more than that left writes nothing, and exits with 3.
+- A start's gap and start records get that 16K only in the same write as an expiry's record. What
+  was taken of it is put back before anything else is written, as far as there's space.
 - What a service has had is counted from when the reserve was last at its fullest in this run. Space
   counts once it's granted, even if another program takes it or the disk then fails.
 - An error that's refused waits in the buffer, with its service's later errors, and other services'

@@ -2,9 +2,9 @@
 import sim
 import server/scenarios { run_command, start_command, wait, write_file }
 import ./auditor { Level }
-import ./kept_log { hits, total, whole_log }
+import ./kept_log { hits, root_cause, total, whole_log }
 import ./main
-import ./scene { set_free_bytes }
+import ./scene { reserve_size, set_free_bytes }
 
 with scenarios
 
@@ -74,5 +74,19 @@ test "the same holds wherever starts with --keep are killed, with storms of erro
     }
 
     check_freed()
+  })
+}
+
+test "16K is held back from everything but an expiry, unless the reserve is under 1M" {
+  with_tool(() => {
+    fill_disk(20 << 10)
+    is_small = each(false, true)
+    keeping = each(Keeping.no_limit, Keeping.roomy)
+    options = "--linger 0s --reserve {if is_small { (1 << 20) - 1 } else { 1 << 20 }}"
+    for _ in 0..20 {
+      _ = run_command("logs {options} {keeping.option}", input: root_cause.repeat(500))
+    }
+
+    expect reserve_size() == if is_small { 0 } else { 16 << 10 }
   })
 }

@@ -38,6 +38,14 @@ pub fn Reserve.rebuild(edit self, at_most: Size = system.no_limit) {
   }
 }
 
+// Takes back what an expiry has used of the part that's held back, in this run or one that was
+// killed.
+pub fn Reserve.refill_held_back(edit self) {
+  if @shares.held >= @shares.held_back() { return }
+  @shares.note_size((io.stat(@path) else return).size)
+  if @shares.held < @shares.held_back() { @rebuild(at_most: @shares.held_back() - @shares.held) }
+}
+
 fn allocate(file: io.File, at: Size, count: Int) {
   match Disk.reserve(file.handle, at, count) {
     :done => {}

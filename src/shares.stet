@@ -6,6 +6,7 @@ pub table Purpose | quarters_left: Int {
   leftovers       | 2  // Other messages, at the end of a run. The next run's errors need the rest.
   errors          | 1  // The last quarter is for saying what was lost.
   records         | 0
+  expiry          | 0  // Only this may have what's held back.
 }
 
 // The usual size of a disk's block. Giving up less may free nothing.
@@ -22,6 +23,13 @@ pub type Shares {
   claim every _, bytes in @had { bytes >= 0 }
 
 pub fn Shares.new(full_size: Size) -> Shares { Shares { full_size } }
+
+// What's kept from run to run, so that a start with --keep can always record an expiry.
+pub fn Shares.held_back(self) -> Size {
+  claim result == if @full_size >= 1_048_576 { 16_384 } else { 0 }
+
+  if @full_size >= 1 << 20 { 4 * block_bytes } else { 0 }
+}
 
 pub fn Shares.note_size(edit self, size: Size) {
   claim @held == size and @fullest == min(max(old @fullest, size), @full_size)
@@ -47,10 +55,12 @@ pub fn Shares.grant(edit self, service: Str, bytes: Size) -> Bool {
   // The service has had no more than is left for errors, to within a block.
   claim if result {
     4 * (@had_by(service) - block_bytes) <= max(4 * @held - @fullest, 0)
+      and @had_by(service) - block_bytes <= max(@held - @held_back(), 0)
   }
 
-  // Errors never use the last quarter.
+  // Errors never use the last quarter, or what's held back.
   claim @fullest == old @fullest and (@held == old @held or 4 * @held >= @fullest)
+  claim @held >= min(old @held, @held_back())
 
   // Nothing is given up in vain, and all of it but the spare counts as this service's.
   claim if not result { identical(self, old self) }
@@ -60,7 +70,8 @@ pub fn Shares.grant(edit self, service: Str, bytes: Size) -> Bool {
   }
 
   // An error that keeps its service within its share is never refused.
-  claim if 4 * ((old self).had_by(service) + 2 * bytes + block_bytes) <= 4 * old @held - @fullest {
+  claim if 4 * ((old self).had_by(service) + 2 * bytes + block_bytes)
+      <= 4 * old @held - max(@fullest, 4 * @held_back()) {
     result
   }
 
@@ -87,12 +98,16 @@ pub fn Shares.forfeit_spare(edit self, service: Str) {
 pub fn Shares.give(edit self, wanted: Size, purpose: Purpose) {
   // It gives what's wanted, to within a block, unless that would leave less than it has to.
   claim @held == old @held or 4 * @held >= purpose.quarters_left * @fullest
-  claim old @held - @held >= wanted or 4 * (@held - 1) < purpose.quarters_left * @fullest
+  claim purpose is :expiry or @held >= min(old @held, @held_back())
+  claim old @held - @held >= wanted
+    or 4 * (@held - 1) < purpose.quarters_left * @fullest
+    or (purpose is not :expiry and @held <= @held_back())
   claim 0 <= old @held - @held < wanted + block_bytes
 
   @held -= min(wanted.round_up(block_bytes), @left_for(purpose))
 }
 
 fn Shares.left_for(self, purpose: Purpose) -> Int {
-  max(@held - (@fullest * purpose.quarters_left).ceil_div(4), 0)
+  if purpose is :expiry { return @held }
+  max(@held - max((@fullest * purpose.quarters_left).ceil_div(4), @held_back()), 0)
 }

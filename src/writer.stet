@@ -165,7 +165,7 @@ pub fn Writer.is_caught_up(self) -> Bool { @state is :flowing and @gathered == 0
 // Writes what was gathered, as far as the state allows.
 fn Writer.flush(edit self) {
   // While a run goes on, only the writer's records get the reserve without a grant.
-  claim before Reserve.give_up(_, _, purpose) { purpose is :records }
+  claim before Reserve.give_up(_, _, purpose) { purpose is :records | :expiry }
 
   (@gathered, @flush_at) = (0, none)
   if @state is :flowing {
@@ -183,7 +183,7 @@ fn Writer.flush(edit self) {
 // Tries to write everything, whatever happened last time.
 pub fn Writer.retry(edit self) {
   claim @ledger.dropped == old @ledger.dropped
-  claim before Reserve.give_up(_, _, purpose) { purpose is :records }
+  claim before Reserve.give_up(_, _, purpose) { purpose is :records | :expiry }
 
   // An outage can go on for long without an append.
   @log.roll_back() catch _ {}
@@ -402,7 +402,7 @@ fn Writer.write_stop(edit self) {
 // Writes the first records, and any expiries that are due. This has to succeed before anything else
 // in the folder is touched.
 fn Writer.write_opening(edit self, spending: Purpose? = none) {
-  claim before Reserve.give_up(_, _, purpose) { spending == purpose or purpose is :records }
+  claim before Reserve.give_up(_, _, purpose) { spending == purpose or purpose is :expiry }
 
   @take_folder() catch e { fail e.reason }
   lines = copy (@opening else panic("take_folder sets it"))
@@ -414,37 +414,48 @@ fn Writer.write_opening(edit self, spending: Purpose? = none) {
       }
     }
 
+    @reserve.refill_held_back() catch _ {}
     (count, failure) = @append(lines.join(""), spending)
     @opening = lines[count..]
-    if failure is some(reason) { fail reason }
+
+    // If the reserve has no more for them, they may still go along with an expiry's record.
+    if failure is some(reason) and (reason is not :full or spending is none) { fail reason }
   }
 
   @expire()
+  if not @has_written_opening() { fail FsError.full }
 }
+
+fn Writer.has_written_opening(self) -> Bool { @opening?.size == 0 }
 
 // Records and removes files until the sealed ones are within their limit.
 fn Writer.expire(edit self) {
   // A file is only marked for removal once all of its record counts as written.
   claim before Archive.mark_recorded(_, marked) {
-    last records.expired(_, marked.file) returned line
-      and last Writer.append_to_file returned appended
-      and appended.bytes == line.size
+    last records.expired(_, marked.file) returned record
+      and last Writer.append_to_file(_, lines, _) returned appended
+      and lines.ends_with(record)
+      and appended.bytes == lines.size
   }
 
-  // A start's expiries come after its gap and start records.
-  if @opening?.size != 0 { return }
-
   while @next_expiry() is some(expiry) {
-    record = records.expired(Clock.now(), expiry.file)
-    appended = @append_to_file(record, :records)
+    // With one write, no kill can spend what's held back on the first records alone.
+    opening = copy (@opening else panic("take_folder sets it"))
+    lines = concat([opening.join(""), records.expired(Clock.now(), expiry.file)])
+    appended = @append_to_file(lines, :expiry)
+    count = lines[..appended.bytes].count(byte => byte == '\n')
+    @opening = opening[min(count, opening.size)..]
 
     // If a file was sealed instead, that can change what's spared, so the choice is made again.
-    if appended.bytes == record.size and edit @archive is some(sealed) {
+    if appended.bytes == lines.size and edit @archive is some(sealed) {
       sealed.mark_recorded(expiry)
     }
 
     if appended.failure is some(reason) { fail reason }
   }
+
+  // This has the first use of the space that they freed.
+  @reserve.refill_held_back() catch _ {}
 }
 
 fn Writer.next_expiry(edit self) -> Expiry? {
@@ -460,7 +471,7 @@ fn Writer.next_expiry(edit self) -> Expiry? {
       }
 
       // Some disks need space to remove a file.
-      if @give_up(block_bytes, :records) { continue }
+      if @give_up(block_bytes, :expiry) { continue }
       fail e.reason
     }
   }
@@ -469,6 +480,9 @@ fn Writer.next_expiry(edit self) -> Expiry? {
 // An expiry may free nothing, as when another program has the file open. The lines after it mustn't
 // then live on what was given up for its record, or they could run through the whole reserve.
 fn Writer.expire_between_lines(edit self, spending: Purpose?) {
+  // A start's expiries come after its gap and start records.
+  if not @has_written_opening() { return }
+
   held = @reserve.shares.held
   @expire()
   taken = held - @reserve.shares.held
@@ -527,7 +541,7 @@ fn Writer.write_summaries(edit self, spending: Purpose? = none) {
 
 // Returns how many of the lines are now in the log, and why the rest aren't.
 fn Writer.append(edit self, lines: [u8], spending: Purpose?) -> (Int, FsError?) {
-  claim before Reserve.give_up(_, _, purpose) { spending == purpose or purpose is :records }
+  claim before Reserve.give_up(_, _, purpose) { spending == purpose or purpose is :expiry }
 
   max_bytes = @archive.map(sealed => retention.max_file_bytes(sealed.keep)) else lines.size
   var done = 0, failure: FsError? = none
