@@ -118,8 +118,8 @@
 - A line counts in an expiry record only if it's whole and has the exact form of a message or a
   record. If a file has no such line, `first` and `last` are `none`.
 - An emptied sealed file's record takes more than it frees, and the size wins. When the log is
-  within 800 bytes of `--keep`, files under 400 bytes wait, and the oldest larger one that isn't
-  spared expires.
+  within 800 bytes of `--keep`, or a row of expiries has begun on the 16K that's held back, files
+  under 400 bytes wait, and the oldest larger one that isn't spared expires.
 - An expiry is unfinished if a start finds its record as the log's last line, with a file of that
   name, or if the removal failed. The empty file `expiring` then says so, even after a run without
   `--keep`, until the expiry is finished.

@@ -111,11 +111,16 @@ fn Archive.read_records(edit self, folder: LogFolder) {
 }
 
 // Finishes the last expiry, and returns the next one, if another is needed.
-pub fn Archive.next_expiry(edit self, edit folder: LogFolder, edit log: LogFile) -> Expiry? {
+pub fn Archive.next_expiry(
+  edit self,
+  edit folder: LogFolder,
+  edit log: LogFile,
+  is_last_space: Bool,
+) -> Expiry? {
   @resume(edit folder)
   loop {
     unsealed_bytes = io.stat(folder.log_path())?.size else 0
-    if @choose(folder, unsealed_bytes) is some(expiry) { return expiry }
+    if @choose(folder, unsealed_bytes, is_last_space) is some(expiry) { return expiry }
 
     // It's only too large if a sealing has failed.
     limit = retention.max_file_bytes(@keep)
@@ -127,9 +132,14 @@ pub fn Archive.next_expiry(edit self, edit folder: LogFolder, edit log: LogFile)
   none
 }
 
-fn Archive.choose(edit self, folder: LogFolder, unsealed_bytes: Size) -> Expiry? {
+fn Archive.choose(
+  edit self,
+  folder: LogFolder,
+  unsealed_bytes: Size,
+  is_last_space: Bool,
+) -> Expiry? {
   // Long trouble can leave thousands of files, which are too many to survey for each expiry.
-  if @choose_listed(unsealed_bytes) is some(expiry)
+  if @choose_listed(unsealed_bytes, is_last_space) is some(expiry)
       and @are_unchanged(folder, [expiry.file.number] + retention.deciding(@listed, @keep)) {
     return expiry
   }
@@ -140,11 +150,12 @@ fn Archive.choose(edit self, folder: LogFolder, unsealed_bytes: Size) -> Expiry?
     Sealed { number, bytes: scan.bytes, has_error: scan.contents.counts.errors > 0 }
   })
 
-  @choose_listed(unsealed_bytes)
+  @choose_listed(unsealed_bytes, is_last_space)
 }
 
-fn Archive.choose_listed(self, unsealed_bytes: Size) -> Expiry? {
-  number = @listed[try retention.next_to_expire(@listed, unsealed_bytes, @keep)].number
+fn Archive.choose_listed(self, unsealed_bytes: Size, is_last_space: Bool) -> Expiry? {
+  at = try retention.next_to_expire(@listed, unsealed_bytes, @keep, is_last_space)
+  number = @listed[at].number
   chosen = @readings[number]
   held = chosen.scan.contents
   totals = (@newest?.totals else Counts {}).plus(held.counts)

@@ -2,7 +2,7 @@
 import sim
 import server/scenarios { run_command, start_command, wait, write_file }
 import ./auditor { Level }
-import ./kept_log { hits, root_cause, total, whole_log }
+import ./kept_log { hits, root_cause, sealed_path, total, whole_log }
 import ./main
 import ./scene { reserve_size, set_free_bytes }
 
@@ -88,5 +88,13 @@ test "16K is held back from everything but an expiry, unless the reserve is unde
     }
 
     expect reserve_size() == if is_small { 0 } else { 16 << 10 }
+  })
+}
+
+test "the records of many emptied files don't use up what's held back" {
+  with_tool(() => {
+    for number in 1..=200 { write_file(sealed_path(number), "") }
+    fill_disk(16 << 10)
+    check_freed()
   })
 }

@@ -41,16 +41,23 @@ spec fn is_spared(files: [Sealed], at: Int, keep: Int) -> Bool {
 }
 
 // Returns the position of the file that expires next, if any does. The oldest file is first, and
-// `unsealed_bytes` is the size of messages.log.
-pub fn next_to_expire(files: [Sealed], unsealed_bytes: Size, keep: Keep) -> Int? {
+// `unsealed_bytes` is the size of messages.log. `is_last_space` says that the records are using
+// what the reserve held back.
+pub fn next_to_expire(
+  files: [Sealed],
+  unsealed_bytes: Size,
+  keep: Keep,
+  is_last_space: Bool = false,
+) -> Int? {
   claim (result is none) == (8 * bytes_of(files) <= 7 * keep)
   claim if result is some(chosen) {
     0 <= chosen < files.size and not is_spared(files, chosen, keep)
   }
 
-  // It's the oldest, except that tiny files may wait when the log is nearly at its size.
+  // It's the oldest, except that tiny files may wait when there's little room for their records.
   claim every older in 0..(result else 0) {
     is_spared(files, older, keep)
+      or (files[older].bytes < 400 and is_last_space)
       or (files[older].bytes < 400 and keep - 800 < bytes_of(files) + unsealed_bytes <= keep)
   }
 
@@ -85,7 +92,7 @@ pub fn next_to_expire(files: [Sealed], unsealed_bytes: Size, keep: Keep) -> Int?
     if file.bytes >= max_record_bytes { oldest_large = at }
   }
 
-  if is_tight { oldest_large else oldest } else { oldest }
+  if is_tight or is_last_space { oldest_large else oldest } else { oldest }
 }
 
 // Returns the numbers of enough of the newest files to fill the log, and of enough of the newest

@@ -24,4 +24,5 @@ test "an emptied file expires in its turn, unless the log has no room for its re
   files = [plain(0), plain(75_000)]
   expect next_to_expire(files, 4200, keep) == 0
   expect next_to_expire(files, 4201, keep) == 1
+  expect next_to_expire(files, 4200, keep, is_last_space: true) == 1
 }

@@ -438,7 +438,8 @@ fn Writer.expire(edit self) {
       and appended.bytes == lines.size
   }
 
-  while @next_expiry() is some(expiry) {
+  last_space = min(@reserve.shares.held, @reserve.shares.held_back())
+  while @next_expiry(is_last_space: @reserve.shares.held < last_space) is some(expiry) {
     // With one write, no kill can spend what's held back on the first records alone.
     opening = copy (@opening else panic("take_folder sets it"))
     lines = concat([opening.join(""), records.expired(Clock.now(), expiry.file)])
@@ -458,12 +459,12 @@ fn Writer.expire(edit self) {
   @reserve.refill_held_back() catch _ {}
 }
 
-fn Writer.next_expiry(edit self) -> Expiry? {
+fn Writer.next_expiry(edit self, is_last_space: Bool) -> Expiry? {
   loop {
     edit sealed = @archive else return none
     if sealed.upkeep is not :due { return none }
 
-    return sealed.next_expiry(edit @folder, edit @log) catch e {
+    return sealed.next_expiry(edit @folder, edit @log, is_last_space) catch e {
       if e.reason is not :full {
         sealed.put_off()
         @warn_of_size(e)
