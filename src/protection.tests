@@ -1,7 +1,9 @@
 // Checks what --protect does, and what it leaves alone, in whole runs.
 import system
 import server/scenarios { CommandResult, run_command, wait }
-import ./kept_log { hits, message_numbers, sealed_numbers, span }
+import ./kept_log {
+  all_lines, hits, message_numbers, root_cause, run_keeping, sealed_numbers, span, total, whole_log,
+}
 import ./main
 import ./scene { end_outage, finish, log_lines, reserve_size, send, set_free_bytes, start_writer }
 
@@ -151,10 +153,35 @@ test "on a healthy disk, a protected message waits its turn" {
   })
 }
 
-test "a protected message spares no file from expiry" {
+fn sign_in_numbers() -> List<Int> {
+  all_lines().filter(line => line.text.contains(" audit ")).filter_map(line => line.number())
+}
+
+test "a trail that the last writes save first isn't expired by the warnings that follow it" {
   with_tool(() => {
-    expect run_command("logs --protect audit --keep 64K", input: sign_in + hits(2000))
-      == CommandResult {}
-    expect sealed_numbers()[0] > 1
+    process = start_writer("--keep 1M --protect audit --linger 0s", reserve: 4 << 20)
+    wait(1s)
+    expect reserve_size() == 4 << 20
+    set_free_bytes(0)
+    send(process, warning.repeat(40_000) + sign_in.repeat(100))
+    expect finish(process) == 0
+    expect sign_in_numbers() == span(40_001, 40_100) and whole_log().size <= 1 << 20
+    expect log_lines().last() == "! stop received=40100 written=40100 dropped=0"
+  })
+}
+
+test "the newest files with a protected message are spared, up to a quarter of the size" {
+  with_tool(() => {
+    input = root_cause + hits(100) + sign_in.repeat(500) + hits(3000)
+    if each(true, false) {
+      run_keeping(input, "64K --protect audit")
+      expect sealed_numbers() == [1] + span(6, 9) + span(45, 53)
+      expect sign_in_numbers() == span(356, 601) and total("messages") == 2602
+    } else {
+      run_keeping(input)
+      expect sealed_numbers() == [1] + span(41, 53) and total("messages") == 2626
+    }
+
+    expect message_numbers()[0] == 1 and total("errors") == 0
   })
 }
