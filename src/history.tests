@@ -20,10 +20,22 @@ fn count_messages(lines: [Line]) -> Int { lines.count(line => line.number() is n
 fn count_errors(lines: [Line]) -> Int { lines.count(line => line.text.contains(" error ")) }
 fn is_over(files: [File]) -> Bool { files.sum(file => file.size) > keep / 8 * 7 }
 
-fn oldest_unspared(files: [File]) -> Int {
-  var spared = files.filter(file => count_errors(file.lines) > 0)
-  while spared.sum(file => file.size) > keep / 2 { _ = spared.remove(0) }
-  files.find_where(file => not spared.has(file)) else panic("they take more than half")
+fn has_message_from(file: File, names: [Name]) -> Bool {
+  file.lines.any(line => {
+    line.number() is not none and names.any(name => line.text.split(' ').get(1) == name.name)
+  })
+}
+
+fn newest_within(take files: List<File>, bytes: Int) -> List<File> {
+  while files.sum(file => file.size) > bytes { _ = files.remove(0) }
+  files
+}
+
+fn oldest_unspared(files: [File], protected: [Name]) -> Int {
+  with_errors = files.filter(file => count_errors(file.lines) > 0)
+  trail = files.filter(file => not with_errors.has(file) and has_message_from(file, protected))
+  spared = newest_within(with_errors, keep / 2) + newest_within(trail, keep / 4)
+  files.find_where(file => not spared.has(file)) else panic("they take more than three quarters")
 }
 
 fn record_for(file: File, all_expired: [Line]) -> Text {
@@ -37,8 +49,9 @@ fn record_for(file: File, all_expired: [Line]) -> Text {
 }
 
 // Checks every sealing and expiry in these files, and returns the numbers of those that are left.
-fn replay(texts: [Text], has_warned: Bool) -> List<Int> {
-  var kept = List<File>(), expired = List<Line>()
+// `protection` has, for each line, whom the run that wrote it protected.
+fn replay(texts: [Text], protection: [List<Name>], has_warned: Bool) -> List<Int> {
+  var kept = List<File>(), expired = List<Line>(), done = 0
   for at, text in texts {
     expect text.size <= keep / 16 or has_warned
     if at > 0 and text.contains("\n") { expect texts[at - 1].size > keep / 16 - 300 }
@@ -47,12 +60,14 @@ fn replay(texts: [Text], has_warned: Bool) -> List<Int> {
     for line in lines {
       if line.text.starts_with("! expired ") {
         expect is_over(kept)
-        file = kept.remove(oldest_unspared(kept))
+        file = kept.remove(oldest_unspared(kept, protection[done]))
         expired.extend(file.lines)
         expect line.text == record_for(file, expired)
       } else if line.text != "! start" and not line.text.starts_with("! gap ") {
         expect not is_over(kept) or has_warned
       }
+
+      done += 1
     }
 
     if at < texts.size - 1 { kept.push(File { number: at + 1, size: text.size, lines }) }
@@ -63,13 +78,17 @@ fn replay(texts: [Text], has_warned: Bool) -> List<Int> {
 
 type History {
   process: HostProcess,
-  sealed: List<Text> = [],  // every file that was ever sealed
-  sent: List<Sent> = [],    // in this run
-  earlier: Int = 0,         // how many lines earlier runs wrote
+  protected: List<Name>,           // in this run
+  sealed: List<Text> = [],         // every file that was ever sealed
+  sent: List<Sent> = [],           // in this run
+  earlier: List<List<Name>> = [],  // for each line of earlier runs, whom its run protected
   has_warned: Bool = false,
 }
 
-fn start() -> HostProcess { start_writer("--keep 64K --buffer 8K --linger 0s") }
+fn start(protected: [Name]) -> HostProcess {
+  protection = protected.map(name => " --protect {name.name}").join("")
+  start_writer("--keep 64K --buffer 8K --linger 0s{protection}")
+}
 
 // Lets the writer work, and looks often enough to see each file before it expires.
 fn History.watch(edit self, time_to_pass: Duration) {
@@ -91,14 +110,15 @@ fn History.end_run(edit self, is_killed: Bool) {
 
   unsealed = log_text()
   lines = whole_lines(@sealed.join("") + unsealed[..(unsealed.find_last('\n') else -1) + 1])
-  _ = unaccounted(lines[@earlier..], @sent)
+  _ = unaccounted(lines[@earlier.size..], @sent)
   if exit_code is some(0 | 1) {
-    audit(lines[@earlier..], @sent)
+    audit(lines[@earlier.size..], @sent)
   } else {
     expect exit_code == if is_killed { 137 } else { 3 }
   }
 
-  (@earlier, @sent) = (lines.size, [])
+  @earlier.grow_to(lines.size, @protected)
+  @sent = []
 }
 
 fn History.send(edit self, name: Name, level: Level, count: Int) {
@@ -116,18 +136,19 @@ type Step =
   | fail_in_burst(Level, after: Small)
   | leave_room(Room)
   | recover
-  | restart
+  | restart(protected: List<Name>)
 
 type Steps = List<Step> where it.size <= 20
 
 test "through outages, faults and kills, the right files expire and the totals are exact" (
-  at_first: [Level; 8],
+  protected: List<Name>,
+  at_first: [(Name, Level); 10],
   steps: Steps,
 ) {
   set_time_limit(120s)
   with_tool(() => {
-    var past = History { process: start() }
-    for step in at_first.map(level => Step.burst(:api, level, 30)) + steps {
+    var past = History { process: start(protected), protected }
+    for step in at_first.map(((name, level)) => Step.burst(name, level, 30)) + steps {
       match step {
         :burst(name, level, count) => past.send(name, level, count)
         :kill_in_burst(level, ms) => {
@@ -140,12 +161,13 @@ test "through outages, faults and kills, the right files expire and the totals a
         }
         :leave_room(bytes) => set_free_bytes(bytes)
         :recover => end_outage()
-        :restart => {}
+        :restart(_) => {}
       }
 
-      if step is :restart | :kill_in_burst(_, _) {
-        past.end_run(is_killed: step is not :restart)
-        past.process = start()
+      if step is :restart(_) | :kill_in_burst(_, _) {
+        past.end_run(is_killed: step is not :restart(_))
+        if step is :restart(names) { past.protected = names }
+        past.process = start(past.protected)
       }
 
       past.watch(300ms)
@@ -155,7 +177,7 @@ test "through outages, faults and kills, the right files expire and the totals a
     past.end_run(is_killed: false)
     expect past.process.exit_code() is some(0 | 1)
     expect not past.has_warned or steps.any(step => step is :fail_in_burst(_, _))
-    expect replay(past.sealed + [log_text()], past.has_warned) == sealed_numbers()
+    expect replay(past.sealed + [log_text()], past.earlier, past.has_warned) == sealed_numbers()
   })
 }
 
