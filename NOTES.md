@@ -1,10 +1,10 @@
 # Notes
 
 ## Open questions about the spec
-- May an error be dropped to keep a protected service's debug message? `--protect` has the noisiest
-  service pay, but SPEC.md says that an error is never dropped while a debug message remains. For
-  now SPEC.md wins: just when the noisiest service would pay with an error, the noisiest one that has
-  a debug message pays with that instead. So a storm of errors pushes out protected debug messages.
+- May a file with an error be spared for its protected messages, once the errors' half of `--keep` is
+  used up? The ticket spares files with errors "just as today", and protected messages in "the other
+  sealed files". So for now it isn't, and a storm of errors can push out the part of a trail that's
+  mixed in with it.
 
 ## Rules that must always hold
 1. Within a run, every message is written once, is waiting, or is counted as dropped, and the loss
@@ -58,8 +58,13 @@
   repeated name, or one that never sends, is harmless. An empty one is refused with exit code 2. Any
   other name that starts with a dash has to be joined to the option, as in `--protect=-x`.
 - A protected message keeps its own severity in the log and in loss summaries. Protection gives no
-  more of the reserve, lets no message go ahead while a run goes on, and spares no file from expiry.
-  Nor does it hold a place among the 500 loss counts.
+  more of the reserve, and lets no message go ahead while a run goes on. Nor does it hold a place
+  among the 500 loss counts.
+- A protected debug message goes before any error. Just when the noisiest service would pay with an
+  error, the noisiest one that has a debug message pays with that instead.
+- Files are spared for the services that this run protects, whichever run wrote them. A loss summary
+  spares nothing. Going from the newest, the first that would pass the quarter isn't spared, nor is
+  any older one.
 - A summary covers what was dropped since the last one with those tags. Its `bytes` is the size that
   the lines would have had in the log, and `first` and `last` are when they arrived. For the
   others, those are the earliest and the latest of their times.

@@ -20,6 +20,7 @@ pub type Upkeep = due | put_off | done
 
 pub type Archive {
   pub readonly keep: Keep,
+  protected: Set<Text>,
   pub readonly upkeep: Upkeep = :due,
   readings: Map<Int, Reading> = Map(),  // by number
   listed: List<Sealed> = [],  // what the last survey found, until the next sealing or trouble
@@ -37,7 +38,7 @@ const chunk_bytes = 64 << 10
 // How many times a survey looks at files that keep changing.
 const max_passes = 4
 
-pub fn Archive.new(keep: Keep) -> Archive { Archive { keep } }
+pub fn Archive.new(keep: Keep, take protected: Set<Text>) -> Archive { Archive { keep, protected } }
 
 // Renames messages.log, which has to end in a whole line.
 pub fn Archive.seal(edit self, folder: LogFolder) {
@@ -147,7 +148,12 @@ fn Archive.choose(
   @listed.clear()  // A survey that fails may still change the readings.
   @listed = @survey(folder).map(number => {
     scan = @readings[number].scan
-    Sealed { number, bytes: scan.bytes, has_error: scan.contents.counts.errors > 0 }
+    Sealed {
+      number,
+      bytes: scan.bytes,
+      has_error: scan.contents.counts.errors > 0,
+      has_protected: scan.contents.has_protected,
+    }
   })
 
   @choose_listed(unsealed_bytes, is_last_space)
@@ -215,6 +221,7 @@ fn Archive.read(edit self, number: Int, path: Path) {
 
   edit scan = @readings[number].scan
   while scan.bytes < stat.size {
-    scan.add(file.read_exact(scan.bytes, min(stat.size - scan.bytes, chunk_bytes)) else return)
+    chunk = file.read_exact(scan.bytes, min(stat.size - scan.bytes, chunk_bytes)) else return
+    scan.add(chunk, @protected)
   }
 }

@@ -26,6 +26,7 @@ pub data Expired { number: Int, held: Extent, totals: Counts }
 pub data Contents {
   counts: Counts = Counts {},
   times: (Moment, Moment)? = none,  // the earliest and the latest
+  has_protected: Bool = false,      // it has a message from a service that this run protects
   newest_expired: Expired? = none,
   highest_expired: Int = 0,
 }
@@ -44,21 +45,23 @@ pub type Scan {
 
 pub fn Scan.new() -> Scan { Scan {} }
 
-pub fn Scan.add(edit self, chunk: [u8]) {
+pub fn Scan.add(edit self, chunk: [u8], protected: Set<Text> = Set()) {
   @bytes += chunk.size
   var rest = chunk
   while rest.cut('\n') is (part, some(after_newline)) {
     if @unfinished.is_empty() {
-      @add_line(part)
+      @add_line(part, protected)
     } else {
-      @add_line(concat([@unfinished, part]))
+      @add_line(concat([@unfinished, part]), protected)
       @unfinished.clear()
     }
 
     rest = after_newline
   }
 
-  @unfinished = abridged(concat([@unfinished, rest]))
+  // A name that's cut short mustn't be a protected one, or pass for one.
+  longest = protected.map(name => name.size).max() else 0
+  @unfinished = abridged(concat([@unfinished, rest]), max(max_word_bytes, longest + 1))
 }
 
 // No record has this many words, and only a service's name can be this long.
@@ -66,12 +69,12 @@ const max_words = 16
 const max_word_bytes = 256
 
 // Keeps enough of a line to tell what it is, so that one with no end can't use up the memory.
-fn abridged(line: [u8]) -> List<u8> {
+fn abridged(line: [u8], word_bytes: Size) -> List<u8> {
   words = line.split(' ').list()
-  words.first_items(max_words).map(word => copy word.first_items(max_word_bytes)).join(" ")
+  words.first_items(max_words).map(word => copy word.first_items(word_bytes)).join(" ")
 }
 
-fn Scan.add_line(edit self, line: [u8]) {
+fn Scan.add_line(edit self, line: [u8], protected: Set<Text>) {
   (stamp, some(text)) = line.cut(' ') else return
   kind = kind_of(text) else return
   if stamp.is_empty() or stamp != @last_stamp {
@@ -81,9 +84,13 @@ fn Scan.add_line(edit self, line: [u8]) {
     @last_stamp = stamp
   }
 
+  if not protected.is_empty() and kind is :message(service, _) {
+    if service.utf8() is some(name) and protected.has(name) { @contents.has_protected = true }
+  }
+
   edit counts = @contents.counts
   match kind {
-    :message(severity) => {
+    :message(_, severity) => {
       counts.messages += 1
       if severity is :error { counts.errors += 1 }
     }
@@ -97,7 +104,12 @@ fn Scan.add_line(edit self, line: [u8]) {
   }
 }
 
-type Kind = message(Severity) | summary(lost: Size) | gap | expiry(Expired) | start_or_stop
+type Kind =
+  | message(service: [u8], Severity)
+  | summary(lost: Size)
+  | gap
+  | expiry(Expired)
+  | start_or_stop
 
 // `text` is what follows a line's time. Returns none if the writer couldn't have written it.
 fn kind_of(text: [u8]) -> Kind? {
@@ -107,7 +119,7 @@ fn kind_of(text: [u8]) -> Kind? {
   (service, some(after_service)) = rest.cut(' ') else return none
   (severity, some(_)) = after_service.cut(' ') else return none
   if (try read_count(number)) == 0 or not is_service(service) { return none }
-  :message(try read_severity(severity))
+  :message(service, try read_severity(severity))
 }
 
 fn record_kind(text: [u8]) -> Kind? {

@@ -2,10 +2,10 @@ import ./intake { Intake }
 import ./losses { Losses }
 import ./messages { Message, Tags }
 
-fn contents_of(file: [u8], chunk_size: Int = 4096) -> Contents {
+fn contents_of(file: [u8], chunk_size: Int = 4096, protected: List<Text> = []) -> Contents {
   var scan = Scan.new()
   for chunk in file.chunks(chunk_size) {
-    scan.add(chunk)
+    scan.add(chunk, Set.of(protected))
     expect scan.unfinished.size < 5000
   }
 
@@ -82,4 +82,19 @@ test "whatever is sent, it reads back as just its messages" (parts: List<(List<u
   errors = sent.count(one => one.tags.severity is :error)
   expect contents_of(sent.flat_map(one => copy one.line), 50).counts
     == Counts { messages: sent.size, errors }
+}
+
+test "only a message with just a protected name counts as protected, however long that is" {
+  name = each("a", "-", "n".repeat(256), "€".repeat(200))
+  var owed = Losses.new()
+  owed.add(message(name, :info, 1))
+  others = concat([
+    records.summaries(at(2), owed).join(""),
+    message("{name}n", :info, 1).line,
+    message("b{name}", :info, 1).line,
+  ])
+
+  chunk_size = each(1, 7, 300, 100_000)
+  expect not contents_of(others, chunk_size, [name]).has_protected
+  expect contents_of(others + message(name, :debug, 1).line, chunk_size, [name]).has_protected
 }

@@ -25,7 +25,10 @@ expect sealed_number(
   each("messages.log", "messages.12.log", "messages.0000012.log", "messages.000012.log.gz")
 ) is none
 
-pub data Sealed { number: Int, bytes: Size, has_error: Bool }
+pub data Sealed { number: Int, bytes: Size, has_error: Bool, has_protected: Bool }
+
+// Whether it may be spared for a protected message. A file with an error goes by that rule alone.
+fn Sealed.is_trail(self) -> Bool { @has_protected and not @has_error }
 
 // No expiry record is longer than this.
 const max_record_bytes = 400
@@ -36,8 +39,17 @@ spec fn bytes_with_errors(files: [Sealed]) -> Int {
   files.sum(file => if file.has_error { file.bytes } else { 0 })
 }
 
+spec fn bytes_of_trail(files: [Sealed]) -> Int {
+  files.sum(file => if file.has_protected and not file.has_error { file.bytes } else { 0 })
+}
+
 spec fn is_spared(files: [Sealed], at: Int, keep: Int) -> Bool {
-  0 <= at < files.size and files[at].has_error and 2 * bytes_with_errors(files[at..]) <= keep
+  0 <= at < files.size
+    and if files[at].has_error {
+      2 * bytes_with_errors(files[at..]) <= keep
+    } else {
+      files[at].has_protected and 4 * bytes_of_trail(files[at..]) <= keep
+    }
 }
 
 // Returns the position of the file that expires next, if any does. The oldest file is first, and
@@ -66,17 +78,28 @@ pub fn next_to_expire(
     files[chosen + 1..].any(newer => newer.has_error)
   }
 
+  // Nor does a flood from other services push out the last file that has a protected message.
+  claim if result is some(chosen)
+      and files[chosen].has_protected
+      and not files[chosen].has_error
+      and 4 * files[chosen].bytes <= keep {
+    files[chosen + 1..].any(newer => newer.has_protected)
+  }
+
   sealed_bytes = files.sum(file => file.bytes)
   if 8 * sealed_bytes <= 7 * keep { return none }
 
   // The records of many emptied files, which free nothing, would take the log past its size.
   is_tight = 0 <= keep - sealed_bytes - unsealed_bytes < 2 * max_record_bytes
 
-  var oldest: Int? = none, oldest_large: Int? = none, error_bytes = 0
+  var oldest: Int? = none, oldest_large: Int? = none, error_bytes = 0, trail_bytes = 0
   for at, file in reverse files {
     invariant error_bytes == bytes_with_errors(files[at..])
+    invariant trail_bytes == bytes_of_trail(files[at..])
     invariant if oldest is none {
-      error_bytes == bytes_of(files[at..]) and 2 * error_bytes <= keep
+      error_bytes + trail_bytes == bytes_of(files[at..])
+        and 2 * error_bytes <= keep
+        and 4 * trail_bytes <= keep
     }
 
     invariant if oldest is some(i) { at <= i < files.size and not is_spared(files, i, keep) }
@@ -88,6 +111,8 @@ pub fn next_to_expire(
 
     if file.has_error { error_bytes += file.bytes }
     if file.has_error and 2 * error_bytes <= keep { continue }
+    if file.is_trail() { trail_bytes += file.bytes }
+    if file.is_trail() and 4 * trail_bytes <= keep { continue }
     oldest = at
     if file.bytes >= max_record_bytes { oldest_large = at }
   }
@@ -95,15 +120,21 @@ pub fn next_to_expire(
   if is_tight or is_last_space { oldest_large else oldest } else { oldest }
 }
 
-// Returns the numbers of enough of the newest files to fill the log, and of enough of the newest
-// with errors. While those stay as they are, no change to the rest can spare a file or end the
-// expiries.
+// Returns the numbers of enough of the newest files to fill the log, and of enough of the newest of
+// each kind that may be spared. While those stay as they are, no change to the rest can spare a
+// file or end the expiries.
 pub fn deciding(files: [Sealed], keep: Keep) -> List<Int> {
-  var numbers = List<Int>(), bytes = 0, error_bytes = 0
+  var numbers = List<Int>(), bytes = 0, error_bytes = 0, trail_bytes = 0
   for file in reverse files {
-    if bytes <= keep or (file.has_error and error_bytes <= keep) { numbers.push(file.number) }
+    if bytes <= keep
+        or (file.has_error and error_bytes <= keep)
+        or (file.is_trail() and trail_bytes <= keep) {
+      numbers.push(file.number)
+    }
+
     bytes += file.bytes
     if file.has_error { error_bytes += file.bytes }
+    if file.is_trail() { trail_bytes += file.bytes }
   }
 
   numbers

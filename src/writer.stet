@@ -86,7 +86,7 @@ pub fn Writer.open(
   folder = LogFolder.new(path)
   var output = Writer {
     log: LogFile.new(folder.log_path()),
-    archive: keep.map(size => Archive.new(size)),
+    archive: keep.map(size => Archive.new(size, protected)),
     reserve: Reserve.new(folder.reserve_path(), reserve_size),
     folder,
     ledger: Ledger.new(capacity, protected),
