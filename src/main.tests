@@ -231,6 +231,20 @@ test "a kill is still marked after an operator has removed the log and the reser
   })
 }
 
+test "a kill is marked, and a clean stop isn't, though `stopped` was restored during the run" {
+  with_tool(() => {
+    _ = run_command("logs")
+    process = start_writer()
+    write_file("logs/stopped", "")
+    is_killed = each(true, false)
+    if is_killed { process.signal(:kill) } else { expect finish(process) == 0 }
+
+    _ = run_command("logs")
+    expect log_lines().map(line => line.split(' ').get(1) else "").join(" ")
+      == "start stop start {if is_killed { "gap" } else { "stop" }} start stop"
+  })
+}
+
 test "half a line marks a gap even after a clean stop" {
   with_tool(() => {
     _ = run_command("logs")
