@@ -97,7 +97,9 @@
 - The folder may be a link. The log can't be one that leads out of the folder: writes to it fail.
 - A start leaves the empty file `used`, and a clean stop the empty file `stopped`. A start marks a
   gap if it finds `used`, a log or a reserve without `stopped`, or if the log ends in half a line,
-  which is removed.
+  which is removed. It also does if the last line of `messages.log` is a message, or any record but
+  a stop.
+- If `stopped` turns up during a run, it's removed before the next write, or within 250 ms.
 - A folder with no history has no gap.
 - If its folder is replaced and another writer takes the new one, a writer waits, and later carries
   on there with no record of the change.
@@ -105,8 +107,8 @@
   that the power cut left in the log aren't repaired.
 - A run that lost input, or exited with 3, doesn't count as a clean stop.
 - It starts even on a full disk. A kill goes unmarked only if the run could change nothing at all in
-  the folder, not even remove `stopped` or create an empty file, or if someone has cleared or
-  replaced the folder.
+  the folder, not even remove `stopped` or create an empty file, if someone has cleared or
+  replaced the folder, or if a restore has left no trace of the run.
 - After SIGTERM or SIGINT it reads on until the input pauses for 50 ms, and a second look of 10 ms
   finds nothing, for at most a second. If it then waits for space, it keeps reading, and afterward
   looks for a pause again. Either signal ends that wait.

@@ -27,6 +27,7 @@ pub data Contents {
   counts: Counts = Counts {},
   times: (Moment, Moment)? = none,  // the earliest and the latest
   has_protected: Bool = false,      // it has a message from a service that this run protects
+  ends_mid_run: Bool = false,       // its last line that counts isn't a stop record
   newest_expired: Expired? = none,
   highest_expired: Int = 0,
 }
@@ -88,6 +89,7 @@ fn Scan.add_line(edit self, line: [u8], protected: Set<Text>) {
     if service.utf8() is some(name) and protected.has(name) { @contents.has_protected = true }
   }
 
+  @contents.ends_mid_run = kind is not :stop
   edit counts = @contents.counts
   match kind {
     :message(_, severity) => {
@@ -100,7 +102,7 @@ fn Scan.add_line(edit self, line: [u8], protected: Set<Text>) {
       @contents.newest_expired = expired
       @contents.highest_expired = max(@contents.highest_expired, expired.number)
     }
-    :start_or_stop => {}
+    :start | :stop => {}
   }
 }
 
@@ -109,7 +111,8 @@ type Kind =
   | summary(lost: Size)
   | gap
   | expiry(Expired)
-  | start_or_stop
+  | start
+  | stop
 
 // `text` is what follows a line's time. Returns none if the writer couldn't have written it.
 fn kind_of(text: [u8]) -> Kind? {
@@ -126,12 +129,12 @@ fn record_kind(text: [u8]) -> Kind? {
   if text == records.gap_text { return :gap }
 
   match text.split(' ').list() {
-    ["start"] => :start_or_stop
+    ["start"] => :start
     ["stop", received, written, dropped] => {
       _ = try count_in(received, "received=")
       _ = try count_in(written, "written=")
       _ = try count_in(dropped, "dropped=")
-      :start_or_stop
+      :stop
     }
     ["lost", whose, severity, lost, bytes, first, last] => {
       if whose != "others" and not is_service(try whose.strip_prefix("service=")) { return none }

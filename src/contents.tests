@@ -38,6 +38,7 @@ test "each kind of line that the writer makes is read back, wherever the chunks 
   expect contents_of(file, each(1, 2, 7, 300, 4096, 100_000)) == Contents {
     counts: Counts { messages: 2, errors: 1, lost: 4, gaps: 1 },
     times: (at(3), at(8)),
+    ends_mid_run: true,
     newest_expired: newest,
     highest_expired: 9,
   }

@@ -51,10 +51,12 @@ pub fn LogFolder.is_input_sealed(self) -> Bool {
   })
 }
 
-// Makes sure that the folder exists, is locked by this process and has no marker, even if someone
-// has replaced it since the last call. Fails with `busy` if another writer has it.
+// Makes sure that the folder exists, is locked by this process and has no `stopped`, even if
+// someone has replaced it since the last call. Fails with `busy` if another writer has it.
 pub fn LogFolder.hold(edit self) {
   if @lock is some((_, locked)) and io.stat(@path) is some(found) and found.is_same_file(locked) {
+    // A restored backup can bring it back. That's no reason to hold up the log.
+    @remove_restored_marker() catch _ {}
     return
   }
 
@@ -71,6 +73,10 @@ pub fn LogFolder.hold(edit self) {
   io.remove(@marker_path(), durable: false)
   @mark_used()
   @lock = (lock, io.stat(@path) else fail io.error(@path, :missing))
+}
+
+fn LogFolder.remove_restored_marker(self) {
+  if io.exists(@marker_path()) { io.remove(@marker_path()) }
 }
 
 // Makes what `hold` did durable. It's a step of its own so that a disk that's too full to sync

@@ -120,7 +120,8 @@ fn Writer.take_folder(edit self) {
     @folder.mark_expiring()
   }
 
-  has_gap = ending.is_torn or @folder.last_run is :unfinished
+  // The marker of a clean stop may have come from a backup, so the log has a say too.
+  has_gap = ending.is_torn or ending.last_line.ends_mid_run or @folder.last_run is :unfinished
   now = Clock.now()
   @opening = if has_gap { [records.gap(now), records.start(now)] } else { [records.start(now)] }
   @reserve.discard_if_hollow() catch e { @warn_of_reserve(e) }
