@@ -112,10 +112,11 @@
 - After SIGTERM or SIGINT it reads on until the input pauses for 50 ms, and a second look of 10 ms
   finds nothing, for at most a second. If it then waits for space, it keeps reading, and afterward
   looks for a pause again. Either signal ends that wait.
-- Before the last writes, it takes whatever has come since that pause, in the same way and for at
-  most another second. It closes its input the moment that it finds it empty, or at its end, so a
-  later sender gets EPIPE. If another process holds the pipe open for reading, such as a wrapper
-  script, the message stays in the pipe instead.
+- Before the last writes it looks again for 10 ms, and if more has come, reads on to the next pause,
+  for at most another second.
+- It then empties its input and closes it, as it does at the input's end, so a later sender gets
+  EPIPE. If another process holds the pipe open for reading, such as a wrapper script, the message
+  stays in the pipe instead.
 - During a run, a notice that standard error has no room for is left out. What it prints there at
   the end, such as the last records, waits for a reader.
 - A second writer on the same folder is refused, and so is input that's redirected from the log.

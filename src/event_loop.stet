@@ -16,19 +16,18 @@ const pause_time = 50ms
 const second_look_time = 10ms
 const emptying_time = 1s
 
-type Input = arrived | quiet | ended | broken(FsError)
+// The most that a pipe usually holds. More than that, as it's closed, is a sender that isn't
+// pausing.
+const max_pipe_bytes = 1 << 20
 
-type Run {
-  intake: Intake,
-  output: Writer,
-  input: Input = :quiet,  // what the last read found
-  pipe: net.ConnId?,      // standard input, until it's closed. A simulated machine has none
-}
+type Input = arrived | quiet | ended | cut_off | broken(FsError)
+
+// `input` is what the last read found.
+type Run { intake: Intake, output: Writer, input: Input = :quiet }
 
 // Returns the exit code.
 pub fn run(take input: Intake, take output: Writer, signals: SignalQueue, linger: Duration) -> u8 {
-  pipe: net.ConnId? = if Exec.standard_stream(:input) is :ok(stream) { stream } else { none }
-  var state = Run { intake: input, output, pipe }
+  var state = Run { intake: input, output }
   state.read_until_stopped(signals)
   state.empty_pipe()
   state.output.retry()
@@ -37,13 +36,11 @@ pub fn run(take input: Intake, take output: Writer, signals: SignalQueue, linger
     state.empty_pipe()
   }
 
-  // Nothing may come between these two, since what's sent there is lost.
   if state.input is :quiet { state.read_the_rest() }
-  state.close_input()
-
+  if state.may_get_input() { state.close_input() }
   problem: LogLine? = match state.input {
     :quiet | :ended => none
-    :arrived => "stopped while input was still coming"
+    :arrived | :cut_off => "stopped while input was still coming"
     :broken(reason) => "can't read the input: {reason}"
   }
 
@@ -86,14 +83,13 @@ fn Run.wait_for_space(edit self, signals: SignalQueue, linger: Duration) {
   }
 }
 
-// Takes what has come since the last pause, and leaves it for the last writes. If `input` is left
-// as `:quiet`, the last thing that it did was to find the pipe empty.
+// Takes what was sent during the writes that followed the last pause, and leaves it for the last
+// writes, so that nothing slow comes after it.
 fn Run.read_the_rest(edit self) {
   deadline = Clock.monotonic() + emptying_time
   loop {
     is_overdue = Clock.monotonic() >= deadline
-    if @input is :arrived { @read_within(pause_time) }
-    if @input is :quiet { @take_in(@last_look()) }
+    @read_within(if @input is :arrived { pause_time } else { second_look_time })
     if @input is not :arrived or is_overdue { return }
   }
 }
@@ -112,30 +108,14 @@ fn Run.listen(edit self, signals: SignalQueue, until: MonotonicTime) -> Bool {
   signal is some(:term | :int)
 }
 
-fn Run.read_within(edit self, patience: Duration) { @take_in(read_input(patience)) }
-
-fn read_input(patience: Duration) -> Stdin.read {
-  tasks.limit_waits(patience, () => Stdin.read(chunk_bytes))
+fn Run.read_within(edit self, patience: Duration) {
+  @take_in(tasks.limit_waits(patience, () => Stdin.read(chunk_bytes)))
 }
 
-// Unlike a wait that times out, this shows whether the pipe is empty just now.
-fn Run.last_look(self) -> Stdin.read {
-  pipe = @pipe else return read_input(second_look_time)
-  var chunk = List<u8>()
-  match Net.read_some(pipe, edit chunk, chunk_bytes) {
-    :ok(0) => :timed_out
-    :ok(_) => :ok(chunk)
-    :closed => :closed
-    :broken => :malformed
-  }
-}
-
-fn Run.take_in(edit self, take read: Stdin.read) {
-  // A named pipe can get a new sender after its end.
-  found: Stdin.read = if read is :closed and @last_look() is :ok(chunk) { :ok(chunk) } else { read }
-  @input = match found {
+fn Run.take_in(edit self, read: Stdin.read) {
+  @input = match read {
     :ok(chunk) => {
-      for message in take @intake.add(chunk, Clock.now()) { @output.receive(message) }
+      @pass_on(chunk)
       :arrived
     }
     :timed_out | :canceled => :quiet
@@ -144,13 +124,32 @@ fn Run.take_in(edit self, take read: Stdin.read) {
     :malformed => :broken(:other)
   }
 
+  // A named pipe can get a new sender even after its end.
   if not @may_get_input() { @close_input() }
+}
+
+fn Run.pass_on(edit self, chunk: [u8]) {
+  for message in take @intake.add(chunk, Clock.now()) { @output.receive(message) }
 }
 
 // The last writes can be slow. A sender now gets an error, and not a pipe that nobody will read.
 fn Run.close_input(edit self) {
-  if @pipe.take() is some(pipe) { Net.close(pipe) }
+  rest = empty_and_close_pipe()
+  if rest.size > max_pipe_bytes { @input = :cut_off }
+  @pass_on(rest)
   if @intake.finish(Clock.now()) is some(last) { @output.receive(last) }
+}
+
+// Returns what was left in it. Whatever is sent between the last read and the close is lost.
+fn empty_and_close_pipe() -> List<u8> {
+  var rest = List<u8>()
+  :ok(pipe) = Exec.standard_stream(:input) else return rest
+
+  // The first close of a standard stream takes several calls to let go, so that's done by another.
+  if Exec.standard_stream(:input) is :ok(other) { Net.close(other) }
+  while rest.size <= max_pipe_bytes and Net.read_some(pipe, edit rest, chunk_bytes) is :ok(1..) {}
+  Net.close(pipe)
+  rest
 }
 
 // It's never zero, so that a read always gets its turn.

@@ -20,8 +20,7 @@ PROGRAM = os.environ["PROGRAM"]
 LAST_WORDS = b"db error last words\n"
 READ, WRITE, FSYNC, FDATASYNC, EPOLL_WAIT = 0, 1, 74, 75, 232
 
-# How the runtime closes its input: epoll_ctl, close, and then openat, fstatfs and dup3 on /dev/null.
-CLOSING_CALLS = {233, 3, 257, 138, 292}
+CLOSING_CALLS = {233, 3}  # epoll_ctl and close
 
 
 def log_of(folder):
@@ -127,11 +126,15 @@ class Stop:
         slow_calls = sum(call in (READ, WRITE, FSYNC, FDATASYNC, EPOLL_WAIT) for call in self.calls)
         if self.taken is None and slow_calls == self.turn:
             self.send_late()
-        if os.readlink(f"/proc/{self.pid}/fd/0") == "/dev/null":
+        if not self.has_input_open():
             limit_size(self.pid, resource.RLIM_INFINITY)
         elif self.taken:
             self.calls_before_closing.append(registers[CALL])
         self.calls.append(registers[CALL])
+
+    def has_input_open(self):
+        handles = pathlib.Path(f"/proc/{self.pid}/fd").iterdir()
+        return os.path.realpath(f"{self.folder}.in") in map(os.path.realpath, handles)
 
     def end_run(self):
         self.calls = []
