@@ -75,8 +75,8 @@
   During an outage, an error is therefore written ahead of older messages.
 - Errors may use three quarters of the reserve, and the writer's records all of it. At the end of a
   run, other waiting messages may use it down to half. Those are shares of the most that it has held
-  in this run, up to `--reserve`. None of them gets the 16K that's held back for expiries, so a run
-  that has no more than that left writes nothing, and exits with 3.
+  in this run, up to `--reserve`. None of them gets the 16K that's held back for expiries, so on a full
+  disk, a run that has no more than that left writes nothing, and exits with 3.
 - A start's gap and start records get that 16K only in the same write as an expiry's record. What
   was taken of it is put back before anything else is written, as far as there's space.
 - What a service has had is counted from when the reserve was last at its fullest in this run. Space
@@ -107,8 +107,8 @@
   that the power cut left in the log aren't repaired.
 - A run that lost input, or exited with 3, doesn't count as a clean stop.
 - It starts even on a full disk. A kill goes unmarked only if the run could change nothing at all in
-  the folder, not even remove `stopped` or create an empty file, if someone has cleared or
-  replaced the folder, or if a restore has left no trace of the run.
+  the folder, not even remove `stopped` or create an empty file, if someone has cleared or replaced
+  the folder, or if a restore has left no trace of the run.
 - After SIGTERM or SIGINT it reads on until the input pauses for 50 ms, and a second look of 10 ms
   finds nothing, for at most a second. If it then waits for space, it keeps reading, and afterward
   looks for a pause again. Either signal ends that wait.
