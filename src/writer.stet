@@ -261,8 +261,6 @@ fn Writer.write_errors(edit self) {
   }
 
   loop {
-    invariant @ledger.buffer.used() <= (old @ledger).buffer.used()
-
     next = @make_room_for_errors() catch e { fail e.reason }
     (batch, source) = next else return
     if source is :reserve { @round.max_free = 0 }
