@@ -70,6 +70,18 @@ test "a huge log from a run without --keep expires whole, after the start record
   })
 }
 
+test "a lower --keep expires the larger files of an earlier run whole" {
+  with_tool(() => {
+    run_keeping(hits(3000), "1M")
+    run_keeping("")
+    expect expiries().map(line => copy line.field("file"))
+      == ["messages.000001.log", "messages.000002.log"]
+    expect total("messages") == 2238
+    expect sealed_numbers() == [3] and message_numbers() == span(2239, 3000)
+    expect not log_text().contains(" web debug ")
+  })
+}
+
 test "the totals are carried on from a record in a sealed file, and past a run without --keep" {
   with_tool(() => {
     run_keeping(hits(2000))

@@ -19,6 +19,16 @@ test "on a healthy disk, messages are written in order" {
   })
 }
 
+test "other loggers' severities are written under the writer's names" {
+  with_tool(() => {
+    names = ["Trace", "notice", "ERR", "panic", "crit", "critical", "alert", "emerg"]
+    expect run_command("logs", input: names.map(name => "a {name} x\n").join(""))
+      == CommandResult {}
+    expect message_lines()
+      == ["1 a debug x", "2 a info x"] + List.filled_by(6, i => "{i + 3} a error x")
+  })
+}
+
 test "a burst that's larger than the buffer loses nothing on a healthy disk" {
   with_tool(() => {
     expect run_command("logs --buffer 1K", input: "a debug x\n".repeat(100)) == CommandResult {}

@@ -185,3 +185,43 @@ test "the newest files with a protected message are spared, up to a quarter of t
     expect message_numbers()[0] == 1 and total("errors") == 0
   })
 }
+
+test "a storm of errors expires a trail that shares its files, and spares one that doesn't" {
+  with_tool(() => {
+    is_apart = each(false, true)
+    input = sign_in.repeat(10) + hits(if is_apart { 100 } else { 0 }) + timeout.repeat(2000)
+    run_keeping(input, "64K --protect audit")
+    if is_apart {
+      expect sealed_numbers() == [1] + span(13, 25) and sign_in_numbers() == span(1, 10)
+      expect total("messages") == 947 and total("errors") == 908
+    } else {
+      expect sealed_numbers() == span(10, 23) and sign_in_numbers().is_empty()
+      expect total("messages") == 782 and total("errors") == 772
+    }
+  })
+}
+
+test "a protected service's losses go with the others once the 500 places are taken" {
+  with_tool(() => {
+    process = start_writer("--protect audit --buffer 8K", reserve: 0)
+    set_free_bytes(0)
+    send(process, span(0, 1999).map(number => "s{number} info x\n").join("") + sign_in.repeat(700))
+    end_outage()
+    expect finish(process) == 1
+    expect summaries().size == 501 and not summaries().any(line => line.contains("audit"))
+    expect summaries().last() == "others severity=info messages=2158 bytes=101550"
+    expect log_lines().last() == "! stop received=2700 written=42 dropped=2658"
+  })
+}
+
+test "in the last writes, a storm of errors leaves no room for a protected message" {
+  with_tool(() => {
+    process = start_writer("--protect audit --linger 0s", reserve: 64 << 10)
+    expect reserve_size() == 64 << 10
+    set_free_bytes(0)
+    send(process, timeout.repeat(5000) + sign_in)
+    expect finish(process) == 1
+    expect not message_numbers().is_empty() and sign_in_numbers().is_empty()
+    expect summaries().has("service=audit severity=info messages=1 bytes=58")
+  })
+}

@@ -1,4 +1,6 @@
 // Checks how --keep cuts the log into files, in whole runs.
+import file_details
+import io
 import server/scenarios { main_host, read_file, remove_file, run_command, wait, write_file }
 import ./auditor { whole_lines }
 import ./kept_log {
@@ -106,5 +108,36 @@ test "a file that can't be sealed gets one warning, takes more lines and is seal
     expect finish(process) == 0 and message_numbers() == span(1, 201)
     expect read_file(sealed_path(1))?.count("\n") == 201
     expect process.stderr().lines().size == 1 and process.stderr().contains("--keep")
+  })
+}
+
+test "a folder that's a link stays one, and the real folder gets the files" {
+  with_tool(() => {
+    main_host().run_function(() => {
+      io.make_folders("real")
+      file_details.make_symlink("real", "logs")
+    })
+
+    run_keeping(hits(100))
+    main_host().run_function(() => {
+      expect file_details.link_target("logs") == "real".bytes
+      expect io.list_names("real")
+        == ["messages.000001.log", "messages.log", "reserve", "stopped", "used"]
+    })
+  })
+}
+
+test "a link with a sealed file's name is left alone, and its number is passed over" {
+  with_tool(() => {
+    expect run_command("logs").exit_code == 0
+    notes = "x".repeat(100_000)
+    write_file("logs/notes.txt", notes)
+    link: Path = "logs/messages.000005.log"
+    main_host().run_function(() => file_details.make_symlink("notes.txt", link))
+
+    run_keeping(hits(100))
+    expect sealed_numbers() == [6] and read_file("logs/notes.txt") == notes
+    expect not whole_log().contains("! expired") and not whole_log().contains("! gap")
+    main_host().run_function(() => { expect file_details.link_target(link) == "notes.txt".bytes })
   })
 }
