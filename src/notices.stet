@@ -4,7 +4,13 @@ import exec { Exec }
 import io
 import net { Net }
 
-pub type Notices { stream: net.ConnId? }
+// Trouble that the writer works around, and may meet again at every retry.
+pub table Warning | text: Str {
+  short_reserve   | "going on without a whole reserve"
+  over_keep       | "the log may grow past --keep"
+}
+
+pub type Notices { stream: net.ConnId?, warned: Set<Warning> = Set() }
 
 pub fn Notices.open() -> Notices {
   Notices { stream: if Exec.standard_stream(:error) is :ok(stream) { stream } else { none } }
@@ -15,6 +21,10 @@ pub fn Notices.post(self, text: Str) {
   line = "logkeep: {text}"
   stream = @stream else return print_plainly(line)
   _ = Net.write_some(stream, "{line}\n")
+}
+
+pub fn Notices.warn_once(edit self, warning: Warning, cause: io.Error) {
+  if @warned.add(warning) { @post("{warning.text}: {cause}") }
 }
 
 // This can wait. It's for a machine that can't open standard error as a stream, such as a simulated

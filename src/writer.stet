@@ -57,8 +57,6 @@ pub type Writer {
   round: Round = Round {},
   flush_at: MonotonicTime? = none,
   retry_at: MonotonicTime,
-  has_warned_of_reserve: Bool = false,
-  has_warned_of_size: Bool = false,
 }
   claim every pub method {
     if (old self).has_no_backlog() { @has_no_backlog() }
@@ -124,7 +122,7 @@ fn Writer.take_folder(edit self) {
   has_gap = ending.is_torn or ending.last_line.ends_mid_run or @folder.last_run is :unfinished
   now = Clock.now()
   @opening = if has_gap { [records.gap(now), records.start(now)] } else { [records.start(now)] }
-  @reserve.discard_if_hollow() catch e { @warn_of_reserve(e) }
+  @reserve.discard_if_hollow() catch e { @notices.warn_once(:short_reserve, e) }
 }
 
 pub fn Writer.receive(edit self, take message: Message) {
@@ -228,20 +226,8 @@ fn Writer.catch_up(edit self) {
 fn Writer.rebuild_reserve(edit self, at_most: Size = system.no_limit) {
   @reserve.rebuild(at_most) catch e {
     if e.reason is :full { fail e.reason }
-    @warn_of_reserve(e)
+    @notices.warn_once(:short_reserve, e)
   }
-}
-
-fn Writer.warn_of_reserve(edit self, e: io.Error) {
-  if not @has_warned_of_reserve { @notices.post("going on without a whole reserve: {e}") }
-
-  @has_warned_of_reserve = true
-}
-
-fn Writer.warn_of_size(edit self, e: io.Error) {
-  if not @has_warned_of_size { @notices.post("the log may grow past --keep: {e}") }
-
-  @has_warned_of_size = true
 }
 
 fn Writer.write_urgent(edit self) {
@@ -409,7 +395,7 @@ fn Writer.write_opening(edit self, spending: Purpose? = none) {
     // If this fails, it's tried again for the expiries.
     if edit @archive is some(sealed) {
       sealed.resume(edit @folder) catch e {
-        if e.reason is not :full { @warn_of_size(e) }
+        if e.reason is not :full { @notices.warn_once(:over_keep, e) }
       }
     }
 
@@ -466,7 +452,7 @@ fn Writer.next_expiry(edit self, is_last_space: Bool) -> Expiry? {
     return sealed.next_expiry(edit @folder, edit @log, is_last_space) catch e {
       if e.reason is not :full {
         sealed.put_off()
-        @warn_of_size(e)
+        @notices.warn_once(:over_keep, e)
         return none
       }
 
@@ -606,7 +592,7 @@ fn Writer.write_or_seal(edit self, lines: [u8]) -> Appended {
 
   sealed.seal(@folder) catch e {
     if e.reason is :full | :missing { fail e }
-    @warn_of_size(e)
+    @notices.warn_once(:over_keep, e)
     return @log.append(lines)
   }
 
