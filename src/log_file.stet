@@ -13,8 +13,20 @@ pub type LogFile { path: Path, rollback: Rollback? = none }
 // file is kept open until they're gone, since it may have been moved.
 type Rollback { file: io.File, size: Size }
 
-// The first `bytes` are whole lines and are durable. `failure` says why the rest weren't written.
-pub data Appended { bytes: Size, failure: FsError? }
+// How much of an append is durable, which is always whole lines from its start. `failure` says why
+// the rest weren't written.
+pub data Appended { lines: Size = 0, bytes: Size = 0, failure: FsError? = none }
+
+fn Appended.of(written: [u8], failure: FsError?) -> Appended {
+  Appended { lines: written.count(byte => byte == '\n'), bytes: written.size, failure }
+}
+
+// Adds an append that went on from where this one stopped.
+pub fn Appended.add(edit self, next: Appended) {
+  @lines += next.lines
+  @bytes += next.bytes
+  @failure = next.failure
+}
 
 const scan_bytes = 4096
 
@@ -46,7 +58,7 @@ pub fn LogFile.settle(edit self) -> Size {
 
 // `lines` ends with a newline.
 pub fn LogFile.append(edit self, lines: [u8]) -> Appended {
-  @try_append(lines) catch e { Appended { bytes: 0, failure: e.reason } }
+  @try_append(lines) catch e { Appended { failure: e.reason } }
 }
 
 fn LogFile.try_append(edit self, lines: [u8]) -> Appended {
@@ -82,18 +94,18 @@ pub fn LogFile.roll_back(edit self) {
 // A failed sync makes its handle useless, so this syncs through another, and `file` can roll back.
 fn LogFile.write_and_sync(self, file: io.File, start: Size, lines: [u8]) -> Appended {
   appender = @open_appender(file)
-  var appended = Appended { bytes: lines.size, failure: none }
+  var kept = lines.size, failure: FsError? = none
   if FileControl.append(appender.handle, lines) is :failed(reason) {
     // A write can stop anywhere, and only the file's size says where.
     at = start_of(lines, file, start)
     landed = lines.slice(0, file.size() - at) else fail file.error(:changed)
-    appended = Appended { bytes: whole_lines_size(landed), failure: reason }
-    if appended.bytes < landed.size { file.resize(at + appended.bytes) }
+    (kept, failure) = (whole_lines_size(landed), reason)
+    if kept < landed.size { file.resize(at + kept) }
   }
 
   // Some disks only find out that they're full here.
-  if appended.bytes > 0 { appender.sync() }
-  appended
+  if kept > 0 { appender.sync() }
+  Appended.of(lines[..kept], failure)
 }
 
 // Returns where a write of these lines began. That's `expected`, unless the log was emptied just

@@ -253,11 +253,11 @@ fn Writer.write_errors(edit self) {
 
     var lines = List<u8>()
     for key in batch { lines.extend(@ledger.buffer.get(key).line) }
-    (count, failure) = @write_batch(batch, lines, none)
-    reason = failure else continue
+    appended = @write_batch(batch, lines, none)
+    reason = appended.failure else continue
     if reason is not :full { fail reason }
 
-    misfit = @ledger.buffer.get(batch.get(count) else continue)
+    misfit = @ledger.buffer.get(batch.get(appended.lines) else continue)
     @round.seen = misfit.number - 1
     @round.max_free = min(@round.max_free, misfit.line.size - 1)
     if source is :reserve { @reserve.forfeit_spare(misfit.tags.service) }
@@ -348,13 +348,13 @@ fn Writer.write_leftovers(edit self) {
     }
 
     purpose: Purpose = if severity == Int(Severity.error) { :errors } else { :leftovers }
-    (count, failure) = @write_batch(order[done..end], lines, purpose)
+    appended = @write_batch(order[done..end], lines, purpose)
 
     // What has been written is still the start of the order.
-    prove order[..done + count] == order[..done] + order[done..end][..count]
-    done += count
+    prove order[..done + appended.lines] == order[..done] + order[done..end][..appended.lines]
+    done += appended.lines
     prove have_left(order[..done], held, @ledger.buffer.messages())
-    if failure is not none { break }
+    if appended.failure is not none { break }
   }
 
   proof fairness.any_start_is_fair(
@@ -379,9 +379,11 @@ fn Writer.write_closing(edit self) {
 fn Writer.write_stop(edit self) {
   // In the log, the stop record comes after every message and every summary.
   proved require @ledger.buffer.size() == 0 and @ledger.reported == @ledger.dropped
-  claim if succeeds { last Writer.append returned outcome and outcome.1 is none }
+  claim if succeeds {
+    last Writer.append returned appended and appended.failure is none
+  }
 
-  if @append(records.stop(Clock.now(), @ledger), :records).1 is some(reason) { fail reason }
+  if @append(records.stop(Clock.now(), @ledger), :records).failure is some(reason) { fail reason }
 }
 
 // Writes the first records, and any expiries that are due. This has to succeed before anything else
@@ -400,11 +402,13 @@ fn Writer.write_opening(edit self, spending: Purpose? = none) {
     }
 
     @reserve.refill_held_back() catch _ {}
-    (count, failure) = @append(lines.join(""), spending)
-    @opening = lines[count..]
+    appended = @append(lines.join(""), spending)
+    @opening = lines[appended.lines..]
 
     // If the reserve has no more for them, they may still go along with an expiry's record.
-    if failure is some(reason) and (reason is not :full or spending is none) { fail reason }
+    if appended.failure is some(reason) and (reason is not :full or spending is none) {
+      fail reason
+    }
   }
 
   @expire()
@@ -429,8 +433,7 @@ fn Writer.expire(edit self) {
     opening = copy (@opening else panic("take_folder sets it"))
     lines = concat([opening.join(""), records.expired(Clock.now(), expiry.file)])
     appended = @append_to_file(lines, :expiry)
-    count = lines[..appended.bytes].count(byte => byte == '\n')
-    @opening = opening[min(count, opening.size)..]
+    @opening = opening[min(appended.lines, opening.size)..]
 
     // If a file was sealed instead, that can change what's spared, so the choice is made again.
     if appended.bytes == lines.size and edit @archive is some(sealed) {
@@ -494,24 +497,24 @@ fn Writer.write_backlog(edit self) {
     }
 
     if batch.is_empty() { return }
-    if @write_batch(batch, lines, none).1 is some(reason) { fail reason }
+    if @write_batch(batch, lines, none).failure is some(reason) { fail reason }
   }
 }
 
-// `lines` has a line for each message. Returns how many are now written, and why the rest aren't.
-fn Writer.write_batch(edit self, batch: [Key], lines: [u8], spending: Purpose?) -> (Int, FsError?) {
-  claim 0 <= result.0 <= batch.size and @ledger.buffer.used() <= (old @ledger).buffer.used()
-  claim have_left(batch[..result.0], (old @ledger).buffer.messages(), @ledger.buffer.messages())
+// `lines` has a line for each message.
+fn Writer.write_batch(edit self, batch: [Key], lines: [u8], spending: Purpose?) -> Appended {
+  claim result.lines <= batch.size and @ledger.buffer.used() <= (old @ledger).buffer.used()
+  claim have_left(batch[..result.lines], (old @ledger).buffer.messages(), @ledger.buffer.messages())
 
-  (count, failure) = @append(lines, spending)
-  for at, key in batch[..count] {
+  appended = @append(lines, spending)
+  for at, key in batch[..appended.lines] {
     invariant @ledger.buffer.used() <= (old @ledger).buffer.used()
     invariant have_left(batch[..at], (old @ledger).buffer.messages(), @ledger.buffer.messages())
 
     @ledger.mark_written(key)
   }
 
-  (count, failure)
+  appended
 }
 
 // There are few enough for one batch.
@@ -519,62 +522,57 @@ fn Writer.write_summaries(edit self, spending: Purpose? = none) {
   claim if succeeds { @ledger.reported == @ledger.dropped }
 
   while not @ledger.losses.counts.is_empty() {
-    (count, failure) = @append(records.summaries(Clock.now(), @ledger.losses).join(""), spending)
-    for account in @ledger.losses.accounts()[..count] { @ledger.mark_reported(account) }
-    if failure is some(reason) { fail reason }
+    appended = @append(records.summaries(Clock.now(), @ledger.losses).join(""), spending)
+    for account in @ledger.losses.accounts()[..appended.lines] { @ledger.mark_reported(account) }
+    if appended.failure is some(reason) { fail reason }
   }
 }
 
-// Returns how many of the lines are now in the log, and why the rest aren't.
-fn Writer.append(edit self, lines: [u8], spending: Purpose?) -> (Int, FsError?) {
+// Adds whole lines to the log, sealing and expiring files on the way.
+fn Writer.append(edit self, lines: [u8], spending: Purpose?) -> Appended {
   claim before Reserve.give_up(_, _, purpose) { spending == purpose or purpose is :expiry }
 
   max_bytes = @archive.map(sealed => retention.max_file_bytes(sealed.keep)) else lines.size
-  var done = 0, failure: FsError? = none
-  while done < lines.size and failure is none {
-    @expire_between_lines(spending) catch reason {
-      failure = reason
-      break
-    }
+  var done = Appended {}
+  while done.bytes < lines.size and done.failure is none {
+    @expire_between_lines(spending) catch reason { return Appended { ..done, failure: reason } }
 
     // With a file's worth at a time, a sealing that fails is soon tried again.
-    part = lines_within(lines[done..], max_bytes)
+    part = lines_within(lines[done.bytes..], max_bytes)
     if part.is_empty() { panic("input is split so that every line fits in a file") }
 
-    appended = @append_to_file(part, spending)
-    done += appended.bytes
-    failure = appended.failure
+    done.add(@append_to_file(part, spending))
   }
 
-  (lines[..done].count(byte => byte == '\n'), failure)
+  done
 }
 
 // It stops early, with no failure, if it has filled messages.log or sealed it.
 fn Writer.append_to_file(edit self, lines: [u8], spending: Purpose?) -> Appended {
   claim before Reserve.give_up(_, _, purpose) { spending == purpose }
 
-  var done = 0, fresh_starts = 0
+  var done = Appended {}, fresh_starts = 0
   loop {
     appended = {
       @folder.hold()
       @folder.sync()
-      @write_or_seal(lines[done..])
+      @write_or_seal(lines[done.bytes..])
     } catch e {
-      Appended { bytes: 0, failure: e.reason }
+      Appended { failure: e.reason }
     }
 
-    done += appended.bytes
+    done.add(appended)
 
     // This is an operator's doing and not the disk's, so it's no reason to hold messages back.
-    if appended.failure is some(:changed | :missing) and fresh_starts < max_fresh_starts {
+    if done.failure is some(:changed | :missing) and fresh_starts < max_fresh_starts {
       fresh_starts += 1
       continue
     }
 
     // Another program may take the space first, so this can go round several times.
-    if appended.failure == :full and @give_up(lines.size - done, spending) { continue }
+    if done.failure == :full and @give_up(lines.size - done.bytes, spending) { continue }
 
-    return Appended { bytes: done, failure: appended.failure }
+    return done
   }
 }
 
@@ -596,5 +594,5 @@ fn Writer.write_or_seal(edit self, lines: [u8]) -> Appended {
     return @log.append(lines)
   }
 
-  Appended { bytes: 0, failure: none }
+  Appended {}
 }
