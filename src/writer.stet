@@ -8,6 +8,7 @@ import ./log_file { Appended, LogFile, lines_within }
 import ./log_folder { LogFolder }
 import ./messages { Key, Message, Severity }
 import ./notices { Notices }
+import ./opening { Opening }
 import ./records
 import ./reserve { Reserve }
 import ./retention { Keep }
@@ -51,7 +52,7 @@ pub type Writer {
   reserve: Reserve,
   ledger: Ledger,
   notices: Notices,
-  opening: List<Text>? = none,  // the first records, until they're written. None if not yet known
+  opening: Opening = :undecided,
   state: State = :flowing,
   gathered: Int = 0,  // the cost of the messages that have come since the last flush
   round: Round = Round {},
@@ -109,7 +110,7 @@ pub fn Writer.open(
 // Locks the folder, and the first time works out which records the run begins with.
 fn Writer.take_folder(edit self) {
   @folder.hold()
-  if @opening is not none { return }
+  if @opening is not :undecided { return }
 
   // Nothing is written between an expiry's record and the removal, so a kill there leaves it last.
   // That's noted even without --keep, since this run's lines will hide it.
@@ -120,8 +121,7 @@ fn Writer.take_folder(edit self) {
 
   // The marker of a clean stop may have come from a backup, so the log has a say too.
   has_gap = ending.is_torn or ending.last_line.ends_mid_run or @folder.last_run is :unfinished
-  now = Clock.now()
-  @opening = if has_gap { [records.gap(now), records.start(now)] } else { [records.start(now)] }
+  @opening = Opening.new(Clock.now(), has_gap)
   @reserve.discard_if_hollow() catch e { @notices.warn_once(:short_reserve, e) }
 }
 
@@ -209,7 +209,7 @@ fn Writer.catch_up(edit self) {
 
   claim @ledger.buffer.used() <= (old @ledger).buffer.used()
 
-  @write_opening()
+  @prepare()
   if not @ledger.losses.counts.is_empty() {
     // An error leaves over less than a block of what it took from the reserve. So if a block can be
     // taken back, space has really returned, and the summaries aren't eating the reserve.
@@ -231,7 +231,7 @@ fn Writer.rebuild_reserve(edit self, at_most: Size = system.no_limit) {
 }
 
 fn Writer.write_urgent(edit self) {
-  @write_opening(spending: :records)
+  @prepare(spending: :records)
   @write_errors()
 }
 
@@ -331,7 +331,7 @@ fn Writer.write_leftovers(edit self) {
     (old @ledger).buffer.protected(),
   )
 
-  @write_opening(spending: :records)
+  @prepare(spending: :records)
   order = @ledger.buffer.saving_order()
   spec held = @ledger.buffer.messages()
   var done = 0
@@ -371,7 +371,7 @@ fn Writer.write_closing(edit self) {
   claim if succeeds { Writer.write_stop returned _ }
   claim if succeeds { @ledger.reported == @ledger.dropped }
 
-  @write_opening(spending: :records)
+  @prepare(spending: :records)
   @write_summaries(spending: :records)
   @write_stop()
 }
@@ -386,36 +386,48 @@ fn Writer.write_stop(edit self) {
   if @append(records.stop(Clock.now(), @ledger), :records).failure is some(reason) { fail reason }
 }
 
-// Writes the first records, and any expiries that are due. This has to succeed before anything else
-// in the folder is touched.
-fn Writer.write_opening(edit self, spending: Purpose? = none) {
+// Does all that has to come before a message or a summary: it takes the folder, writes the opening
+// records, and expires the files that are due.
+fn Writer.prepare(edit self, spending: Purpose? = none) {
   claim before Reserve.give_up(_, _, purpose) { spending == purpose or purpose is :expiry }
 
   @take_folder() catch e { fail e.reason }
-  lines = copy (@opening else panic("take_folder sets it"))
-  if not lines.is_empty() {
-    // If this fails, it's tried again for the expiries.
-    if edit @archive is some(sealed) {
-      sealed.resume(edit @folder) catch e {
-        if e.reason is not :full { @notices.warn_once(:over_keep, e) }
-      }
-    }
-
+  if @opening is not :written {
+    // A file that an earlier run left behind may be what's filling the disk.
+    @finish_earlier_expiry()
     @reserve.refill_held_back() catch _ {}
-    appended = @append(lines.join(""), spending)
-    @opening = lines[appended.lines..]
-
-    // If the reserve has no more for them, they may still go along with an expiry's record.
-    if appended.failure is some(reason) and (reason is not :full or spending is none) {
-      fail reason
+    @write_opening(spending) catch reason {
+      // If the reserve has no more for them, they may still go along with an expiry's record.
+      if reason is not :full or spending is none { fail reason }
     }
   }
 
   @expire()
-  if not @has_written_opening() { fail FsError.full }
+  if @opening is not :written { fail FsError.full }
 }
 
-fn Writer.has_written_opening(self) -> Bool { @opening?.size == 0 }
+fn Writer.write_opening(edit self, spending: Purpose?) {
+  appended = @append(@opening.owed_text(), spending)
+  @opening.mark_written(appended.lines)
+  if appended.failure is some(reason) { fail reason }
+}
+
+// Writes a record behind any opening records that are still owed, so that no kill can spend the
+// reserve on those alone. Returns whether all of it is in the log, and any failure.
+fn Writer.append_with_opening(edit self, record: Str, purpose: Purpose) -> (Bool, FsError?) {
+  lines = concat([@opening.owed_text(), record])
+  appended = @append_to_file(lines, purpose)
+  @opening.mark_written(appended.lines)
+  (appended.bytes == lines.size, appended.failure)
+}
+
+// If this fails, `expire` tries it again.
+fn Writer.finish_earlier_expiry(edit self) {
+  edit sealed = @archive else return
+  sealed.resume(edit @folder) catch e {
+    if e.reason is not :full { @notices.warn_once(:over_keep, e) }
+  }
+}
 
 // Records and removes files until the sealed ones are within their limit.
 fn Writer.expire(edit self) {
@@ -427,20 +439,17 @@ fn Writer.expire(edit self) {
       and appended.bytes == lines.size
   }
 
-  last_space = min(@reserve.shares.held, @reserve.shares.held_back())
-  while @next_expiry(is_last_space: @reserve.shares.held < last_space) is some(expiry) {
-    // With one write, no kill can spend what's held back on the first records alone.
-    opening = copy (@opening else panic("take_folder sets it"))
-    lines = concat([opening.join(""), records.expired(Clock.now(), expiry.file)])
-    appended = @append_to_file(lines, :expiry)
-    @opening = opening[min(appended.lines, opening.size)..]
+  // Once these expiries have dipped into what's held back, emptied files have to wait, or their
+  // records would use it up. A reserve that was already short of it, as when it's yet to be built,
+  // doesn't count as a dip.
+  held_back_at_first = min(@reserve.shares.held, @reserve.shares.held_back())
+  while @next_expiry(is_last_space: @reserve.shares.held < held_back_at_first) is some(expiry) {
+    (is_recorded, failure) =
+      @append_with_opening(records.expired(Clock.now(), expiry.file), :expiry)
 
     // If a file was sealed instead, that can change what's spared, so the choice is made again.
-    if appended.bytes == lines.size and edit @archive is some(sealed) {
-      sealed.mark_recorded(expiry)
-    }
-
-    if appended.failure is some(reason) { fail reason }
+    if is_recorded and edit @archive is some(sealed) { sealed.mark_recorded(expiry) }
+    if failure is some(reason) { fail reason }
   }
 
   // This has the first use of the space that they freed.
@@ -470,7 +479,7 @@ fn Writer.next_expiry(edit self, is_last_space: Bool) -> Expiry? {
 // then live on what was given up for its record, or they could run through the whole reserve.
 fn Writer.expire_between_lines(edit self, spending: Purpose?) {
   // A start's expiries come after its gap and start records.
-  if not @has_written_opening() { return }
+  if @opening is not :written { return }
 
   held = @reserve.shares.held
   @expire()
