@@ -9,9 +9,10 @@ import sockets
 import system
 import ./event_loop
 import ./intake { Intake }
+import ./log_store { InputIsLog }
 import ./notices
 import ./retention { Keep, min_keep_bytes }
-import ./writer { InputIsLog, Writer }
+import ./writer { Writer }
 
 // Appends lines of "SERVICE SEVERITY TEXT" from standard input to FOLDER/messages.log, and keeps
 // going when the disk is full.
