@@ -28,9 +28,9 @@ test "each purpose leaves its share for the more important ones" {
   var reserve = Reserve.new("reserve", 65_536)
   reserve.rebuild()
   expect reserve.give_up(1, :errors) and held() == 61_440
-  expect reserve.give_up(1 << 20, :leftovers) and held() == 32_768
+  expect reserve.give_up(1 << 20, :last_messages) and held() == 32_768
   expect reserve.give_up(1 << 20, :errors) and held() == 16_384
-  expect not reserve.give_up(1, :errors) and not reserve.give_up(1, :leftovers)
+  expect not reserve.give_up(1, :errors) and not reserve.give_up(1, :last_messages)
   expect reserve.give_up(1 << 20, :records) and held() == 0
 }
 

@@ -3,7 +3,7 @@
 
 // What space is wanted for, and how many quarters of the reserve that has to leave.
 pub table Purpose | quarters_left: Int {
-  leftovers       | 2  // Other messages, at the end of a run. The next run's errors need the rest.
+  last_messages   | 2  // Other messages, at the end of a run. The next run's errors need the rest.
   errors          | 1  // The last quarter is for saying what was lost.
   records         | 0
   expiry          | 0  // Only this may have what's held back.

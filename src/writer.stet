@@ -1,12 +1,14 @@
 // Decides what to write and when, as the disk fails and recovers.
+part writer/error_rounds, writer/last_writes
+
 import io
 import ./fairness { have_left, saved_fairly }
 import ./ledger { Ledger }
 import ./log_file { Appended }
+import ./log_folder { LogFolder }
 import ./log_store { LogStore }
 import ./messages { Key, Message, Severity }
 import ./records
-import ./log_folder { LogFolder }
 import ./reserve { Reserve }
 import ./retention { Keep }
 import ./shares { Purpose, block_bytes }
@@ -22,20 +24,6 @@ type State =
   | flowing      // Everything is written, in order.
   | errors_only  // Writes have failed. Errors go ahead, and the rest wait for the next retry.
   | stuck        // Giving up space wouldn't help, or can't be done, so errors wait too.
-
-// What has been learned from writing errors, since the outage began or the last retry.
-type Round {
-  seen: Int = 0,                // the errors up to this number are written or refused
-  follows_fault: Bool = false,  // the last round was stuck
-}
-
-type Source = free_space | reserve
-
-pub table Outcome | exit_code: u8 {
-  complete        | 0
-  dropped_some    | 1
-  unrecorded      | 3  // The log doesn't have the whole account of the run.
-}
 
 pub type Writer {
   store: LogStore,
@@ -165,169 +153,6 @@ fn Writer.catch_up(edit self) {
   // The reserve comes before the backlog, which could take all the space that has returned.
   @store.rebuild_reserve()
   @write_backlog()
-}
-
-fn Writer.begin_round(edit self, follows_fault: Bool) {
-  @round = Round { follows_fault }
-  @store.forget_free_space()
-}
-
-fn Writer.write_urgent(edit self) {
-  @store.prepare(spending: :records)
-  @write_errors()
-}
-
-// Writes each error that fits in the free space, or else in its service's share of the reserve.
-fn Writer.write_errors(edit self) {
-  claim @ledger.buffer.used() <= (old @ledger).buffer.used()
-
-  if not @ledger.buffer.has_errors_to_pick(@round.seen) { return }
-
-  // After a fault, a write is tried first. Each retry would otherwise count against the shares.
-  if @store.max_free > 0 and not @round.follows_fault and not @may_have_free_space() {
-    @store.limit_free_space(0)
-  }
-
-  loop {
-    next = @make_room_for_errors() catch e { fail e.reason }
-    (batch, source) = next else return
-    if source is :reserve { @store.limit_free_space(0) }
-
-    var lines = List<u8>()
-    for key in batch { lines.extend(@ledger.buffer.get(key).line) }
-    appended = @write_batch(batch, lines, none)
-    reason = appended.failure else continue
-    if reason is not :full { fail reason }
-
-    misfit = @ledger.buffer.get(batch.get(appended.lines) else continue)
-    @round.seen = misfit.number - 1
-    @store.limit_free_space(misfit.line.size - 1)
-    if source is :reserve { @store.reserve.forfeit_spare(misfit.tags.service) }
-  }
-}
-
-// Errors leave over less than a block of what they take from the reserve. That mustn't pass for
-// free space, or a service that has had its share would live on what's given up for others.
-fn Writer.may_have_free_space(edit self) -> Bool {
-  if @store.reserve.shares.is_drawn_on() {
-    @store.rebuild_reserve(at_most: block_bytes) catch _ { return false }
-  }
-
-  true
-}
-
-// Returns the next errors to write, and where their space comes from. The first decides that for
-// all of them, so that none takes what was given up for another.
-fn Writer.make_room_for_errors(edit self) -> (List<Key>, Source)? {
-  var batch = List<Key>(), chosen: Source? = none
-  _ = @store.reserve.give_up_by((edit books) => {
-    batch = @ledger.buffer.pick_errors(edit @round.seen, batch_bytes, error => {
-      size = error.line.size
-      source: Source = chosen else (if size <= @store.max_free { :free_space } else { :reserve })
-      if source is :reserve and not books.grant(error.tags.service, size) { return false }
-      chosen = source
-      true
-    })
-  })
-
-  (batch, try chosen)
-}
-
-// Ends the run. What can't be written now, most important first, is counted as dropped. If
-// input was lost, nobody knows how much, so the next run marks a gap.
-pub fn Writer.close(edit self, has_lost_input: Bool) -> Outcome {
-  // A run only counts as cleanly stopped once its closing records are in the log.
-  claim before LogFolder.mark_stopped(_) { Writer.write_closing returned _ and not has_lost_input }
-
-  // Nothing is given up before the last writes have been tried.
-  claim before Ledger.drop_waiting(_) { Writer.write_leftovers called }
-
-  // The exit code tells the truth.
-  claim @ledger.buffer.size() == 0 and @ledger.received == old @ledger.received
-  claim if result is :complete { @ledger.written == @ledger.received }
-  claim if result is :dropped_some { 0 < @ledger.dropped and @ledger.reported == @ledger.dropped }
-
-  @retry()
-  @write_leftovers() catch _ {}
-  @ledger.drop_waiting()
-  @write_closing() catch reason {
-    io.print_error("logkeep: the log couldn't take these records: {reason}")
-    now = Clock.now()
-    for line in records.summaries(now, @ledger.losses) { io.print_error(line.trim()) }
-    io.print_error(records.stop(now, @ledger).trim())
-    return :unrecorded
-  }
-
-  if not has_lost_input {
-    @store.mark_stopped() catch e { io.print_error("logkeep: the next run will mark a gap: {e}") }
-  }
-
-  if @ledger.dropped > 0 { :dropped_some } else { :complete }
-}
-
-// What this doesn't write is dropped, so it goes by importance and noise, and not by age.
-fn Writer.write_leftovers(edit self) {
-  claim saved_fairly(
-    (old @ledger).buffer.messages(),
-    @ledger.buffer.messages(),
-    (old @ledger).buffer.protected(),
-  )
-
-  @store.prepare(spending: :records)
-  order = @ledger.buffer.saving_order()
-  spec held = @ledger.buffer.messages()
-  var done = 0
-  while done < order.size {
-    // What has left the buffer is always the start of the order.
-    invariant have_left(order[..done], held, @ledger.buffer.messages())
-
-    // A batch has one severity, since errors may spend more of the reserve.
-    severity = order[done].0
-    var lines = List<u8>(), end = done
-    while end < order.size and order[end].0 == severity and lines.size < batch_bytes {
-      lines.extend(@ledger.buffer.get(order[end]).line)
-      end += 1
-    }
-
-    purpose: Purpose = if severity == Int(Severity.error) { :errors } else { :leftovers }
-    appended = @write_batch(order[done..end], lines, purpose)
-
-    // What has been written is still the start of the order.
-    prove order[..done + appended.lines] == order[..done] + order[done..end][..appended.lines]
-    done += appended.lines
-    prove have_left(order[..done], held, @ledger.buffer.messages())
-    if appended.failure is not none { break }
-  }
-
-  proof fairness.any_start_is_fair(
-    order,
-    done,
-    held,
-    @ledger.buffer.messages(),
-    (old @ledger).buffer.protected(),
-  )
-}
-
-fn Writer.write_closing(edit self) {
-  proved require @ledger.buffer.size() == 0
-  claim if succeeds { Writer.write_stop returned _ }
-  claim if succeeds { @ledger.reported == @ledger.dropped }
-
-  @store.prepare(spending: :records)
-  @write_summaries(spending: :records)
-  @write_stop()
-}
-
-fn Writer.write_stop(edit self) {
-  // In the log, the stop record comes after every message and every summary.
-  proved require @ledger.buffer.size() == 0 and @ledger.reported == @ledger.dropped
-  claim if succeeds {
-    last LogStore.append returned appended and appended.failure is none
-  }
-
-  if @store.append(records.stop(Clock.now(), @ledger), :records).failure is some(reason) {
-    fail reason
-  }
 }
 
 fn Writer.write_backlog(edit self) {
