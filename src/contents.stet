@@ -23,11 +23,11 @@ pub data Extent { messages: i128 = 0, errors: i128 = 0, times: (Moment, Moment)?
 // An expiry record.
 pub data Expired { number: Int, held: Extent, totals: Counts }
 
+// What a whole file holds.
 pub data Contents {
   counts: Counts = Counts {},
   times: (Moment, Moment)? = none,  // the earliest and the latest
   has_protected: Bool = false,      // it has a message from a service that this run protects
-  ends_mid_run: Bool = false,       // its last line that counts isn't a stop record
   newest_expired: Expired? = none,
   highest_expired: Int = 0,
 }
@@ -36,9 +36,17 @@ pub fn Contents.extent(self) -> Extent {
   Extent { messages: @counts.messages, errors: @counts.errors, times: @times }
 }
 
+// What a line shows of how far its run got.
+pub type LastLine =
+  | nothing  // There's no line that the writer could have written.
+  | stop
+  | expiry(Expired)
+  | other  // It's a message, or any other record.
+
 // Takes a file in chunks of any size.
 pub type Scan {
   pub readonly contents: Contents = Contents {},
+  pub readonly last_line: LastLine = :nothing,
   pub readonly bytes: Size = 0,
   unfinished: List<u8> = [],
   last_stamp: List<u8> = [],  // Lines come in runs with the same time, which is read just once.
@@ -89,7 +97,12 @@ fn Scan.add_line(edit self, line: [u8], protected: Set<Text>) {
     if service.utf8() is some(name) and protected.has(name) { @contents.has_protected = true }
   }
 
-  @contents.ends_mid_run = kind is not :stop
+  @last_line = match kind {
+    :stop => :stop
+    :expiry(expired) => :expiry(expired)
+    else => :other
+  }
+
   edit counts = @contents.counts
   match kind {
     :message(_, severity) => {

@@ -2,14 +2,14 @@ import ./intake { Intake }
 import ./losses { Losses }
 import ./messages { Message, Tags }
 
-fn contents_of(file: [u8], chunk_size: Int = 4096, protected: List<Text> = []) -> Contents {
+fn scan_of(file: [u8], chunk_size: Int = 4096, protected: List<Text> = []) -> Scan {
   var scan = Scan.new()
   for chunk in file.chunks(chunk_size) {
     scan.add(chunk, Set.of(protected))
     expect scan.unfinished.size < 5000
   }
 
-  scan.contents
+  scan
 }
 
 fn at(seconds: u8) -> Moment { Moment.from_seconds(seconds) }
@@ -35,10 +35,11 @@ test "each kind of line that the writer makes is read back, wherever the chunks 
     records.expired(at(6), newest),
   ])
 
-  expect contents_of(file, each(1, 2, 7, 300, 4096, 100_000)) == Contents {
+  scan = scan_of(file, each(1, 2, 7, 300, 4096, 100_000))
+  expect scan.last_line == :expiry(newest)
+  expect scan.contents == Contents {
     counts: Counts { messages: 2, errors: 1, lost: 4, gaps: 1 },
     times: (at(3), at(8)),
-    ends_mid_run: true,
     newest_expired: newest,
     highest_expired: 9,
   }
@@ -46,7 +47,7 @@ test "each kind of line that the writer makes is read back, wherever the chunks 
 
 const stamp = "1970-01-01T00:00:01.000Z"
 
-expect contents_of("{stamp} ! stop received=1 written=1 dropped=0\n").times == (at(1), at(1))
+expect scan_of("{stamp} ! stop received=1 written=1 dropped=0\n").contents.times == (at(1), at(1))
 
 test "lines that the writer couldn't have written count for nothing" {
   when = "first={stamp} last={stamp}"
@@ -72,7 +73,8 @@ test "lines that the writer couldn't have written count for nothing" {
     "{stamp} ! expired file=notes.txt messages=1 errors=0 {when} {totals}\n",
   )
 
-  expect contents_of(line) == Contents {}
+  scan = scan_of(line)
+  expect scan.contents == Contents {} and scan.last_line is :nothing
 }
 
 test "whatever is sent, it reads back as just its messages" (parts: List<(List<u8>, u8)>) {
@@ -81,7 +83,7 @@ test "whatever is sent, it reads back as just its messages" (parts: List<(List<u
   var lines = Intake.new(100)
   sent = lines.add(input, at(1))
   errors = sent.count(one => one.tags.severity is :error)
-  expect contents_of(sent.flat_map(one => copy one.line), 50).counts
+  expect scan_of(sent.flat_map(one => copy one.line), 50).contents.counts
     == Counts { messages: sent.size, errors }
 }
 
@@ -96,6 +98,6 @@ test "only a message with just a protected name counts as protected, however lon
   ])
 
   chunk_size = each(1, 7, 300, 100_000)
-  expect not contents_of(others, chunk_size, [name]).has_protected
-  expect contents_of(others + message(name, :debug, 1).line, chunk_size, [name]).has_protected
+  expect not scan_of(others, chunk_size, [name]).contents.has_protected
+  expect scan_of(others + message(name, :debug, 1).line, chunk_size, [name]).contents.has_protected
 }

@@ -3,7 +3,7 @@ import file_details
 import io
 import system { FsError }
 import unix { FileControl }
-import ./contents { Contents, Scan }
+import ./contents { LastLine, Scan }
 
 // The file is opened afresh for each append. So when an operator moves, empties or removes it to
 // make room, the space is freed at once, and the next lines go to whatever then has its name.
@@ -36,8 +36,8 @@ pub fn LogFile.is_standard_input(self) -> Bool {
   Stdin.stat_file() is :ok(input) and io.stat(@path) is some(log) and log.is_same_file(input)
 }
 
-// What the log's last whole line holds, and whether half a line follows it.
-pub data Ending { last_line: Contents, is_torn: Bool }
+// What the log's last whole line is, and whether half a line follows it.
+pub data Ending { last_line: LastLine, is_torn: Bool }
 
 pub fn LogFile.ending(self) -> Ending {
   file = io.open_to_write(@path, durable: false)
@@ -46,7 +46,7 @@ pub fn LogFile.ending(self) -> Ending {
   start = last_line_end(file, max(end - 1, 0))
   var scan = Scan.new()
   file.read_with(start, end - start, chunk => scan.add(chunk))
-  Ending { last_line: scan.contents, is_torn: end < size }
+  Ending { last_line: scan.last_line, is_torn: end < size }
 }
 
 // Leaves the file with only whole lines that count, and returns its size.

@@ -1,26 +1,31 @@
-// The folder that a writer keeps to itself, and the markers that say how its last run ended.
+// The folder that a writer keeps to itself, and the empty files that it leaves there as markers:
+// - `used` shows that a run has begun.
+// - `stopped` is left by a clean stop, and removed by a start. It's that way round because a
+//   removal works on a full disk, so even a run that never writes a byte is noticed.
+// - `expiring` shows that the newest expiry record's file is still to be removed.
 import io
 import system { Stat }
 import ./retention { sealed_name, sealed_number }
 
-pub type LastRun = not_known | never_ran | stopped | unfinished
+// What earlier runs had left in the folder, before this one changed anything.
+pub data Traces {
+  was_used: Bool,  // there's a marker, a log or a reserve
+  has_stopped: Bool,
+}
 
-// The marker `stopped` is an empty file that a clean stop leaves, and a start removes. It's that
-// way round because a removal works on a full disk, so even a run that never writes a byte is
-// noticed.
 pub type LogFolder {
   path: Path,
   lock: (io.Lock, Stat)? = none,
   is_synced: Bool = false,
-  pub readonly last_run: LastRun = :not_known,
-  pub readonly is_expiring: Bool = false,  // the newest expiry record's file is still to be removed
+  traces: Traces? = none,  // none until it has first been locked
+  pub readonly is_expiring: Bool = false,
 }
 
 pub fn LogFolder.new(path: Path) -> LogFolder { LogFolder { path } }
 
 pub fn LogFolder.log_path(self) -> Path { "{@path}/messages.log" }
 pub fn LogFolder.reserve_path(self) -> Path { "{@path}/reserve" }
-fn LogFolder.marker_path(self) -> Path { "{@path}/stopped" }
+fn LogFolder.stopped_path(self) -> Path { "{@path}/stopped" }
 fn LogFolder.used_path(self) -> Path { "{@path}/used" }
 fn LogFolder.expiring_path(self) -> Path { "{@path}/expiring" }
 pub fn LogFolder.sealed_path(self, number: Int) -> Path { "{@path}/{sealed_name(number)}" }
@@ -52,12 +57,13 @@ pub fn LogFolder.is_input_sealed(self) -> Bool {
 }
 
 // Makes sure that the folder exists, is locked by this process and has no `stopped`, even if
-// someone has replaced it since the last call. Fails with `busy` if another writer has it.
-pub fn LogFolder.hold(edit self) {
-  if @lock is some((_, locked)) and io.stat(@path) is some(found) and found.is_same_file(locked) {
+// someone has replaced it since the last call. Fails with `busy` if another writer has it. Returns
+// what the first call found, since it wipes some of that out.
+pub fn LogFolder.hold(edit self) -> Traces {
+  if @traces is some(traces) and @is_still_locked() {
     // A restored backup can bring it back. That's no reason to hold up the log.
-    @remove_restored_marker() catch _ {}
-    return
+    @remove_restored_stopped() catch _ {}
+    return traces
   }
 
   (@lock, @is_synced) = (none, false)
@@ -65,18 +71,22 @@ pub fn LogFolder.hold(edit self) {
   // If only its sync failed, `sync` makes up for that.
   io.make_folders(@path) catch _ { io.make_folders(@path, durable: false) }
   lock = io.lock("{@path}/", 0s)
-  if @last_run is :not_known {
-    @is_expiring = io.exists(@expiring_path())
-    @last_run = @look_at_last_run()
-  }
+  if @traces is none { @is_expiring = io.exists(@expiring_path()) }
+  traces = @traces else @find_traces()
+  @traces = traces
 
-  io.remove(@marker_path(), durable: false)
+  io.remove(@stopped_path(), durable: false)
   @mark_used()
   @lock = (lock, io.stat(@path) else fail io.error(@path, :missing))
+  traces
 }
 
-fn LogFolder.remove_restored_marker(self) {
-  if io.exists(@marker_path()) { io.remove(@marker_path()) }
+fn LogFolder.is_still_locked(self) -> Bool {
+  @lock is some((_, locked)) and io.stat(@path) is some(found) and found.is_same_file(locked)
+}
+
+fn LogFolder.remove_restored_stopped(self) {
+  if io.exists(@stopped_path()) { io.remove(@stopped_path()) }
 }
 
 // Makes what `hold` did durable. It's a step of its own so that a disk that's too full to sync
@@ -84,14 +94,18 @@ fn LogFolder.remove_restored_marker(self) {
 pub fn LogFolder.sync(edit self) {
   if @is_synced { return }
   io.sync_parent(@path)
-  io.sync_parent(@marker_path())
+  io.sync_parent(@stopped_path())
   @is_synced = true
 }
 
-fn LogFolder.look_at_last_run(self) -> LastRun {
-  if io.exists(@marker_path()) { return :stopped }
-  was_used = io.exists(@used_path()) or io.exists(@log_path()) or io.exists(@reserve_path())
-  if was_used or not @sealed_numbers().is_empty() { :unfinished } else { :never_ran }
+fn LogFolder.find_traces(self) -> Traces {
+  has_stopped = io.exists(@stopped_path())
+  was_used = has_stopped
+    or io.exists(@used_path())
+    or io.exists(@log_path())
+    or io.exists(@reserve_path())
+    or not @sealed_numbers().is_empty()
+  Traces { was_used, has_stopped }
 }
 
 // Leaves a sign of this run that takes no space, so that it outlasts an operator who removes the
@@ -100,7 +114,7 @@ fn LogFolder.mark_used(self) {
   _ = io.open_to_write(@used_path(), durable: false) catch _ {}
 }
 
-pub fn LogFolder.mark_stopped(self) { _ = io.open_to_write(@marker_path()) }
+pub fn LogFolder.mark_stopped(self) { _ = io.open_to_write(@stopped_path()) }
 
 // Once a line follows an expiry's record, only this marker tells a file that was never removed from
 // one that was restored. If the disk refuses it, the log still mustn't be held up.

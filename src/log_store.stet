@@ -61,19 +61,17 @@ pub fn LogStore.open(
 
 // Locks the folder, and the first time works out which records the run begins with.
 fn LogStore.take_folder(edit self) {
-  @folder.hold()
+  traces = @folder.hold()
   if @opening is not :undecided { return }
 
   // Nothing is written between an expiry's record and the removal, so a kill there leaves it last.
   // That's noted even without --keep, since this run's lines will hide it.
   ending = @log.ending()
-  if ending.last_line.newest_expired is some(file) and @folder.may_have_sealed(file.number) {
+  if ending.last_line is :expiry(file) and @folder.may_have_sealed(file.number) {
     @folder.mark_expiring()
   }
 
-  // The marker of a clean stop may have come from a backup, so the log has a say too.
-  has_gap = ending.is_torn or ending.last_line.ends_mid_run or @folder.last_run is :unfinished
-  @opening = Opening.new(Clock.now(), has_gap)
+  @opening = Opening.new(Clock.now(), has_gap: opening.is_gap_due(traces, ending))
   @reserve.discard_if_hollow() catch e { @notices.warn_once(:short_reserve, e) }
 }
 
@@ -139,7 +137,7 @@ fn LogStore.append_to_file(edit self, lines: [u8], spending: Purpose?) -> Append
   var done = Appended {}, fresh_starts = 0
   loop {
     appended = {
-      @folder.hold()
+      _ = @folder.hold()
       @folder.sync()
       @write_or_seal(lines[done.bytes..])
     } catch e {

@@ -1,3 +1,19 @@
+import ./contents { Counts, Expired, Extent, LastLine }
+
+const never_used = Traces { was_used: false, has_stopped: false }
+const stopped = Traces { was_used: true, has_stopped: true }
+const not_stopped = Traces { was_used: true, has_stopped: false }
+
+test "a gap is due unless both the folder and the log show a clean stop, or no run" {
+  clean = Ending { last_line: each(LastLine.nothing, LastLine.stop), is_torn: false }
+  expect not is_gap_due(never_used, clean) and not is_gap_due(stopped, clean)
+  expect is_gap_due(not_stopped, clean)
+  expect is_gap_due(stopped, Ending { ..clean, is_torn: true })
+
+  expiry = LastLine.expiry(Expired { number: 1, held: Extent {}, totals: Counts {} })
+  expect is_gap_due(stopped, Ending { ..clean, last_line: each(LastLine.other, expiry) })
+}
+
 test "a write that stops after the gap mark leaves the start record owed" {
   now = Moment.epoch()
   var first = Opening.new(now, has_gap: true)
