@@ -1,13 +1,12 @@
 // The sealed files of a log that's kept within a size.
+part archive/readings
+
 import io
 import system { Stat }
 import ./contents { Contents, Counts, Expired, Scan }
 import ./log_file { LogFile }
 import ./log_folder { LogFolder }
 import ./retention { Keep, Sealed }
-
-// What has been read of a file. It's only good while the file still has this Stat.
-type Reading { stat: Stat, scan: Scan = Scan.new() }
 
 // A file that's to expire, and what its record says.
 pub data Expiry { file: Expired, stat: Stat }
@@ -20,9 +19,8 @@ pub type Upkeep = due | put_off | done
 
 pub type Archive {
   pub readonly keep: Keep,
-  protected: Set<Text>,
   pub readonly upkeep: Upkeep = :due,
-  readings: Map<Int, Reading> = Map(),  // by number
+  readings: Readings,
   listed: List<Sealed> = [],  // what the last survey found, until the next sealing or trouble
   searched: Searched = :nothing,
   highest: Int = 0,          // of the numbers in records, or used in this run
@@ -30,15 +28,9 @@ pub type Archive {
   recorded: Expiry? = none,  // a file whose record is durable, until it's removed
 }
 
-// This stands for messages.log in `readings`.
-const unsealed = 0
-
-const chunk_bytes = 64 << 10
-
-// How many times a survey looks at files that keep changing.
-const max_passes = 4
-
-pub fn Archive.new(keep: Keep, take protected: Set<Text>) -> Archive { Archive { keep, protected } }
+pub fn Archive.new(keep: Keep, take protected: Set<Text>) -> Archive {
+  Archive { keep, readings: Readings { protected } }
+}
 
 // Renames messages.log, which has to end in a whole line.
 pub fn Archive.seal(edit self, folder: LogFolder) {
@@ -52,7 +44,7 @@ pub fn Archive.seal(edit self, folder: LogFolder) {
   (@upkeep, @listed) = (:due, [])
   io.rename_new(folder.log_path(), folder.sealed_path(number))
   @highest = number
-  if @readings.swap_remove(unsealed) is some(reading) { @readings[number] = reading }
+  @readings.note_sealing(number)
 }
 
 // Finds out where earlier runs left off, and removes a file that already has its record.
@@ -75,37 +67,33 @@ fn Archive.remove(edit self, folder: LogFolder, expiry: Expiry) {
   // An operator may have put another file in its place, or other lines in it.
   if folder.stat_sealed(number) is some(found) and found != expiry.stat {
     if not found.is_same_file(expiry.stat) { return }
-    @read(number, folder.sealed_path(number))
-    if not @is_as_recorded(expiry.file) { return }
+    @readings.read_sealed(folder, number)
+    if not @readings.agree_with(expiry.file) { return }
   }
 
   io.remove(folder.sealed_path(number))
 }
 
-fn Archive.is_as_recorded(self, file: Expired) -> Bool {
-  @readings.get(file.number) is some(reading) and reading.scan.contents.extent() == file.held
-}
-
 fn Archive.read_records(edit self, folder: LogFolder) {
   // This is a step of its own, so that a sealed file that can't be read doesn't stop the sealing.
   if @searched is :nothing {
-    @read(unsealed, folder.log_path())
-    held = @readings.get(unsealed)?.scan.contents else Contents {}
+    @readings.read_unsealed(folder)
+    held = @readings.unsealed?.scan.contents else Contents {}
     (@highest, @newest) = (held.highest_expired, held.newest_expired)
     @searched = :unsealed_file
   }
 
-  numbers = @survey(folder)
+  numbers = @readings.survey(folder)
   for number in reverse numbers {
-    held = @readings[number].scan.contents
+    held = @readings.sealed[number].scan.contents
     @highest = max(@highest, held.highest_expired)
     @newest = @newest else held.newest_expired
   }
 
-  if folder.is_expiring and @newest is some(file) and @is_as_recorded(file) {
+  if folder.is_expiring and @newest is some(file) and @readings.agree_with(file) {
     // The kill may have come before the record's sync.
     io.sync(folder.log_path())
-    @recorded = Expiry { file, stat: @readings[file.number].stat }
+    @recorded = Expiry { file, stat: @readings.sealed[file.number].stat }
   }
 
   @searched = :all_files
@@ -141,13 +129,16 @@ fn Archive.choose(
 ) -> Expiry? {
   // Long trouble can leave thousands of files, which are too many to survey for each expiry.
   if @choose_listed(unsealed_bytes, is_last_space) is some(expiry)
-      and @are_unchanged(folder, [expiry.file.number] + retention.deciding(@listed, @keep)) {
+      and @readings.are_unchanged(
+        folder,
+        [expiry.file.number] + retention.deciding(@listed, @keep),
+      ) {
     return expiry
   }
 
   @listed.clear()  // A survey that fails may still change the readings.
-  @listed = @survey(folder).map(number => {
-    scan = @readings[number].scan
+  @listed = @readings.survey(folder).map(number => {
+    scan = @readings.sealed[number].scan
     Sealed {
       number,
       bytes: scan.bytes,
@@ -162,14 +153,10 @@ fn Archive.choose(
 fn Archive.choose_listed(self, unsealed_bytes: Size, is_last_space: Bool) -> Expiry? {
   at = try retention.next_to_expire(@listed, unsealed_bytes, @keep, is_last_space)
   number = @listed[at].number
-  chosen = @readings[number]
+  chosen = @readings.sealed[number]
   held = chosen.scan.contents
   totals = (@newest?.totals else Counts {}).plus(held.counts)
   Expiry { file: Expired { number, held: held.extent(), totals }, stat: chosen.stat }
-}
-
-fn Archive.are_unchanged(self, folder: LogFolder, numbers: [Int]) -> Bool {
-  numbers.all(number => folder.stat_sealed(number) == @readings[number].stat)
 }
 
 // Lets the writing go on, until `try_again` or the next sealing.
@@ -185,43 +172,4 @@ pub fn Archive.mark_recorded(edit self, expiry: Expiry) {
   @newest = expiry.file
   @listed.retain(file => file.number != expiry.file.number)
   @recorded = expiry
-}
-
-// Brings the readings up to date, and returns the sealed files' numbers in order. Reading can be
-// slow, so it then looks again, in case an operator has been at work.
-fn Archive.survey(edit self, folder: LogFolder) -> List<Int> {
-  var passes = 0
-  loop {
-    passes += 1
-    var numbers = List<Int>(), is_settled = true
-    for number in folder.sealed_numbers() {
-      found = folder.stat_sealed(number) else continue
-      numbers.push(number)
-      if @readings.get(number) is some(reading) and reading.covers(found) { continue }
-      if passes == max_passes { fail io.error(folder.sealed_path(number), :changed) }
-      @read(number, folder.sealed_path(number))
-      is_settled = false
-    }
-
-    if is_settled {
-      present = Set.of(numbers)
-      @readings.retain((number, _) => number == unsealed or present.has(number))
-      return numbers
-    }
-  }
-}
-
-fn Reading.covers(self, file: Stat) -> Bool { @stat == file and @scan.bytes == file.size }
-
-// It goes on from where it last failed, so a fault deep in a large file doesn't slow every retry.
-fn Archive.read(edit self, number: Int, path: Path) {
-  file = io.open(path) catch io.Error { reason: :missing, .. } { return }
-  stat = file.stat()
-  if @readings.get(number)?.stat != stat { @readings[number] = Reading { stat } }
-
-  edit scan = @readings[number].scan
-  while scan.bytes < stat.size {
-    chunk = file.read_exact(scan.bytes, min(stat.size - scan.bytes, chunk_bytes)) else return
-    scan.add(chunk, @protected)
-  }
 }
