@@ -1,11 +1,11 @@
 // The sealed files of a log that's kept within a size.
-part archive/readings
+part archive/readings, archive/unfinished_expiry
 
 import io
 import system { Stat }
 import ./contents { Contents, Counts, Expired, Scan }
-import ./log_file { LogFile }
-import ./log_folder { LogFolder }
+import ./log_file { Ending, LogFile }
+import ./log_folder { LogFolder, Traces }
 import ./retention { Keep, Sealed }
 
 // A file that's to expire, and what its record says.
@@ -23,9 +23,9 @@ pub type Archive {
   readings: Readings,
   listed: List<Sealed> = [],  // what the last survey found, until the next sealing or trouble
   searched: Searched = :nothing,
-  highest: Int = 0,          // of the numbers in records, or used in this run
-  newest: Expired? = none,   // the newest expiry record
-  recorded: Expiry? = none,  // a file whose record is durable, until it's removed
+  highest: Int = 0,         // of the numbers in records, or used in this run
+  newest: Expired? = none,  // the newest expiry record
+  unfinished: UnfinishedExpiry = UnfinishedExpiry {},
 }
 
 pub fn Archive.new(keep: Keep, take protected: Set<Text>) -> Archive {
@@ -47,34 +47,13 @@ pub fn Archive.seal(edit self, folder: LogFolder) {
   @readings.note_sealing(number)
 }
 
-// Finds out where earlier runs left off, and removes a file that already has its record.
-pub fn Archive.resume(edit self, edit folder: LogFolder) {
-  if @searched is not :all_files { @read_records(folder) }
-  if @recorded is some(expiry) {
-    @remove(folder, expiry) catch e {
-      folder.mark_expiring()
-      fail e
-    }
-  }
+// Takes on what a start found, before the history is read.
+pub fn Archive.take_over(edit self, unfinished: UnfinishedExpiry) { @unfinished = unfinished }
 
-  @recorded = none
-  folder.clear_expiring()
-}
+// Finds out where earlier runs left off. Once that has succeeded, it does nothing.
+pub fn Archive.read_history(edit self, folder: LogFolder) {
+  if @searched is :all_files { return }
 
-fn Archive.remove(edit self, folder: LogFolder, expiry: Expiry) {
-  number = expiry.file.number
-
-  // An operator may have put another file in its place, or other lines in it.
-  if folder.stat_sealed(number) is some(found) and found != expiry.stat {
-    if not found.is_same_file(expiry.stat) { return }
-    @readings.read_sealed(folder, number)
-    if not @readings.agree_with(expiry.file) { return }
-  }
-
-  io.remove(folder.sealed_path(number))
-}
-
-fn Archive.read_records(edit self, folder: LogFolder) {
   // This is a step of its own, so that a sealed file that can't be read doesn't stop the sealing.
   if @searched is :nothing {
     @readings.read_unsealed(folder)
@@ -90,23 +69,22 @@ fn Archive.read_records(edit self, folder: LogFolder) {
     @newest = @newest else held.newest_expired
   }
 
-  if folder.is_expiring and @newest is some(file) and @readings.agree_with(file) {
-    // The kill may have come before the record's sync.
-    io.sync(folder.log_path())
-    @recorded = Expiry { file, stat: @readings.sealed[file.number].stat }
-  }
-
+  if @newest is some(record) { @unfinished.find_file(folder, record, @readings) }
   @searched = :all_files
 }
 
-// Finishes the last expiry, and returns the next one, if another is needed.
+// Removes a file that already has its record, from this run or an earlier one.
+pub fn Archive.finish_expiry(edit self, folder: LogFolder) {
+  @unfinished.finish(folder, edit @readings)
+}
+
+// Returns the next expiry, if one is needed. The history has to be read, and the last one finished.
 pub fn Archive.next_expiry(
   edit self,
-  edit folder: LogFolder,
+  folder: LogFolder,
   edit log: LogFile,
   is_last_space: Bool,
 ) -> Expiry? {
-  @resume(edit folder)
   loop {
     unsealed_bytes = io.stat(folder.log_path())?.size else 0
     if @choose(folder, unsealed_bytes, is_last_space) is some(expiry) { return expiry }
@@ -128,12 +106,9 @@ fn Archive.choose(
   is_last_space: Bool,
 ) -> Expiry? {
   // Long trouble can leave thousands of files, which are too many to survey for each expiry.
-  if @choose_listed(unsealed_bytes, is_last_space) is some(expiry)
-      and @readings.are_unchanged(
-        folder,
-        [expiry.file.number] + retention.deciding(@listed, @keep),
-      ) {
-    return expiry
+  if @choose_listed(unsealed_bytes, is_last_space) is some(expiry) {
+    deciding = [expiry.file.number] + retention.deciding(@listed, @keep)
+    if @readings.are_unchanged(folder, deciding) { return expiry }
   }
 
   @listed.clear()  // A survey that fails may still change the readings.
@@ -171,5 +146,5 @@ pub fn Archive.mark_recorded(edit self, expiry: Expiry) {
   @highest = max(@highest, expiry.file.number)
   @newest = expiry.file
   @listed.retain(file => file.number != expiry.file.number)
-  @recorded = expiry
+  @unfinished.recorded = expiry
 }

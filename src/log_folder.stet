@@ -9,8 +9,9 @@ import ./retention { sealed_name, sealed_number }
 
 // What earlier runs had left in the folder, before this one changed anything.
 pub data Traces {
-  was_used: Bool,  // there's a marker, a log or a reserve
+  was_used: Bool,  // there's `used`, `stopped`, a file of the log or a reserve
   has_stopped: Bool,
+  has_expiring: Bool,
 }
 
 pub type LogFolder {
@@ -18,7 +19,6 @@ pub type LogFolder {
   lock: (io.Lock, Stat)? = none,
   is_synced: Bool = false,
   traces: Traces? = none,  // none until it has first been locked
-  pub readonly is_expiring: Bool = false,
 }
 
 pub fn LogFolder.new(path: Path) -> LogFolder { LogFolder { path } }
@@ -71,7 +71,6 @@ pub fn LogFolder.hold(edit self) -> Traces {
   // If only its sync failed, `sync` makes up for that.
   io.make_folders(@path) catch _ { io.make_folders(@path, durable: false) }
   lock = io.lock("{@path}/", 0s)
-  if @traces is none { @is_expiring = io.exists(@expiring_path()) }
   traces = @traces else @find_traces()
   @traces = traces
 
@@ -99,13 +98,14 @@ pub fn LogFolder.sync(edit self) {
 }
 
 fn LogFolder.find_traces(self) -> Traces {
+  has_expiring = io.exists(@expiring_path())
   has_stopped = io.exists(@stopped_path())
   was_used = has_stopped
     or io.exists(@used_path())
     or io.exists(@log_path())
     or io.exists(@reserve_path())
     or not @sealed_numbers().is_empty()
-  Traces { was_used, has_stopped }
+  Traces { was_used, has_stopped, has_expiring }
 }
 
 // Leaves a sign of this run that takes no space, so that it outlasts an operator who removes the
@@ -115,16 +115,5 @@ fn LogFolder.mark_used(self) {
 }
 
 pub fn LogFolder.mark_stopped(self) { _ = io.open_to_write(@stopped_path()) }
-
-// Once a line follows an expiry's record, only this marker tells a file that was never removed from
-// one that was restored. If the disk refuses it, the log still mustn't be held up.
-pub fn LogFolder.mark_expiring(edit self) {
-  @is_expiring = true
-  _ = io.open_to_write(@expiring_path()) catch _ {}
-}
-
-pub fn LogFolder.clear_expiring(edit self) {
-  if not @is_expiring { return }
-  io.remove(@expiring_path()) catch _ { return }
-  @is_expiring = false
-}
+pub fn LogFolder.mark_expiring(self) { _ = io.open_to_write(@expiring_path()) }
+pub fn LogFolder.clear_expiring(self) { io.remove(@expiring_path()) }

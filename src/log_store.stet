@@ -3,7 +3,7 @@
 part log_store/expiring
 
 import system { FsError }
-import ./archive { Archive, Expiry }
+import ./archive { Archive, Expiry, UnfinishedExpiry }
 import ./log_file { Appended, LogFile, lines_within }
 import ./log_folder { LogFolder }
 import ./notices { Notices }
@@ -59,18 +59,15 @@ pub fn LogStore.open(
   }
 }
 
-// Locks the folder, and the first time works out which records the run begins with.
+// Locks the folder, and the first time works out what earlier runs left: an expiry to finish, or a
+// gap to mark.
 fn LogStore.take_folder(edit self) {
   traces = @folder.hold()
   if @opening is not :undecided { return }
 
-  // Nothing is written between an expiry's record and the removal, so a kill there leaves it last.
-  // That's noted even without --keep, since this run's lines will hide it.
   ending = @log.ending()
-  if ending.last_line is :expiry(file) and @folder.may_have_sealed(file.number) {
-    @folder.mark_expiring()
-  }
-
+  unfinished = UnfinishedExpiry.at_start(@folder, traces, ending)
+  if edit @archive is some(sealed) { sealed.take_over(unfinished) }
   @opening = Opening.new(Clock.now(), has_gap: opening.is_gap_due(traces, ending))
   @reserve.discard_if_hollow() catch e { @notices.warn_once(:short_reserve, e) }
 }

@@ -1,8 +1,8 @@
 import ./contents { Counts, Expired, Extent, LastLine }
 
-const never_used = Traces { was_used: false, has_stopped: false }
-const stopped = Traces { was_used: true, has_stopped: true }
-const not_stopped = Traces { was_used: true, has_stopped: false }
+const never_used = Traces { was_used: false, has_stopped: false, has_expiring: false }
+const stopped = Traces { was_used: true, has_stopped: true, has_expiring: false }
+const not_stopped = Traces { was_used: true, has_stopped: false, has_expiring: false }
 
 test "a gap is due unless both the folder and the log show a clean stop, or no run" {
   clean = Ending { last_line: each(LastLine.nothing, LastLine.stop), is_torn: false }

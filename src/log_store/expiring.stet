@@ -4,7 +4,10 @@ part of log_store
 // If this fails, `expire` tries it again.
 fn LogStore.finish_earlier_expiry(edit self) {
   edit sealed = @archive else return
-  sealed.resume(edit @folder) catch e {
+  {
+    sealed.read_history(@folder)
+    sealed.finish_expiry(@folder)
+  } catch e {
     if e.reason is not :full { @notices.warn_once(:over_keep, e) }
   }
 }
@@ -36,12 +39,17 @@ fn LogStore.expire(edit self) {
   @reserve.refill_held_back() catch _ {}
 }
 
+// Finishes the last expiry, and returns the next one, if another is needed.
 fn LogStore.next_expiry(edit self, is_last_space: Bool) -> Expiry? {
   loop {
     edit sealed = @archive else return none
     if sealed.upkeep is not :due { return none }
 
-    return sealed.next_expiry(edit @folder, edit @log, is_last_space) catch e {
+    return ({
+      sealed.read_history(@folder)
+      sealed.finish_expiry(@folder)
+      sealed.next_expiry(@folder, edit @log, is_last_space)
+    }) catch e {
       if e.reason is not :full {
         sealed.put_off()
         @notices.warn_once(:over_keep, e)
