@@ -14,7 +14,7 @@ const chunk_bytes = 64 << 10
 // until there's a pause, but doesn't let a sender that never pauses keep it running.
 const pause_time = 50ms
 const second_look_time = 10ms
-const emptying_time = 1s
+const max_reading_time = 1s
 
 // The most that a pipe usually holds. More than that, as it's closed, is a sender that isn't
 // pausing.
@@ -22,21 +22,33 @@ const max_pipe_bytes = 1 << 20
 
 type Input = arrived | quiet | ended | cut_off | broken(FsError)
 
+// How far a stop has got, as it reads until a pause.
+type Stage =
+  | writing  // It still writes whatever is due.
+  | closing  // It leaves what it reads for the last writes, so that the close isn't held up.
+
 // `input` is what the last read found.
 type Run { intake: Intake, output: Writer, input: Input = :quiet }
 
-// Returns the exit code.
+// Returns the exit code. Senders don't know that it's stopping, and whatever they leave in the pipe
+// is lost. So each step of a stop that can be slow is followed by a read, until the pipe is closed.
 pub fn run(take input: Intake, take output: Writer, signals: SignalQueue, linger: Duration) -> u8 {
   var state = Run { intake: input, output }
   state.read_until_stopped(signals)
-  state.empty_pipe()
+
+  // It reads first, so that the retry shows whether all that's been sent can be written.
+  state.read_until_pause(:writing)
   state.output.retry()
   if not state.output.is_caught_up() {
     state.wait_for_space(signals, linger)
-    state.empty_pipe()
+    state.read_until_pause(:writing)
   }
 
-  if state.input is :quiet { state.read_the_rest() }
+  // More may have come during the writes since the last pause. If there was no pause, the run has
+  // already lost input, and mustn't pass for a clean one.
+  if state.input is :quiet { state.read_until_pause(:closing) }
+
+  // This comes before the last writes, which can be slow and have to count all that was read.
   if state.may_get_input() { state.close_input() }
   problem: LogLine? = match state.input {
     :quiet | :ended => none
@@ -58,17 +70,24 @@ fn Run.read_until_stopped(edit self, signals: SignalQueue) {
 }
 
 // Leaves `input` as `:arrived` if it gave up while input was still coming.
-fn Run.empty_pipe(edit self) {
-  deadline = Clock.monotonic() + emptying_time
+fn Run.read_until_pause(edit self, stage: Stage) {
+  deadline = Clock.monotonic() + max_reading_time
   while @may_get_input() {
-    @output.work_if_due()
+    if stage is :writing { @output.work_if_due() }
 
     // Slow writes may have used up the time, so only a read after it shows that input is coming.
     is_overdue = Clock.monotonic() >= deadline
-    @read_within(pause_time)
+    match stage {
+      :writing => {
+        @read_within(pause_time)
 
-    // If this process was held up, its wait can time out though input has come meanwhile.
-    if @input is :quiet { @read_within(second_look_time) }
+        // If this process was held up, its wait can time out though input has come meanwhile.
+        if @input is :quiet { @read_within(second_look_time) }
+      }
+      // There has already been a pause, so a short look will do unless more has come.
+      :closing => @read_within(if @input is :arrived { pause_time } else { second_look_time })
+    }
+
     if @input is :quiet or is_overdue { return }
   }
 }
@@ -80,17 +99,6 @@ fn Run.wait_for_space(edit self, signals: SignalQueue, linger: Duration) {
   while not @output.is_caught_up() and Clock.monotonic() < deadline {
     if @listen(signals, min(@output.next_due(), deadline)) { return }
     @output.work_if_due()
-  }
-}
-
-// Takes what was sent during the writes that followed the last pause, and leaves it for the last
-// writes, so that nothing slow comes after it.
-fn Run.read_the_rest(edit self) {
-  deadline = Clock.monotonic() + emptying_time
-  loop {
-    is_overdue = Clock.monotonic() >= deadline
-    @read_within(if @input is :arrived { pause_time } else { second_look_time })
-    if @input is not :arrived or is_overdue { return }
   }
 }
 
@@ -132,7 +140,7 @@ fn Run.pass_on(edit self, chunk: [u8]) {
   for message in take @intake.add(chunk, Clock.now()) { @output.receive(message) }
 }
 
-// The last writes can be slow. A sender now gets an error, and not a pipe that nobody will read.
+// Takes the rest of the input. A sender then gets an error, and not a pipe that nobody will read.
 fn Run.close_input(edit self) {
   rest = empty_and_close_pipe()
   if rest.size > max_pipe_bytes { @input = :cut_off }
