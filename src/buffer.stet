@@ -188,7 +188,7 @@ type Turn { goes_first: Bool, key: Key, noise: Int, service: Str }
 spec fn Turn.is_true_of(self, held: Messages, protected: Set<Text>) -> Bool {
   held.get(@key) is some(message)
     and @key == message.key()
-    and @goes_first == (fairness.saving_group(message.tags, protected) < 3)
+    and @goes_first == (fairness.saving_group(message.tags, protected) is not :rest)
     and @noise == share_of(held, message.tags.service)
 }
 

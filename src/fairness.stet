@@ -98,8 +98,16 @@ pub spec fn not_crowded_out(
 }
 
 // A run's last writes have the errors, then the protected services' other messages, then the rest.
-pub spec fn saving_group(tags: Tags, protected: Set<Text>) -> Int {
-  if tags.severity == :error { 1 } else if protected.has(tags.service) { 2 } else { 3 }
+pub type SavingGroup = errors | protected | rest
+
+pub spec fn saving_group(tags: Tags, protected: Set<Text>) -> SavingGroup {
+  if tags.severity == :error {
+    :errors
+  } else if protected.has(tags.service) {
+    :protected
+  } else {
+    :rest
+  }
 }
 
 // Whether `saved` may be written at the end of a run while `lost` isn't, when `held` was waiting.
@@ -111,7 +119,7 @@ pub spec fn may_go_ahead(
 ) -> Bool {
   saved_group = saving_group(saved.tags, protected)
   lost_group = saving_group(lost.tags, protected)
-  if saved_group != lost_group { return saved_group < lost_group }
+  if saved_group != lost_group { return Int(saved_group) < Int(lost_group) }
 
   Int(saved.tags.severity) > Int(lost.tags.severity)
     or (saved.tags.severity == lost.tags.severity

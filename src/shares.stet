@@ -1,12 +1,13 @@
 // Decides how much of the reserve may be given up, and for what. It uses no ports, so its rules can
 // be proved.
 
-// What space is wanted for, and how many quarters of the reserve that has to leave.
-pub table Purpose | quarters_left: Int {
-  last_messages   | 2  // Other messages, at the end of a run. The next run's errors need the rest.
-  errors          | 1  // The last quarter is for saying what was lost.
-  records         | 0
-  expiry          | 0  // Only this may have what's held back.
+// What space is wanted for, how many quarters of the reserve that has to leave, and whether it may
+// have what's held back. The last messages are those other than errors in a run's last writes.
+pub table Purpose | quarters_left: Int | gets_held_back: Bool {
+  last_messages   | 2                  | false  // The next run's errors need the rest.
+  errors          | 1                  | false  // The last quarter is for saying what was lost.
+  records         | 0                  | false
+  expiry          | 0                  | true
 }
 
 // The usual size of a disk's block. Giving up less may free nothing.
@@ -108,6 +109,6 @@ pub fn Shares.give(edit self, wanted: Size, purpose: Purpose) {
 }
 
 fn Shares.left_for(self, purpose: Purpose) -> Int {
-  if purpose is :expiry { return @held }
-  max(@held - max((@fullest * purpose.quarters_left).ceil_div(4), @held_back()), 0)
+  withheld = if purpose.gets_held_back { 0 } else { @held_back() }
+  max(@held - max((@fullest * purpose.quarters_left).ceil_div(4), withheld), 0)
 }
