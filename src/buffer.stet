@@ -113,17 +113,15 @@ pub fn Buffer.add(edit self, take message: Message) -> List<Message> {
   shed
 }
 
-// Returns the oldest messages of these severities, in the order that they came. It stops at the one
-// that brings their lines to `enough_bytes`.
-pub fn Buffer.oldest(self, severities: [Severity], enough_bytes: Size) -> List<read Message> {
-  claim if result.is_empty() and enough_bytes > 0 {
-    every entry in @messages().entries() { not severities.has(entry.value.tags.severity) }
-  }
+// Returns the oldest messages, in the order that they came. It stops at the one that brings their
+// lines to `enough_bytes`.
+pub fn Buffer.oldest(self, enough_bytes: Size) -> List<read Message> {
+  claim if result.is_empty() and enough_bytes > 0 { @size() == 0 }
 
   var candidates = List<read Message>()
-  for at, severity in severities {
+  for at, severity in Severity.all {
     invariant if candidates.is_empty() and enough_bytes > 0 {
-      every entry in @messages().entries() { not severities[..at].has(entry.value.tags.severity) }
+      every entry in @messages().entries() { Int(entry.value.tags.severity) >= at }
     }
 
     var bytes = 0

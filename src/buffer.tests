@@ -9,8 +9,8 @@ fn sample(number: Int, service: Str, severity: Severity, cost: Int = 200) -> Mes
 
 fn numbers(list: [Message]) -> List<Int> { list.map(message => message.number) }
 
-fn Buffer.numbers(self, severities: [Severity] = Severity.all, bytes: Size = 1 << 30) -> List<Int> {
-  @oldest(severities, bytes).map(message => message.number)
+fn Buffer.numbers(self, bytes: Size = 1 << 30) -> List<Int> {
+  @oldest(bytes).map(message => message.number)
 }
 
 test "a flood doesn't push out a quiet service's messages" {
@@ -199,7 +199,6 @@ fn check_against_list(rounds: [List<Step>], enough_bytes: u8, protected: Set<Tex
     }
 
     expect buffer.numbers() == numbers(model)
-    expect buffer.numbers([:error]) == numbers(model.filter(kept => kept.tags.severity == :error))
     for start in [-1, number / 2] {
       var seen = start
       expect buffer.pick_errors(edit seen, 1 << 30, is_small) == model_picks(model, start)

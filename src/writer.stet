@@ -163,7 +163,7 @@ fn Writer.write_backlog(edit self) {
     invariant @ledger.buffer.used() <= (old @ledger).buffer.used()
 
     var lines = List<u8>(), batch = List<Key>()
-    for message in @ledger.buffer.oldest(Severity.all, batch_bytes) {
+    for message in @ledger.buffer.oldest(batch_bytes) {
       lines.extend(message.line)
       batch.push(message.key())
     }
