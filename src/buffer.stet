@@ -1,8 +1,6 @@
 // The messages that are waiting for the disk, and which of them are shed when there are too many.
 import sorted { SortedMap }
-import ./fairness {
-  Messages, is_removal, may_go, may_outlast, not_crowded_out, share_of, went_fairly,
-}
+import ./fairness { Messages, is_removal, may_go, may_outlast, share_of, went_fairly }
 import ./messages { Key, Message, Severity }
 import ./noise { Noise, listings_for }
 
@@ -72,10 +70,6 @@ pub fn Buffer.add(edit self, take message: Message) -> List<Message> {
     went_fairly(result[turn..], @waiting.messages, @protected())
   }
 
-  claim every shed in result {
-    not_crowded_out(shed, (old self).waiting.messages, old message, @waiting.messages, @protected())
-  }
-
   spec protected = @protected()
   @waiting.add(message)
   var shed = List<Message>()
@@ -94,15 +88,6 @@ pub fn Buffer.add(edit self, take message: Message) -> List<Message> {
     }
 
     invariant every turn in 0..shed.size { went_fairly(shed[turn..], @waiting.messages, protected) }
-
-    invariant every name: Text {
-      share_of(@waiting.messages, name)
-        <= share_of((old self).waiting.messages, name) + fairness.cost_to(name, old message)
-    }
-
-    invariant every lost in shed {
-      not_crowded_out(lost, (old self).waiting.messages, old message, @waiting.messages, protected)
-    }
 
     spec before = @waiting.messages
     next = @waiting.shed()

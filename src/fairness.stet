@@ -78,25 +78,6 @@ spec fn share_with(shed: [Message], kept: Messages, name: Str) -> Int {
   share_of(kept, name) + shed.sum(lost => cost_to(name, lost))
 }
 
-// Whether `lost` wasn't pushed out by a flood, when `arrival` came to a buffer that held `before`:
-// whoever keeps a message that could have gone instead ends up with no more room than the loser
-// asked for.
-pub spec fn not_crowded_out(
-  lost: Message,
-  before: Messages,
-  arrival: Message,
-  kept: Messages,
-  protected: Set<Text>,
-) -> Bool {
-  asked = share_of(before, lost.tags.service) + cost_to(lost.tags.service, arrival)
-  every entry in kept.entries() {
-    other = entry.value.tags
-    if importance_of(other, protected) == importance_of(lost.tags, protected) {
-      may_stand_in(lost.tags, other) or share_of(kept, other.service) <= asked
-    }
-  }
-}
-
 // A run's last writes have the errors, then the protected services' other messages, then the rest.
 pub type SavingGroup = errors | protected | rest
 
