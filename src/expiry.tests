@@ -2,12 +2,12 @@
 import sim
 import time
 import server/scenarios { read_file, remove_file, run_command, wait, write_file }
-import ./kept_log {
+import ./test_helpers/kept_log {
   all_lines, expiries, hits, message_numbers, root_cause, run_keeping, sealed_files, sealed_numbers,
   sealed_path, span, total, whole_log,
 }
 import ./main
-import ./scene { log_lines, log_text, start_writer }
+import ./test_helpers/scene { log_lines, log_text, start_writer }
 
 with scenarios
 

@@ -3,12 +3,12 @@ import file_details
 import io
 import sim
 import server/scenarios { HostProcess, main_host, remove_file, start_command, wait, write_file }
-import ./kept_log {
+import ./test_helpers/kept_log {
   all_lines, expiries, hits, message_numbers, root_cause, run_keeping, sealed_files, sealed_numbers,
   sealed_path, span, total, whole_log,
 }
 import ./main
-import ./scene {
+import ./test_helpers/scene {
   end_outage, finish, log_lines, log_text, reserve_bytes, reserve_size, send, set_free_bytes,
   start_writer,
 }

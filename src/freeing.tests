@@ -1,10 +1,10 @@
 // Checks that a start with --keep frees a full disk, whatever runs came before it.
 import sim
 import server/scenarios { run_command, start_command, wait, write_file }
-import ./auditor { Level }
-import ./kept_log { hits, root_cause, sealed_path, total, whole_log }
+import ./test_helpers/auditor { Level }
+import ./test_helpers/kept_log { hits, root_cause, sealed_path, total, whole_log }
 import ./main
-import ./scene { reserve_size, set_free_bytes }
+import ./test_helpers/scene { reserve_size, set_free_bytes }
 
 with scenarios
 

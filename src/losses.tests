@@ -1,8 +1,10 @@
 // Checks the loss summaries of whole runs in which very many services lose messages.
 import server/scenarios { main_host, wait }
-import ./auditor { whole_lines }
+import ./test_helpers/auditor { whole_lines }
 import ./main
-import ./scene { end_outage, finish, log_lines, log_text, send, set_free_bytes, start_writer }
+import ./test_helpers/scene {
+  end_outage, finish, log_lines, log_text, send, set_free_bytes, start_writer,
+}
 
 with scenarios
 

@@ -1,6 +1,6 @@
 // These tests run the real main on a simulated machine.
 import server/scenarios { CommandResult, main_host, remove_file, run_command, wait, write_file }
-import ./scene {
+import ./test_helpers/scene {
   end_outage, finish, log_lines, log_text, reserve_bytes, reserve_size, send, set_free_bytes,
   start_writer,
 }

@@ -1,11 +1,13 @@
 // Checks what --protect does, and what it leaves alone, in whole runs.
 import system
 import server/scenarios { CommandResult, run_command, wait }
-import ./kept_log {
+import ./test_helpers/kept_log {
   all_lines, hits, message_numbers, root_cause, run_keeping, sealed_numbers, span, total, whole_log,
 }
 import ./main
-import ./scene { end_outage, finish, log_lines, reserve_size, send, set_free_bytes, start_writer }
+import ./test_helpers/scene {
+  end_outage, finish, log_lines, reserve_size, send, set_free_bytes, start_writer,
+}
 
 with scenarios
 

@@ -1,9 +1,9 @@
 // Checks the gap marks when an operator restores a backup's files that the folder is missing.
 import io
 import server/scenarios { main_host, read_file, remove_file, run_command, wait, write_file }
-import ./kept_log { hits, whole_log }
+import ./test_helpers/kept_log { hits, whole_log }
 import ./main
-import ./scene { end_outage, finish, send, set_free_bytes, start_writer }
+import ./test_helpers/scene { end_outage, finish, send, set_free_bytes, start_writer }
 
 with scenarios
 

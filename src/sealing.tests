@@ -2,12 +2,12 @@
 import file_details
 import io
 import server/scenarios { main_host, read_file, remove_file, run_command, wait, write_file }
-import ./auditor { whole_lines }
-import ./kept_log {
+import ./test_helpers/auditor { whole_lines }
+import ./test_helpers/kept_log {
   hits, message_numbers, run_keeping, sealed_files, sealed_numbers, sealed_path, span, whole_log,
 }
 import ./main
-import ./scene { finish, log_lines, log_text, send, start_writer }
+import ./test_helpers/scene { finish, log_lines, log_text, send, start_writer }
 
 with scenarios
 

@@ -1,8 +1,10 @@
 // Checks who gets how much of the reserve, in whole runs on a full disk.
 import server/scenarios { main_host, remove_file, wait, write_file }
-import ./auditor { Level, Name, Sent, add_burst, audit, input_of, whole_lines, written_in }
+import ./test_helpers/auditor {
+  Level, Name, Sent, add_burst, audit, input_of, whole_lines, written_in,
+}
 import ./main
-import ./scene {
+import ./test_helpers/scene {
   end_outage, finish, log_lines, log_text, reserve_size, send, set_free_bytes, start_writer,
 }
 

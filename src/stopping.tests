@@ -1,11 +1,11 @@
 // Checks what becomes of the messages that are sent after a request to stop.
 import sim
 import server/scenarios { wait }
-import ./auditor { Sent, add_burst, audit, input_of, whole_lines, written_in }
-import ./kept_log { all_lines }
+import ./test_helpers/auditor { Sent, add_burst, audit, input_of, whole_lines, written_in }
+import ./test_helpers/kept_log { all_lines }
 import ./main
-import ./rig { Burst }
-import ./scene { log_text, send, set_free_bytes, start_writer }
+import ./test_helpers/rig { Burst }
+import ./test_helpers/scene { log_text, send, set_free_bytes, start_writer }
 
 with scenarios
 

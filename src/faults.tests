@@ -3,10 +3,12 @@
 import io
 import sim
 import server/scenarios { HostProcess, main_host, run_command, start_command, wait, write_file }
-import ./auditor { Level, Sent, add_burst, audit, input_of, whole_lines, written_in }
+import ./test_helpers/auditor { Level, Sent, add_burst, audit, input_of, whole_lines, written_in }
 import ./main
-import ./rig { Burst, Ending, Rig, Trouble }
-import ./scene { end_outage, finish, log_text, reserve_bytes, send, set_free_bytes, start_writer }
+import ./test_helpers/rig { Burst, Ending, Rig, Trouble }
+import ./test_helpers/scene {
+  end_outage, finish, log_text, reserve_bytes, send, set_free_bytes, start_writer,
+}
 
 with scenarios
 

@@ -3,10 +3,12 @@
 import sim
 import time
 import server/scenarios { HostProcess, main_host, wait }
-import ./auditor { Level, Line, Name, Sent, add_burst, audit, input_of, unaccounted, whole_lines }
-import ./kept_log { hits, run_keeping, sealed_files, sealed_numbers, span, whole_log }
+import ./test_helpers/auditor {
+  Level, Line, Name, Sent, add_burst, audit, input_of, unaccounted, whole_lines,
+}
+import ./test_helpers/kept_log { hits, run_keeping, sealed_files, sealed_numbers, span, whole_log }
 import ./main
-import ./scene { end_outage, finish, log_text, set_free_bytes, start_writer }
+import ./test_helpers/scene { end_outage, finish, log_text, set_free_bytes, start_writer }
 
 with scenarios
 
@@ -185,7 +187,7 @@ test "after any fault, a file that's gone has one record, and one that's left ha
   check_recorded_once(left_out: [:power_loss])
 }
 
-// These are tried apart for the reason that's given in audit.tests.
+// These are tried apart for the reason that's given in faults.tests.
 test "the same holds after a power cut" { check_recorded_once(left_out: [:error]) }
 
 fn check_recorded_once(left_out: [sim.FaultKind]) {

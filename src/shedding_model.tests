@@ -1,10 +1,10 @@
 // Checks which messages a whole run drops, and when, against a plain list that follows NOTES.md.
 // What the disk took is read from the log, and the list says what has to become of the rest.
 import server/scenarios { wait }
-import ./auditor { Name, Sent, written_in }
+import ./test_helpers/auditor { Name, Sent, written_in }
 import ./main
-import ./rig { Burst, Ending, Rig, Trouble, buffer_bytes }
-import ./scene { reserve_bytes }
+import ./test_helpers/rig { Burst, Ending, Rig, Trouble, buffer_bytes }
+import ./test_helpers/scene { reserve_bytes }
 
 with scenarios
 

@@ -3,11 +3,11 @@ import io
 import server/scenarios {
   HostProcess, main_host, read_file, remove_file, run_command, wait, write_file,
 }
-import ./kept_log {
+import ./test_helpers/kept_log {
   expiries, hits, root_cause, run_keeping, sealed_files, sealed_numbers, sealed_path, span, total,
 }
 import ./main
-import ./scene { finish, log_text, set_free_bytes, start_writer }
+import ./test_helpers/scene { finish, log_text, set_free_bytes, start_writer }
 
 with scenarios
 
