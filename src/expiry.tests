@@ -1,17 +1,15 @@
 // Checks which files expire and what their records say, in whole runs on a healthy disk.
 import sim
 import time
-import server/scenarios { read_file, remove_file, run_command, wait, write_file }
+import server/scenarios { read_file, run_command, wait, write_file }
 import ./test_helpers/kept_log {
-  all_lines, expiries, hits, message_numbers, root_cause, run_keeping, sealed_files, sealed_numbers,
-  sealed_path, span, total, whole_log,
+  all_lines, expiries, message_numbers, run_keeping, sealed_files, sealed_numbers, sealed_path,
+  start_at_limit, total, whole_log,
 }
-import ./main
-import ./test_helpers/scene { log_lines, log_text, start_writer }
+import ./test_helpers/samples { hits, root_cause, span }
+import ./test_helpers/scene { log_lines, log_text, with_tool }
 
 with scenarios
-
-fn with_tool(steps: fn()) { scenarios.run(main.main, autostart: false, steps) }
 
 test "a flood stays within the size, run after run, and other files are left alone" {
   with_tool(() => {
@@ -119,10 +117,8 @@ test "a number isn't used again after the newest file has expired" {
 
 test "after a kill at any point in an expiry, the file is removed and counted once" {
   with_tool(() => {
-    run_keeping(hits(1020))
+    process = start_at_limit()
     expect sealed_numbers() == span(1, 14) and expiries().is_empty()
-    process = start_writer("--keep 64K")
-    wait(1s)
     process.type_text(hits(50))
 
     operation = each(1..=180)

@@ -2,28 +2,18 @@
 import file_details
 import io
 import sim
-import server/scenarios { HostProcess, main_host, remove_file, start_command, wait, write_file }
+import server/scenarios { HostProcess, main_host, start_command, wait, write_file }
 import ./test_helpers/kept_log {
-  all_lines, expiries, hits, message_numbers, root_cause, run_keeping, sealed_files, sealed_numbers,
-  sealed_path, span, total, whole_log,
+  all_lines, expiries, message_numbers, run_keeping, sealed_numbers, sealed_path, start_at_limit,
+  total, whole_log,
 }
-import ./main
+import ./test_helpers/samples { hits, root_cause, span }
 import ./test_helpers/scene {
-  end_outage, finish, log_lines, log_text, reserve_bytes, reserve_size, send, set_free_bytes,
-  start_writer,
+  deny, end_outage, finish, log_lines, log_text, reserve_bytes, reserve_size, send, set_free_bytes,
+  start_writer, with_tool,
 }
 
 with scenarios
-
-fn with_tool(steps: fn()) { scenarios.run(main.main, autostart: false, steps) }
-
-// Starts a run whose first sealing makes file 1 expire.
-fn start_at_limit(options: Str = "") -> HostProcess {
-  run_keeping(hits(1020))
-  process = start_writer("--keep 64K {options}")
-  wait(1s)
-  process
-}
 
 fn flood(process: HostProcess, lines: Str) {
   process.type_text(lines)
@@ -106,10 +96,6 @@ test "messages get no more of the reserve through expiries that free nothing" {
     floor = if are_errors { reserve_bytes / 4 } else { reserve_bytes / 2 }
     expect reserve_size() is some(left) and floor - 4096 <= left <= floor
   })
-}
-
-fn deny(paths: List<Text>) {
-  main_host().edit_disk(disk => { disk.denied = paths })
 }
 
 test "wherever a file is locked away, it warns once, drops nothing and catches up later" {

@@ -6,13 +6,13 @@ import server/scenarios { HostProcess, main_host, wait }
 import ./test_helpers/auditor {
   Level, Line, Name, Sent, add_burst, audit, input_of, unaccounted, whole_lines,
 }
-import ./test_helpers/kept_log { hits, run_keeping, sealed_files, sealed_numbers, span, whole_log }
-import ./main
-import ./test_helpers/scene { end_outage, finish, log_text, set_free_bytes, start_writer }
+import ./test_helpers/kept_log { run_keeping, sealed_files, sealed_numbers, whole_log }
+import ./test_helpers/samples { hits, span }
+import ./test_helpers/scene {
+  end_outage, finish, log_text, protect_options, set_free_bytes, start_writer, with_tool,
+}
 
 with scenarios
-
-fn with_tool(steps: fn()) { scenarios.run(main.main, autostart: false, steps) }
 
 const keep = 65_536
 
@@ -87,10 +87,7 @@ type History {
   has_warned: Bool = false,
 }
 
-fn start(protected: [Name]) -> HostProcess {
-  protection = protected.map(name => " --protect {name.name}").join("")
-  start_writer("--keep 64K --buffer 8K --linger 0s{protection}")
-}
+const options = "--keep 64K --buffer 8K --linger 0s"
 
 // Lets the writer work, and looks often enough to see each file before it expires.
 fn History.watch(edit self, time_to_pass: Duration) {
@@ -149,7 +146,11 @@ test "through outages, faults and kills, the right files expire and the totals a
 ) {
   set_time_limit(120s)
   with_tool(() => {
-    var past = History { process: start(protected), protected }
+    var past = History {
+      process: start_writer("{options} {protect_options(protected)}"),
+      protected,
+    }
+
     for step in at_first.map(((name, level)) => Step.burst(name, level, 30)) + steps {
       match step {
         :burst(name, level, count) => past.send(name, level, count)
@@ -169,7 +170,7 @@ test "through outages, faults and kills, the right files expire and the totals a
       if step is :restart(_) | :kill_in_burst(_, _) {
         past.end_run(is_killed: step is not :restart(_))
         if step is :restart(names) { past.protected = names }
-        past.process = start(past.protected)
+        past.process = start_writer("{options} {protect_options(past.protected)}")
       }
 
       past.watch(300ms)

@@ -4,15 +4,12 @@ import io
 import sim
 import server/scenarios { HostProcess, main_host, run_command, start_command, wait, write_file }
 import ./test_helpers/auditor { Level, Sent, add_burst, audit, input_of, whole_lines, written_in }
-import ./main
 import ./test_helpers/rig { Burst, Ending, Rig, Trouble }
 import ./test_helpers/scene {
-  end_outage, finish, log_text, reserve_bytes, send, set_free_bytes, start_writer,
+  end_outage, finish, log_text, reserve_bytes, send, set_free_bytes, start_writer, with_tool,
 }
 
 with scenarios
-
-fn with_tool(steps: fn()) { scenarios.run(main.main, autostart: false, steps) }
 
 // A message is written about 10 ms after it's sent, so the step after `rush` can meet that write.
 type Head = Int where 0 <= it <= 20

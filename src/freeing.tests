@@ -2,13 +2,11 @@
 import sim
 import server/scenarios { run_command, start_command, wait, write_file }
 import ./test_helpers/auditor { Level }
-import ./test_helpers/kept_log { hits, root_cause, sealed_path, total, whole_log }
-import ./main
-import ./test_helpers/scene { reserve_size, set_free_bytes }
+import ./test_helpers/kept_log { sealed_path, total, whole_log }
+import ./test_helpers/samples { hits, root_cause }
+import ./test_helpers/scene { reserve_size, set_free_bytes, with_tool }
 
 with scenarios
-
-fn with_tool(steps: fn()) { scenarios.run(main.main, autostart: false, steps) }
 
 // As earlier runs leave it: the log has all of the disk but what's left of the reserve.
 fn fill_disk(reserve_left: Int) {

@@ -1,19 +1,11 @@
 // Checks the loss summaries of whole runs in which very many services lose messages.
 import server/scenarios { main_host, wait }
 import ./test_helpers/auditor { whole_lines }
-import ./main
 import ./test_helpers/scene {
-  end_outage, finish, log_lines, log_text, send, set_free_bytes, start_writer,
+  end_outage, finish, log_text, send, set_free_bytes, start_writer, summaries, with_tool,
 }
 
 with scenarios
-
-fn with_tool(steps: fn()) { scenarios.run(main.main, autostart: false, steps) }
-
-// Each summary, as far as its count.
-fn summaries() -> List<Text> {
-  log_lines().filter_map(line => copy (try line.strip_prefix("! lost ")).cut_text(" bytes=").0)
-}
 
 test "lines that each name a new service get 500 summaries, and one for the others" {
   with_tool(() => {
@@ -27,8 +19,8 @@ test "lines that each name a new service get 500 summaries, and one for the othe
 
     found = summaries()
     expect found.size == 502
-    expect found.count(summary => summary.ends_with(" severity=info messages=1")) == 500
-    expect found.has("service=db severity=debug messages=10000")
+    expect found.count(summary => summary.contains(" severity=info messages=1 ")) == 500
+    expect found.any(summary => summary.starts_with("service=db severity=debug messages=10000 "))
     expect found[501].starts_with("others severity=info messages=")
 
     lines = whole_lines(log_text())
@@ -45,9 +37,9 @@ test "a name of more than 255 bytes is counted with the others, and the name `ot
     send(process, "c info {"x".repeat(340)}\n".repeat(4))
     end_outage()
     expect summaries() == [
-      "service={"a".repeat(255)} severity=debug messages=1",
-      "service=others severity=debug messages=1",
-      "others severity=debug messages=1",
+      "service={"a".repeat(255)} severity=debug messages=1 bytes=291",
+      "service=others severity=debug messages=1 bytes=42",
+      "others severity=debug messages=1 bytes=292",
     ]
   })
 }

@@ -1,16 +1,12 @@
 // These tests run the real main on a simulated machine.
 import server/scenarios { CommandResult, main_host, remove_file, run_command, wait, write_file }
+import ./test_helpers/samples { span }
 import ./test_helpers/scene {
-  end_outage, finish, log_lines, log_text, reserve_bytes, reserve_size, send, set_free_bytes,
-  start_writer,
+  end_outage, finish, log_lines, log_text, message_lines, reserve_bytes, reserve_size, send,
+  set_free_bytes, start_writer, summaries, with_tool,
 }
 
 with scenarios
-
-fn with_tool(steps: fn()) { scenarios.run(main, autostart: false, steps) }
-
-fn message_lines() -> List<Text> { log_lines().filter(line => not line.starts_with("!")) }
-fn loss_lines() -> List<Text> { log_lines().filter(line => line.starts_with("! lost")) }
 
 test "on a healthy disk, messages are written in order" {
   with_tool(() => {
@@ -25,7 +21,7 @@ test "other loggers' severities are written under the writer's names" {
     expect run_command("logs", input: names.map(name => "a {name} x\n").join(""))
       == CommandResult {}
     expect message_lines()
-      == ["1 a debug x", "2 a info x"] + List.filled_by(6, i => "{i + 3} a error x")
+      == ["1 a debug x", "2 a info x"] + span(3, 8).map(number => "{number} a error x")
   })
 }
 
@@ -79,7 +75,7 @@ test "an outage sheds the noisy service's debug messages, and then says so" {
     set_free_bytes(0)
     send(process, "calm debug x\nloud warn x\n" + "loud debug x\n".repeat(7))
     end_outage()
-    expect loss_lines() == ["! lost service=loud severity=debug messages=4 bytes=160"]
+    expect summaries() == ["service=loud severity=debug messages=4 bytes=160"]
     expect message_lines()
       == ["1 calm debug x", "2 loud warn x", "7 loud debug x", "8 loud debug x", "9 loud debug x"]
     expect finish(process) == 1
@@ -133,7 +129,7 @@ test "neither a flood nor its summaries eat the reserve between errors" {
       wait(250ms)
     }
 
-    expect message_lines().size == 30 and loss_lines().is_empty()
+    expect message_lines().size == 30 and summaries().is_empty()
     expect reserve_size() == reserve_bytes - 4096
   })
 }
@@ -147,7 +143,7 @@ test "when a little space returns, the summaries come first, and then the reserv
 
     set_free_bytes(2 * 4096 + 500)
     wait(300ms)
-    expect loss_lines().size == 1 and reserve_size() == reserve_bytes - 4096
+    expect summaries().size == 1 and reserve_size() == reserve_bytes - 4096
     expect message_lines().size == 12
   })
 }
@@ -161,7 +157,7 @@ test "errors leave enough of the reserve to say what was lost" {
     expect reserve_size() == reserve_bytes / 8 * 5 and message_lines().size == 13
     expect finish(process) == 1
     expect reserve_size() == reserve_bytes / 4 and message_lines().size == 26
-    expect loss_lines() == ["! lost service=a severity=error messages=14 bytes=13118"]
+    expect summaries() == ["service=a severity=error messages=14 bytes=13118"]
   })
 }
 
@@ -172,7 +168,7 @@ test "at the end, the reserve saves the most important of what's waiting" {
     send(process, "a debug {"x".repeat(9000)}\na warn {"x".repeat(9000)}\n")
     expect finish(process) == 1
     expect message_lines().map(line => copy line.first_bytes(8)) == ["2 a warn"]
-    expect loss_lines() == ["! lost service=a severity=debug messages=1 bytes=9036"]
+    expect summaries() == ["service=a severity=debug messages=1 bytes=9036"]
   })
 }
 
@@ -182,9 +178,8 @@ test "at the end, a flood doesn't take the reserve from a quiet service that cam
     set_free_bytes(0)
     send(process, "loud info {"x".repeat(900)}\n".repeat(30) + "calm info {"x".repeat(900)}\n")
     expect finish(process) == 1
-    expect loss_lines() == ["! lost service=loud severity=info messages=14 bytes=13146"]
-    expect message_lines().map(line => line.cut(' ').0.to_int() else 0)
-      == [31] + List.filled_by(16, i => i + 1)
+    expect summaries() == ["service=loud severity=info messages=14 bytes=13146"]
+    expect message_lines().map(line => line.cut(' ').0.to_int() else 0) == [31] + span(1, 16)
   })
 }
 

@@ -2,25 +2,17 @@
 import system
 import server/scenarios { CommandResult, run_command, wait }
 import ./test_helpers/kept_log {
-  all_lines, hits, message_numbers, root_cause, run_keeping, sealed_numbers, span, total, whole_log,
+  all_lines, message_numbers, run_keeping, sealed_numbers, total, whole_log,
 }
-import ./main
+import ./test_helpers/samples { hits, root_cause, sign_in, span, timeout, warning }
 import ./test_helpers/scene {
-  end_outage, finish, log_lines, reserve_size, send, set_free_bytes, start_writer,
+  end_outage, finish, log_lines, reserve_size, send, set_free_bytes, start_writer, summaries,
+  with_tool,
 }
 
 with scenarios
 
-fn with_tool(steps: fn()) { scenarios.run(main.main, autostart: false, steps) }
-
-const sign_in = "audit info user 7 signed in\n"
 const odd_login = "audit warn odd login\n"
-const warning = "web warn slow\n"
-const timeout = "web error timeout\n"
-
-fn summaries() -> List<Text> {
-  log_lines().filter_map(line => copy try line.strip_prefix("! lost "))
-}
 
 // Nothing can be written until all of the input has arrived, and then space returns.
 fn run_through_outage(options: Str, input: Str) {

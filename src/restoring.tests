@@ -1,13 +1,11 @@
 // Checks the gap marks when an operator restores a backup's files that the folder is missing.
 import io
 import server/scenarios { main_host, read_file, remove_file, run_command, wait, write_file }
-import ./test_helpers/kept_log { hits, whole_log }
-import ./main
-import ./test_helpers/scene { end_outage, finish, send, set_free_bytes, start_writer }
+import ./test_helpers/kept_log { whole_log }
+import ./test_helpers/samples { hits }
+import ./test_helpers/scene { end_outage, finish, send, set_free_bytes, start_writer, with_tool }
 
 with scenarios
-
-fn with_tool(steps: fn()) { scenarios.run(main.main, autostart: false, steps) }
 
 type Backup { files: List<(Text, Text)> }
 

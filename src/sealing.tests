@@ -4,14 +4,12 @@ import io
 import server/scenarios { main_host, read_file, remove_file, run_command, wait, write_file }
 import ./test_helpers/auditor { whole_lines }
 import ./test_helpers/kept_log {
-  hits, message_numbers, run_keeping, sealed_files, sealed_numbers, sealed_path, span, whole_log,
+  message_numbers, run_keeping, sealed_files, sealed_numbers, sealed_path, whole_log,
 }
-import ./main
-import ./test_helpers/scene { finish, log_lines, log_text, send, start_writer }
+import ./test_helpers/samples { hits, span }
+import ./test_helpers/scene { deny, finish, log_lines, log_text, send, start_writer, with_tool }
 
 with scenarios
-
-fn with_tool(steps: fn()) { scenarios.run(main.main, autostart: false, steps) }
 
 test "the log is sealed before a line would take it past a sixteenth of the size" {
   with_tool(() => {
@@ -93,12 +91,12 @@ test "a sealed file is enough to show that a run didn't finish" {
 test "a file that can't be sealed gets one warning, takes more lines and is sealed later" {
   with_tool(() => {
     process = start_writer("--keep 64K --buffer 1K")
-    main_host().edit_disk(disk => { disk.denied = [sealed_path(1)] })
+    deny([sealed_path(1)])
     send(process, hits(200))
     wait(5s)
     expect log_lines().size == 201
 
-    main_host().edit_disk(disk => { disk.denied = [] })
+    deny([])
     if each(false, true) {
       wait(300ms)
       expect sealed_numbers() == [1]

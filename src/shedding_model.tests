@@ -2,9 +2,8 @@
 // What the disk took is read from the log, and the list says what has to become of the rest.
 import server/scenarios { wait }
 import ./test_helpers/auditor { Name, Sent, written_in }
-import ./main
 import ./test_helpers/rig { Burst, Ending, Rig, Trouble, buffer_bytes }
-import ./test_helpers/scene { reserve_bytes }
+import ./test_helpers/scene { reserve_bytes, with_tool }
 
 with scenarios
 
@@ -96,7 +95,7 @@ test "it does so with protected services too" (
 }
 
 fn check_run(steps: Steps, ending: Ending, has_small_reserve: Bool, protected: [Name]) {
-  scenarios.run(main.main, autostart: false, () => {
+  with_tool(() => {
     reserve = if has_small_reserve { small_reserve } else { reserve_bytes }
     var runs = Rig.new(reserve, protected), model = Model { protected }
     runs.cause(:fill)

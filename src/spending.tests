@@ -3,21 +3,19 @@ import server/scenarios { main_host, remove_file, wait, write_file }
 import ./test_helpers/auditor {
   Level, Name, Sent, add_burst, audit, input_of, whole_lines, written_in,
 }
-import ./main
+import ./test_helpers/samples { root_cause, span }
 import ./test_helpers/scene {
-  end_outage, finish, log_lines, log_text, reserve_size, send, set_free_bytes, start_writer,
+  deny, end_outage, finish, log_lines, log_text, reserve_size, send, set_free_bytes, start_writer,
+  with_tool,
 }
 
 with scenarios
-
-fn with_tool(steps: fn()) { scenarios.run(main.main, autostart: false, steps) }
 
 const default_reserve = 4 << 20
 const block = 4096
 const small_reserve = 32 * block
 
 const storm_text = "upstream timed out while reading the response header"
-const root_cause = "db error checkpoint failed\n"
 
 fn storm(service: Str) -> Text { "{service} error {storm_text}\n".repeat(60_000) }
 
@@ -28,7 +26,6 @@ fn logged_bytes(service: Str) -> Int {
 }
 
 fn logged_numbers() -> List<Int> { log_lines().filter_map(line => line.cut(' ').0.to_int()) }
-fn numbers_up_to(last: Size) -> List<Int> { List.filled_by(last, i => i + 1) }
 fn is_about(bytes: Int, kilobytes: Int) -> Bool { (bytes - kilobytes * 1024).abs() <= block }
 
 test "errors get through on a reserve that was never whole" {
@@ -84,7 +81,7 @@ test "a storm of errors leaves room for another service's" {
     expect log_lines().last() == "60001 db error checkpoint failed"
     expect is_about(logged_bytes("web"), 1536)
     numbers = logged_numbers()
-    expect numbers == numbers_up_to(numbers.size - 1) + [60_001]
+    expect numbers == span(1, numbers.size - 1) + [60_001]
   })
 }
 
@@ -104,7 +101,7 @@ test "each storm gets half of what's left, and the rest is written when space re
 
     end_outage()
     expect finish(process) == 0 and reserve_size() == default_reserve
-    expect logged_numbers().sorted() == numbers_up_to(180_001)
+    expect logged_numbers().sorted() == span(1, 180_001)
   })
 }
 
@@ -114,7 +111,7 @@ test "an error that's too large for its share spends nothing, and holds up no ot
     set_free_bytes(0)
     process.type_text("web error {"x".repeat(3584 << 10)}\n" + root_cause.repeat(20))
     wait(1s)
-    expect logged_numbers() == numbers_up_to(21)[1..]
+    expect logged_numbers() == span(2, 21)
     expect (reserve_size() else 0) >= default_reserve - 2 * block
 
     end_outage()
@@ -144,7 +141,7 @@ test "in a run's last writes, one service may have all that's for errors" {
     process.type_text(storm("web"))
     expect finish(process) == 1 and is_about(logged_bytes("web"), 3072)
     numbers = logged_numbers()
-    expect numbers == numbers_up_to(numbers.size)
+    expect numbers == span(1, numbers.size)
     expect log_text().contains(" lost service=web severity=error messages={60_000 - numbers.size} ")
   })
 }
@@ -153,7 +150,7 @@ test "a crowd of services gets all that's for errors, promptly, and no more" {
   with_tool(() => {
     process = start_writer("", default_reserve)
     set_free_bytes(0)
-    process.type_text(numbers_up_to(80_000).map(number => "s{number} error x\n").join(""))
+    process.type_text(span(1, 80_000).map(number => "s{number} error x\n").join(""))
     wait(1s)
     expect 0 <= (reserve_size() else 0) - default_reserve / 4 <= block
     expect log_text().size > default_reserve / 4 * 3 - 2 * block
@@ -175,14 +172,14 @@ test "a fault that space wouldn't cure doesn't wear a service's share away" {
     process = start_writer("", small_reserve)
     set_free_bytes(0)
     send(process, root_cause)
-    main_host().edit_disk(disk => { disk.denied = ["logs/messages.log"] })
+    deny(["logs/messages.log"])
     send(process, root_cause.repeat(100))
     wait(30s)
     expect logged_numbers() == [1]
 
-    main_host().edit_disk(disk => { disk.denied = [] })
+    deny([])
     wait(300ms)
-    expect logged_numbers() == numbers_up_to(101)
+    expect logged_numbers() == span(1, 101)
   })
 }
 

@@ -3,9 +3,8 @@ import sim
 import server/scenarios { wait }
 import ./test_helpers/auditor { Sent, add_burst, audit, input_of, whole_lines, written_in }
 import ./test_helpers/kept_log { all_lines }
-import ./main
 import ./test_helpers/rig { Burst }
-import ./test_helpers/scene { log_text, send, set_free_bytes, start_writer }
+import ./test_helpers/scene { log_text, send, set_free_bytes, start_writer, with_tool }
 
 with scenarios
 
@@ -19,7 +18,7 @@ type Steps = List<Step> where it.size <= 12
 const closing_time = 100ms
 
 test "whatever is sent before the last writes is in the run's account" (steps: Steps) {
-  scenarios.run(main.main, autostart: false, () => {
+  with_tool(() => {
     process = start_writer("--buffer 4K --linger 2s")
     var sent = List<Sent>()
     add_burst(edit sent, :api, :info, 1, "x", Clock.now())
@@ -52,7 +51,7 @@ test "whatever is sent before the last writes is in the run's account" (steps: S
 }
 
 test "a steady sender's messages are written as promptly after a request to stop as before" {
-  scenarios.run(main.main, autostart: false, () => {
+  with_tool(() => {
     process = start_writer()
     set_free_bytes(each(0, 1 << 20))
     signal_turn = each(0..20)
@@ -70,7 +69,7 @@ test "a steady sender's messages are written as promptly after a request to stop
 }
 
 test "wherever a stop is held up, it marks no gap if the senders have finished" {
-  scenarios.run(main.main, autostart: false, () => {
+  with_tool(() => {
     process = start_writer("--buffer 1K --linger 50ms")
     set_free_bytes(each(0, 1 << 20))
     process.signal(:term)
@@ -87,7 +86,7 @@ test "wherever a stop is held up, it marks no gap if the senders have finished" 
 }
 
 test "errors that are sent while a stop writes the backlog are written too" {
-  scenarios.run(main.main, autostart: false, () => {
+  with_tool(() => {
     process = start_writer("--keep 1M", reserve: 0)
     set_free_bytes(0)
     var sent = List<Sent>()

@@ -4,14 +4,12 @@ import server/scenarios {
   HostProcess, main_host, read_file, remove_file, run_command, wait, write_file,
 }
 import ./test_helpers/kept_log {
-  expiries, hits, root_cause, run_keeping, sealed_files, sealed_numbers, sealed_path, span, total,
+  expiries, run_keeping, sealed_files, sealed_numbers, sealed_path, start_at_limit, total,
 }
-import ./main
-import ./test_helpers/scene { finish, log_text, set_free_bytes, start_writer }
+import ./test_helpers/samples { hits, root_cause, span }
+import ./test_helpers/scene { deny, finish, log_text, set_free_bytes, start_writer, with_tool }
 
 with scenarios
-
-fn with_tool(steps: fn()) { scenarios.run(main.main, autostart: false, steps) }
 
 fn move_log_to_file_1() {
   main_host().run_function(() => io.rename("logs/messages.log", "logs/messages.000001.log"))
@@ -48,18 +46,10 @@ test "files that are restored after they expired stay, with no new record" {
   })
 }
 
-fn lock_file_1_away(is_locked: Bool) {
-  main_host().edit_disk(disk => {
-    disk.denied = if is_locked { [sealed_path(1)] } else { [] }
-  })
-}
-
 // Returns a run that has just written the record for file 1, and that file's text.
 fn start_expiry() -> (HostProcess, Text) {
-  run_keeping(hits(1020))
+  process = start_at_limit()
   (_, text) = sealed_files()[0]
-  process = start_writer("--keep 64K")
-  wait(1s)
   process.type_text(hits(50))
   while not log_text().contains(" ! expired ") { wait(1ms) }
   expect sealed_numbers().has(1)
@@ -88,6 +78,10 @@ type Attempt = works | is_locked_out | not_made
 data Run { attempt: Attempt, is_killed: Bool }
 type Runs = List<Run> where it.size <= 3
 
+fn Run.denied(self) -> List<Text> {
+  if @attempt is :is_locked_out { [sealed_path(1)] } else { [] }
+}
+
 // What an operator does with the file's name afterward.
 type Meddling = nothing | restore_if_missing | put_other_lines | move_log_there
 
@@ -101,16 +95,16 @@ test "whatever runs and operators came between, a start removes just what an exp
     if first.attempt is :not_made {
       process.signal(:kill)
     } else {
-      lock_file_1_away(first.attempt is :is_locked_out)
+      deny(first.denied())
       end_run(process, first.is_killed)
     }
 
     for run in later {
-      lock_file_1_away(run.attempt is :is_locked_out)
+      deny(run.denied())
       end_run(start_writer(if run.attempt is :not_made { "" } else { "--keep 1G" }), run.is_killed)
     }
 
-    lock_file_1_away(false)
+    deny([])
     is_finished = ([first] + later).any(run => run.attempt is :works)
     expect sealed_numbers().has(1) != is_finished
 
@@ -132,11 +126,11 @@ test "whatever runs and operators came between, a start removes just what an exp
 test "a file that's written over while its removal keeps failing is left alone" {
   with_tool(() => {
     (process, original) = start_expiry()
-    lock_file_1_away(true)
+    deny([sealed_path(1)])
     wait(1s)
     first_line = "{original.lines()[0]}\n"
     write_file(sealed_path(1), first_line)
-    lock_file_1_away(false)
+    deny([])
     end_run(process, is_killed: false)
     expect read_file(sealed_path(1)) == first_line and expiries().size == 1
   })

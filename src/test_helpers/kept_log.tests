@@ -1,13 +1,8 @@
 // Looks at a log that has sealed files, from the outside. It shares no code with the writer.
-import server/scenarios { CommandResult, main_host, run_command }
+import server/scenarios { CommandResult, HostProcess, main_host, run_command, wait }
 import ./auditor { Line, whole_lines }
-import ./scene { log_text, reserve_bytes }
-
-pub const root_cause = "db error checkpoint failed\n"
-
-pub fn hits(count: Size) -> Text { "web debug GET /some/page 200\n".repeat(count) }
-
-pub fn span(first: Int, last: Int) -> List<Int> { List.filled_by(last - first + 1, i => first + i) }
+import ./samples { hits }
+import ./scene { log_text, reserve_bytes, start_writer }
 
 // A whole run, which has to write all of its input and print nothing.
 pub fn run_keeping(input: Str, keep: Str = "64K") {
@@ -42,4 +37,12 @@ pub fn expiries() -> List<Line> {
 
 pub fn total(name: Str) -> Int {
   if expiries().last() is some(newest) { newest.count("total_{name}") } else { 0 }
+}
+
+// Starts a run with --keep 64K whose first sealing makes file 1 expire.
+pub fn start_at_limit(options: Str = "") -> HostProcess {
+  run_keeping(hits(1020))
+  process = start_writer("--keep 64K {options}")
+  wait(1s)
+  process
 }

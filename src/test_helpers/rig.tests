@@ -6,7 +6,9 @@ import ./auditor {
   Level, Line, Name, Sent, add_burst, audit, check_order, input_of, unaccounted, whole_lines,
   written_in,
 }
-import ./scene { end_outage, log_text, reserve_bytes, reserve_size, set_free_bytes, start_writer }
+import ./scene {
+  end_outage, log_text, protect_options, reserve_bytes, reserve_size, set_free_bytes, start_writer,
+}
 
 pub const buffer_bytes = 2048
 
@@ -34,8 +36,8 @@ type OldLog = moved(Text) | destroyed(Text)
 
 pub type Rig {
   process: HostProcess,
+  options: Text,
   reserve: Int,
-  protected: List<Name>,
   pub readonly sent: List<Sent> = [],  // in this run
   earlier: List<Line> = [],            // the lines of earlier runs
   old_logs: List<OldLog> = [],
@@ -43,13 +45,9 @@ pub type Rig {
   had_whole_reserve: Bool = true,  // at this run's start, and nobody has removed it
 }
 
-fn start(reserve: Int, protected: [Name]) -> HostProcess {
-  protection = protected.map(name => " --protect {name.name}").join("")
-  start_writer("--buffer {buffer_bytes} --linger 0s{protection}", reserve)
-}
-
 pub fn Rig.new(reserve: Int = reserve_bytes, protected: List<Name> = []) -> Rig {
-  Rig { process: start(reserve, protected), reserve, protected }
+  options = "--buffer {buffer_bytes} --linger 0s {protect_options(protected)}"
+  Rig { process: start_writer(options, reserve), options, reserve }
 }
 
 pub fn Rig.send(edit self, burst: Burst) {
@@ -209,7 +207,7 @@ fn Rig.check_opening(self, lines: [Line]) {
 pub fn Rig.restart(edit self) {
   // A fault at the very start only makes it refuse the folder.
   _ = take_faults()
-  @process = start(@reserve, @protected)
+  @process = start_writer(@options, @reserve)
   @sent = []
   @had_whole_reserve = reserve_size() == @reserve
 }

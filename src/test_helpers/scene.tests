@@ -1,12 +1,20 @@
 // Helpers for tests that run the real main on a simulated machine, with its log in logs/.
 import server/scenarios { HostProcess, main_host, read_file, read_file_bytes, start_command, wait }
+import ../main
+import ./auditor { Name }
 
 pub const reserve_bytes = 32 << 10
+
+pub fn with_tool(steps: fn()) { scenarios.run(main.main, autostart: false, steps) }
 
 pub fn start_writer(options: Str = "", reserve: Int = reserve_bytes) -> HostProcess {
   process = start_command("logs --reserve {reserve} {options}")
   wait(50ms)
   process
+}
+
+pub fn protect_options(names: [Name]) -> Text {
+  names.map(name => "--protect {name.name}").join(" ")
 }
 
 // Sends the lines, and lets enough time pass for a flush.
@@ -25,6 +33,11 @@ pub fn set_free_bytes(bytes: Int) {
   main_host().edit_disk(disk => { disk.free_bytes = bytes })
 }
 
+// Makes every call on these files fail, and on no others.
+pub fn deny(paths: List<Text>) {
+  main_host().edit_disk(disk => { disk.denied = paths })
+}
+
 // Frees plenty of space, and gives the writer time to notice.
 pub fn end_outage() {
   set_free_bytes(1 << 29)
@@ -40,4 +53,11 @@ pub fn log_lines() -> List<Text> {
     after_time = line.cut(' ').1 else panic("a line begins with a time")
     copy after_time.cut_text(" first=").0
   })
+}
+
+pub fn message_lines() -> List<Text> { log_lines().filter(line => not line.starts_with("!")) }
+
+// The loss summaries, from whose they are to their size.
+pub fn summaries() -> List<Text> {
+  log_lines().filter_map(line => copy try line.strip_prefix("! lost "))
 }
