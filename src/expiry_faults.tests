@@ -7,6 +7,7 @@ import ./test_helpers/kept_log {
   all_lines, expiries, message_numbers, run_keeping, sealed_numbers, sealed_path, start_at_limit,
   total, whole_log,
 }
+import ./test_helpers/operator { Action }
 import ./test_helpers/samples { hits, root_cause, span }
 import ./test_helpers/scene {
   deny, end_outage, finish, log_lines, log_text, reserve_bytes, reserve_size, send, set_free_bytes,
@@ -136,23 +137,10 @@ test "a file that can't be read at a start doesn't stop the sealing, or lose the
   })
 }
 
-type Chore = move | empty | remove
-
-fn Chore.run(self, number: Int) {
-  main_host().run_function(() => {
-    name = "messages.{number.zero_pad(6)}.log"
-    match self {
-      :move => io.rename("logs/{name}", "./{name}", durable: false)
-      :empty => io.open_to_write("logs/{name}", create: false, durable: false).resize(0)
-      :remove => io.remove("logs/{name}", durable: false)
-    }
-  })
-}
-
 test "what an operator takes no longer counts toward the size, or in the totals" {
   with_tool(() => {
     process = start_at_limit()
-    each(Chore.all).run(1)
+    each(Action.all).run_on_sealed(1)
     flood(process, hits(50))
     expect expiries().is_empty()
 
@@ -167,13 +155,13 @@ test "an operator may take a file at any point in a sealing or an expiry" {
   with_tool(() => {
     process = start_at_limit()
     process.type_text(hits(50))
-    (chore, number, operation) = (each(Chore.all), each(1, 15), each(1..=180))
+    (action, number, operation) = (each(Action.all), each(1, 15), each(1..=180))
     (_, done) = sim.pause_at_file_operation(
       operation,
       1m,
       () => wait(200ms),
       _ => {
-        if sealed_numbers().has(number) { chore.run(number) }
+        if sealed_numbers().has(number) { action.run_on_sealed(number) }
       },
     )
 
@@ -202,7 +190,7 @@ test "a row of expiries stops when an operator takes the newer files" {
     run_keeping(each(hits(2000), root_cause.repeat(2000)), "128K")
     process = start_command("logs --keep 64K")
     while sealed_numbers().has(1) { wait(1ms) }
-    for number in sealed_numbers().last_items(8) { Chore.remove.run(number) }
+    for number in sealed_numbers().last_items(8) { Action.remove.run_on_sealed(number) }
 
     // The record for file 2 was already being written.
     expect finish(process) == 0 and sealed_numbers()[0] == 3

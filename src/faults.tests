@@ -1,9 +1,9 @@
 // Puts whole runs through generated outages and injected faults, and then audits the log from the
 // outside, knowing only what was sent.
-import io
 import sim
 import server/scenarios { HostProcess, main_host, run_command, start_command, wait, write_file }
 import ./test_helpers/auditor { Level, Sent, add_burst, audit, input_of, whole_lines, written_in }
+import ./test_helpers/operator { Chore }
 import ./test_helpers/rig { Burst, Ending, Rig, Trouble }
 import ./test_helpers/scene {
   end_outage, finish, log_text, reserve_bytes, send, set_free_bytes, start_writer, with_tool,
@@ -33,7 +33,7 @@ test "whatever the disk and the operator do, a run has its full account or is fo
 ) {
   with_tool(() => {
     var runs = Rig.new(), is_healthy = false
-    runs.cause(:fill)
+    set_free_bytes(0)
     for step in steps {
       is_healthy = step is :recover
         or (is_healthy and step is not :trouble(_) | :restart(_, _) | :kill_while_stopping(_))
@@ -73,7 +73,7 @@ test "whatever the disk and the operator do, a run has its full account or is fo
 test "a kill at any point in a stop, with or without space, leaves a true log and a gap" {
   with_tool(() => {
     var runs = Rig.new()
-    runs.cause(:leave_room(200))
+    set_free_bytes(200)
     for level in Level.all {
       runs.send(Burst { name: :api, level, count: 4, length: 40 })
       wait(50ms)
@@ -99,7 +99,7 @@ test "a log that's emptied or removed at any point in a write gets no line twice
     main_host().edit_disk(disk => { disk.failing_syncs = failing_syncs })
     process.type_text(input_of(sent[2..]))
 
-    is_removed = each(false, true)
+    chore = each(Chore.empty_log, Chore.remove_log)
     operation = each(1..=40)
     (_, destroyed) = sim.pause_at_file_operation(
       operation,
@@ -107,14 +107,7 @@ test "a log that's emptied or removed at any point in a write gets no line twice
       () => wait(50ms),
       _ => {
         text = log_text()
-        main_host().run_function(() => {
-          if is_removed {
-            io.remove("logs/messages.log", durable: false)
-          } else {
-            io.open_to_write("logs/messages.log", durable: false).resize(0)
-          }
-        })
-
+        chore.run()
         text
       },
     )
@@ -129,19 +122,6 @@ test "a log that's emptied or removed at any point in a write gets no line twice
   })
 }
 
-type Chore = move_log | empty_log | remove_log | remove_reserve | move_folder | remove_folder
-
-fn Chore.run(self) {
-  match self {
-    :move_log => io.rename("logs/messages.log", "moved", durable: false)
-    :empty_log => io.open_to_write("logs/messages.log", durable: false).resize(0)
-    :remove_log => io.remove("logs/messages.log", durable: false)
-    :remove_reserve => io.remove("logs/reserve", durable: false)
-    :move_folder => io.rename("logs", "moved", durable: false)
-    :remove_folder => io.remove_tree("logs", durable: false)
-  }
-}
-
 test "on a healthy disk, nothing is dropped for an operator's chore, whenever it comes" {
   with_tool(() => {
     process = start_writer("--buffer 1K --linger 0s")
@@ -150,12 +130,7 @@ test "on a healthy disk, nothing is dropped for an operator's chore, whenever it
 
     chore = each(Chore.all)
     operation = each(1..=100)
-    (_, done) = sim.pause_at_file_operation(
-      operation,
-      1m,
-      () => wait(1s),
-      _ => main_host().run_function(() => chore.run()),
-    )
+    (_, done) = sim.pause_at_file_operation(operation, 1m, () => wait(1s), _ => chore.run())
 
     if operation == 100 { expect done is none }  // So no operation was left out.
     expect process.wait_for_exit(1m) == 0
@@ -177,11 +152,7 @@ test "the same holds for a chore that comes during a sealing or an expiry" {
       operation,
       1m,
       () => wait(1s),
-      _ => {
-        main_host().run_function(() => {
-          chore.run() catch e { expect e.reason is :missing }
-        })
-      },
+      _ => chore.run(may_be_missing: true),
     )
 
     if operation == 300 { expect done is none }  // So no operation was left out.

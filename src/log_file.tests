@@ -1,4 +1,5 @@
 import system { FakeDisk }
+import ./test_helpers/operator { Action }
 
 with Fs, Disk, FileInfo, FileControl = FakeDisk.new()
 
@@ -64,17 +65,10 @@ test "lines that didn't count are taken back from a log that has since been move
   expect io.read_text("log.1") == "one\n" and io.read_text("log") == "two\n"
 }
 
-type Cleanup = move | empty | remove
-
 test "after an operator makes room, lines go to the start of the log" {
   var log = LogFile.new("log")
   expect log.append("one\n") == one_line(4)
-  match each(Cleanup.all) {
-    :move => io.rename("log", "log.1")
-    :empty => io.open_to_write("log").resize(0)
-    :remove => io.remove("log")
-  }
-
+  each(Action.all).apply("log")
   expect log.append("two\n") == one_line(4)
   expect io.read_text("log") == "two\n"
 }

@@ -1,9 +1,11 @@
 // Checks the gap marks when an operator restores a backup's files that the folder is missing.
-import io
-import server/scenarios { main_host, read_file, remove_file, run_command, wait, write_file }
+import server/scenarios { read_file, run_command, wait, write_file }
 import ./test_helpers/kept_log { whole_log }
+import ./test_helpers/operator { Chore }
 import ./test_helpers/samples { hits }
-import ./test_helpers/scene { end_outage, finish, send, set_free_bytes, start_writer, with_tool }
+import ./test_helpers/scene {
+  end_outage, finish, log_text, send, set_free_bytes, start_writer, with_tool,
+}
 
 with scenarios
 
@@ -20,14 +22,9 @@ fn Backup.restore(self) {
   }
 }
 
-type Chore = nothing | move_log | empty_log | remove_log
-
-fn Chore.run(self) {
-  match self {
-    :nothing => {}
-    :move_log => main_host().run_function(() => io.rename("logs/messages.log", "moved"))
-    :empty_log => write_file("logs/messages.log", "")
-    :remove_log => remove_file("logs/messages.log")
+fn maybe_take_log_away() {
+  if each(false, true) {
+    each(Chore.move_log, Chore.empty_log, Chore.remove_log).run()
   }
 }
 
@@ -51,9 +48,14 @@ test "a restore during a run changes nothing about the gap, whatever becomes of 
     if work is :messages | :sealings { send(process, hits(200)) }
     wait(1s)
 
-    each(Chore.all).run()
+    maybe_take_log_away()
+    if work is :full_disk { set_free_bytes(0) }  // The run mustn't get the space that this freed.
     backup.restore()
     wait(300ms)
+    if work is :full_disk {
+      expect log_text().is_empty() or log_text().ends_with(" dropped=0\n")
+    }
+
     is_killed = each(true, false)
     if is_killed {
       process.signal(:kill)
@@ -62,7 +64,7 @@ test "a restore during a run changes nothing about the gap, whatever becomes of 
       expect finish(process) == 0
     }
 
-    each(Chore.nothing, Chore.empty_log).run()
+    if each(false, true) { Chore.empty_log.run() }
     expect restart_marks_gap() == is_killed
   })
 }
@@ -86,7 +88,7 @@ test "a clean stop gets no gap, whatever becomes of its log, even with sealed fi
     backup = Backup.new()
     expect finish(process) == 0
     backup.restore()
-    each(Chore.all).run()
+    maybe_take_log_away()
     expect not restart_marks_gap()
   })
 }

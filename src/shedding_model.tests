@@ -3,7 +3,7 @@
 import server/scenarios { wait }
 import ./test_helpers/auditor { Name, Sent, written_in }
 import ./test_helpers/rig { Burst, Ending, Rig, Trouble, buffer_bytes }
-import ./test_helpers/scene { reserve_bytes, with_tool }
+import ./test_helpers/scene { reserve_bytes, set_free_bytes, with_tool }
 
 with scenarios
 
@@ -98,7 +98,7 @@ fn check_run(steps: Steps, ending: Ending, has_small_reserve: Bool, protected: [
   with_tool(() => {
     reserve = if has_small_reserve { small_reserve } else { reserve_bytes }
     var runs = Rig.new(reserve, protected), model = Model { protected }
-    runs.cause(:fill)
+    set_free_bytes(0)
     for step in steps {
       match step {
         :burst(burst) => for done in 0..burst.count by max_at_once {

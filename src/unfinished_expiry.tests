@@ -1,25 +1,19 @@
 // Checks that a file is removed without a new record only to finish its own expiry.
-import io
-import server/scenarios {
-  HostProcess, main_host, read_file, remove_file, run_command, wait, write_file,
-}
+import server/scenarios { HostProcess, read_file, remove_file, run_command, wait, write_file }
 import ./test_helpers/kept_log {
   expiries, run_keeping, sealed_files, sealed_numbers, sealed_path, start_at_limit, total,
 }
+import ./test_helpers/operator { Chore }
 import ./test_helpers/samples { hits, root_cause, span }
 import ./test_helpers/scene { deny, finish, log_text, set_free_bytes, start_writer, with_tool }
 
 with scenarios
 
-fn move_log_to_file_1() {
-  main_host().run_function(() => io.rename("logs/messages.log", "logs/messages.000001.log"))
-}
-
 test "a log that's moved to the name of the file that expired last is an ordinary sealed file" {
   with_tool(() => {
     expect run_command("logs", input: hits(30_000)).exit_code == 0
     run_keeping(root_cause.repeat(100), "1M")
-    move_log_to_file_1()
+    Chore.move_log.run(moved_to: "logs/messages.000001.log")
     moved = sealed_files()
     run_keeping("", "1M")
     expect sealed_files() == moved and read_file(sealed_path(1))?.size == 5799
@@ -112,7 +106,7 @@ test "whatever runs and operators came between, a start removes just what an exp
       :nothing => {}
       :restore_if_missing => if is_finished { write_file(sealed_path(1), original) }
       :put_other_lines => write_file(sealed_path(1), original.replace(" web debug ", " web error "))
-      :move_log_there => move_log_to_file_1()
+      :move_log_there => Chore.move_log.run(moved_to: "logs/messages.000001.log")
     }
 
     is_left_behind = not is_finished and meddling is :nothing | :restore_if_missing

@@ -1,13 +1,14 @@
 // Drives the real main through one run after another, and audits each run as it ends.
-import io
 import sim
 import server/scenarios { HostProcess, main_host, read_file, wait }
 import ./auditor {
   Level, Line, Name, Sent, add_burst, audit, check_order, input_of, unaccounted, whole_lines,
   written_in,
 }
+import ./operator { FileChore }
 import ./scene {
   end_outage, log_text, protect_options, reserve_bytes, reserve_size, set_free_bytes, start_writer,
+  take_faults,
 }
 
 pub const buffer_bytes = 2048
@@ -17,17 +18,10 @@ type Count = Int where 1 <= it <= 12
 type Room = Int where 0 <= it <= 9000
 type Calls = Int where 0 <= it <= 5
 
-// What the disk does, and what an operator does to make room.
-pub type Trouble =
-  | fill
-  | leave_room(Room)
-  | fail_change(after: Calls)
-  | fail_sync
-  | move_log
-  | empty_log
-  | remove_log
-  | remove_reserve
-  | hang_up
+// What befalls the writer, apart from an operator's chores.
+pub type Mishap = fill | leave_room(Room) | fail_change(after: Calls) | fail_sync | hang_up
+
+pub type Trouble = mishap(Mishap) | chore(FileChore)
 
 pub type Ending = end_of_input | term | int | kill
 
@@ -64,47 +58,20 @@ pub fn Rig.send(edit self, burst: Burst) {
 
 pub fn Rig.cause(edit self, trouble: Trouble) {
   match trouble {
-    :fill => set_free_bytes(0)
-    :leave_room(bytes) => set_free_bytes(bytes)
-    :fail_change(after) => main_host().edit_disk(disk => { disk.failing_changes = [after] })
-    :fail_sync => main_host().edit_disk(disk => { disk.failing_syncs = 1 })
-    :move_log => {
+    :mishap(:fill) => set_free_bytes(0)
+    :mishap(:leave_room(bytes)) => set_free_bytes(bytes)
+    :mishap(:fail_change(after)) =>
+      main_host().edit_disk(disk => { disk.failing_changes = [after] })
+    :mishap(:fail_sync) => main_host().edit_disk(disk => { disk.failing_syncs = 1 })
+    :mishap(:hang_up) => @process.signal(:hup)
+    :chore(chore) => {
       name = "messages.{@old_logs.size}"
-      as_operator(() => io.rename("logs/messages.log", "./{name}", durable: false))
-      @old_logs.push(:moved(name))
+      if chore is :move_log { @old_logs.push(:moved(name)) }
+      if chore is :empty_log | :remove_log { @old_logs.push(:destroyed(settled_log())) }
+      if chore is :remove_reserve { @had_whole_reserve = false }
+      chore.run(moved_to: "./{name}", may_be_missing: true)
     }
-    :empty_log => {
-      @old_logs.push(:destroyed(settled_log()))
-      as_operator(
-        () => io.open_to_write("logs/messages.log", create: false, durable: false).resize(0)
-      )
-    }
-    :remove_log => {
-      @old_logs.push(:destroyed(settled_log()))
-      as_operator(() => io.remove("logs/messages.log", durable: false))
-    }
-    :remove_reserve => {
-      as_operator(() => io.remove("logs/reserve", durable: false))
-      @had_whole_reserve = false
-    }
-    :hang_up => @process.signal(:hup)
   }
-}
-
-// The faults that are waiting are meant for the writer.
-fn as_operator(act: fn() fails io.Error) {
-  faults = take_faults()
-  main_host().run_function(() => {
-    act() catch e { expect e.reason is :missing }
-  })
-
-  main_host().edit_disk(disk => { (disk.failing_changes, disk.failing_syncs) = faults })
-}
-
-fn take_faults() -> (List<Int>, Int) {
-  main_host().edit_disk(
-    disk => (replace(edit disk.failing_changes, []), replace(edit disk.failing_syncs, 0))
-  )
 }
 
 // Waits until failed writes are taken back, since their lines are rightly written again.

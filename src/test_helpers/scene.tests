@@ -38,6 +38,13 @@ pub fn deny(paths: List<Text>) {
   main_host().edit_disk(disk => { disk.denied = paths })
 }
 
+// Calls off the changes and syncs that were set to fail, and returns them.
+pub fn take_faults() -> (List<Int>, Int) {
+  main_host().edit_disk(
+    disk => (replace(edit disk.failing_changes, []), replace(edit disk.failing_syncs, 0))
+  )
+}
+
 // Frees plenty of space, and gives the writer time to notice.
 pub fn end_outage() {
   set_free_bytes(1 << 29)
