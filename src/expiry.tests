@@ -1,11 +1,11 @@
 // Checks which files expire and what their records say, in whole runs on a healthy disk.
-import sim
 import time
-import server/scenarios { read_file, run_command, wait, write_file }
+import server/scenarios { read_file, run_command, write_file }
 import ./test_helpers/kept_log {
   all_lines, expiries, message_numbers, run_keeping, sealed_files, sealed_numbers, sealed_path,
   start_at_limit, total, whole_log,
 }
+import ./test_helpers/pausing { each_file_operation }
 import ./test_helpers/samples { hits, root_cause, span }
 import ./test_helpers/scene { log_lines, log_text, with_tool }
 
@@ -121,18 +121,11 @@ test "after a kill at any point in an expiry, the file is removed and counted on
     expect sealed_numbers() == span(1, 14) and expiries().is_empty()
     process.type_text(hits(50))
 
-    operation = each(1..=180)
-    (_, written) = sim.pause_at_file_operation(
-      operation,
-      1m,
-      () => wait(200ms),
-      _ => {
-        process.signal(:kill)
-        message_numbers().size + if sealed_numbers().has(1) { 0 } else { 71 }
-      },
-    )
+    written = each_file_operation(180).interrupt(200ms, () => {
+      process.signal(:kill)
+      message_numbers().size + if sealed_numbers().has(1) { 0 } else { 71 }
+    })
 
-    if operation == 180 { expect written is none }  // So no operation was left out.
     process.signal(:kill)
     run_keeping("")
     if sealed_numbers().has(15) {

@@ -1,13 +1,13 @@
 // Checks sealing and expiry on a disk that's full or failing, and while an operator is at work.
 import file_details
 import io
-import sim
 import server/scenarios { HostProcess, main_host, start_command, wait, write_file }
 import ./test_helpers/kept_log {
   all_lines, expiries, message_numbers, run_keeping, sealed_numbers, sealed_path, start_at_limit,
   total, whole_log,
 }
 import ./test_helpers/operator { Action }
+import ./test_helpers/pausing { each_file_operation }
 import ./test_helpers/samples { hits, root_cause, span }
 import ./test_helpers/scene {
   deny, end_outage, finish, log_lines, log_text, reserve_bytes, reserve_size, send, set_free_bytes,
@@ -103,10 +103,8 @@ test "wherever a file is locked away, it warns once, drops nothing and catches u
   with_tool(() => {
     process = start_at_limit("--buffer 8K")
     process.type_text(hits(150))
-    operation = each(1..=200)
-    _ = sim.pause_at_file_operation(operation, 1m, () => wait(2s), _ => deny([sealed_path(1)]))
+    _ = each_file_operation(400).interrupt(2s, () => deny([sealed_path(1)]))
     is_stuck = sealed_numbers().has(1)
-    if operation == 200 { expect not is_stuck }  // So no operation was left out.
     if is_stuck {
       expect sealed_numbers() == span(1, 16) and message_numbers().size == 1170
     }
@@ -155,17 +153,11 @@ test "an operator may take a file at any point in a sealing or an expiry" {
   with_tool(() => {
     process = start_at_limit()
     process.type_text(hits(50))
-    (action, number, operation) = (each(Action.all), each(1, 15), each(1..=180))
-    (_, done) = sim.pause_at_file_operation(
-      operation,
-      1m,
-      () => wait(200ms),
-      _ => {
-        if sealed_numbers().has(number) { action.run_on_sealed(number) }
-      },
-    )
+    (action, number) = (each(Action.all), each(1, 15))
+    _ = each_file_operation(180).interrupt(200ms, () => {
+      if sealed_numbers().has(number) { action.run_on_sealed(number) }
+    })
 
-    if operation == 180 { expect done is none }  // So no operation was left out.
     expect finish(process) == 0 and process.stderr() == ""
     expect span(2, 14).all(other => sealed_numbers().has(other)) and expiries().size <= 1
   })

@@ -4,6 +4,7 @@ import sim
 import server/scenarios { HostProcess, main_host, run_command, start_command, wait, write_file }
 import ./test_helpers/auditor { Level, Sent, add_burst, audit, input_of, whole_lines, written_in }
 import ./test_helpers/operator { Chore }
+import ./test_helpers/pausing { PausePoint, each_file_operation }
 import ./test_helpers/rig { Burst, Ending, Rig, Trouble }
 import ./test_helpers/scene {
   end_outage, finish, log_text, reserve_bytes, send, set_free_bytes, start_writer, with_tool,
@@ -59,7 +60,7 @@ test "whatever the disk and the operator do, a run has its full account or is fo
           runs.restart()
         }
         :kill_while_stopping(operation) => {
-          _ = runs.kill_while_stopping(operation)
+          runs.kill_while_stopping(PausePoint { operation })
           runs.restart()
         }
       }
@@ -80,9 +81,7 @@ test "a kill at any point in a stop, with or without space, leaves a true log an
     }
 
     if each(false, true) { set_free_bytes(1 << 20) }
-    operation = each(1..=200)
-    was_killed = runs.kill_while_stopping(operation)
-    if operation == 200 { expect not was_killed }  // So no operation was left out.
+    runs.kill_while_stopping(each_file_operation(200))
     runs.restart()
     _ = runs.end_run(:end_of_input)
   })
@@ -100,19 +99,12 @@ test "a log that's emptied or removed at any point in a write gets no line twice
     process.type_text(input_of(sent[2..]))
 
     chore = each(Chore.empty_log, Chore.remove_log)
-    operation = each(1..=40)
-    (_, destroyed) = sim.pause_at_file_operation(
-      operation,
-      1m,
-      () => wait(50ms),
-      _ => {
-        text = log_text()
-        chore.run()
-        text
-      },
-    )
+    destroyed = each_file_operation(40).interrupt(50ms, () => {
+      text = log_text()
+      chore.run()
+      text
+    })
 
-    if operation == 40 { expect destroyed is none }  // So no operation was left out.
     end_outage()
     expect finish(process) == 0
     kept = written_in(whole_lines(log_text()), sent)
@@ -129,10 +121,7 @@ test "on a healthy disk, nothing is dropped for an operator's chore, whenever it
     process.close_input()
 
     chore = each(Chore.all)
-    operation = each(1..=100)
-    (_, done) = sim.pause_at_file_operation(operation, 1m, () => wait(1s), _ => chore.run())
-
-    if operation == 100 { expect done is none }  // So no operation was left out.
+    _ = each_file_operation(100).interrupt(1s, () => chore.run())
     expect process.wait_for_exit(1m) == 0
     expect not process.stderr().contains("holding messages back")
   })
@@ -147,15 +136,7 @@ test "the same holds for a chore that comes during a sealing or an expiry" {
     process.close_input()
 
     chore = each(Chore.all)
-    operation = each(1..=300)
-    (_, done) = sim.pause_at_file_operation(
-      operation,
-      1m,
-      () => wait(1s),
-      _ => chore.run(may_be_missing: true),
-    )
-
-    if operation == 300 { expect done is none }  // So no operation was left out.
+    _ = each_file_operation(300).interrupt(1s, () => chore.run(may_be_missing: true))
     expect process.wait_for_exit(1m) == 0
     expect not process.stderr().contains("holding messages back")
     expect not process.stderr().contains("--keep")

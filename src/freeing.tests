@@ -1,8 +1,8 @@
 // Checks that a start with --keep frees a full disk, whatever runs came before it.
-import sim
-import server/scenarios { run_command, start_command, wait, write_file }
+import server/scenarios { run_command, start_command, write_file }
 import ./test_helpers/auditor { Level }
 import ./test_helpers/kept_log { sealed_path, total, whole_log }
+import ./test_helpers/pausing { PausePoint }
 import ./test_helpers/samples { hits, root_cause }
 import ./test_helpers/scene { reserve_size, set_free_bytes, with_tool }
 
@@ -31,7 +31,7 @@ fn Run.perform(self) {
   process.type_text("web {@level.name} {"x".repeat(100)}\n".repeat(150))
   process.close_input()
   if @killed_at is some(operation) {
-    _ = sim.pause_at_file_operation(operation, 1m, () => wait(1s), _ => process.signal(:kill))
+    _ = PausePoint { operation }.interrupt(1s, () => process.signal(:kill))
   }
 
   _ = process.wait_for_exit(1m)

@@ -1,8 +1,8 @@
 // Checks what becomes of the messages that are sent after a request to stop.
-import sim
 import server/scenarios { wait }
 import ./test_helpers/auditor { Sent, add_burst, audit, input_of, whole_lines, written_in }
 import ./test_helpers/kept_log { all_lines }
+import ./test_helpers/pausing { each_file_operation }
 import ./test_helpers/rig { Burst }
 import ./test_helpers/scene { log_text, send, set_free_bytes, start_writer, with_tool }
 
@@ -77,9 +77,7 @@ test "wherever a stop is held up, it marks no gap if the senders have finished" 
     var sent = List<Sent>()
     add_burst(edit sent, :api, :error, 8, "x")
     process.type_text(input_of(sent))
-    operation = each(1..=150)
-    (_, stall) = sim.pause_at_file_operation(operation, 1m, () => wait(1s), _ => wait(2s))
-    if operation == 150 { expect stall is none }  // So no operation was left out.
+    _ = each_file_operation(150).interrupt(1s, () => wait(2s))
     expect process.wait_for_exit(1m) == 0
     audit(whole_lines(log_text()), sent)
   })

@@ -1,11 +1,11 @@
 // Drives the real main through one run after another, and audits each run as it ends.
-import sim
 import server/scenarios { HostProcess, main_host, read_file, wait }
 import ./auditor {
   Level, Line, Name, Sent, add_burst, audit, check_order, input_of, unaccounted, whole_lines,
   written_in,
 }
 import ./operator { FileChore }
+import ./pausing { PausePoint }
 import ./scene {
   end_outage, log_text, protect_options, reserve_bytes, reserve_size, set_free_bytes, start_writer,
   take_faults,
@@ -120,15 +120,13 @@ pub fn Rig.end_run(edit self, ending: Ending) -> List<Line> {
   @audit_run(was_killed: ending is :kill)
 }
 
-// Ends the input, and kills the writer just before one of the file operations that it has left.
-// Returns false if it stopped before that one.
-pub fn Rig.kill_while_stopping(edit self, operation: Int) -> Bool {
+// Ends the input, and kills the writer just before one of the file operations that it has left,
+// unless it stops before that one.
+pub fn Rig.kill_while_stopping(edit self, point: PausePoint) {
   _ = take_faults()
   @process.close_input()
-  (_, killed) =
-    sim.pause_at_file_operation(operation, 1m, () => wait(1s), _ => @process.signal(:kill))
+  killed = point.interrupt(1s, () => @process.signal(:kill))
   _ = @audit_run(was_killed: killed is not none)
-  killed is not none
 }
 
 fn Rig.audit_run(edit self, was_killed: Bool) -> List<Line> {
