@@ -4,11 +4,11 @@ import os
 import pathlib
 import subprocess
 import sys
-import time
 
 sys.dont_write_bytecode = True
 import small_disk
 import tracer
+from helpers import wait_until
 from small_disk import BLOCK
 
 CAPACITY = 1 << 20
@@ -17,13 +17,6 @@ RESERVE = 16 * BLOCK
 
 def on_small_disk(disk, *command, capacity=CAPACITY):
     return [sys.executable, small_disk.__file__, disk, str(capacity), *command]
-
-
-def wait_until(is_done):
-    deadline = time.monotonic() + 30
-    while not is_done():
-        assert time.monotonic() < deadline, "it took too long"
-        time.sleep(0.02)
 
 
 class Writer:

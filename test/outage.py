@@ -8,8 +8,12 @@ import os
 import re
 import resource
 import subprocess
+import sys
 import threading
 import time
+
+sys.dont_write_bytecode = True
+from helpers import limit_size
 
 PROGRAM = os.environ["PROGRAM"]
 STAMP = r"\d{4}-\d\d-\d\dT\d\d:\d\d:\d\d\.\d{3}Z"
@@ -17,10 +21,6 @@ STAMP = r"\d{4}-\d\d-\d\dT\d\d:\d\d:\d\d\.\d{3}Z"
 
 def start(folder, *options, **streams):
     return subprocess.Popen([PROGRAM, folder, *options], stdin=subprocess.PIPE, **streams)
-
-
-def limit_size(process, size):
-    resource.prlimit(process.pid, resource.RLIMIT_FSIZE, (size, resource.RLIM_INFINITY))
 
 
 def message(number, services):
@@ -43,11 +43,11 @@ def read_log(folder):
 def flood_during_outage(folder, count, services, *options):
     """Returns how many messages were lost, for each service and severity. None is the others."""
     process = start(folder, "--reserve", "64K", "--linger", "60s", *options)
-    limit_size(process, 100_003)
+    limit_size(process.pid, 100_003)
     sent = [message(number, services) for number in range(1, count + 1)]
     process.stdin.write("".join(f"{line}\n" for line in sent).encode())
     process.stdin.flush()
-    limit_size(process, resource.RLIM_INFINITY)
+    limit_size(process.pid, resource.RLIM_INFINITY)
     process.stdin.close()
     assert process.wait() == 1
 
@@ -103,7 +103,7 @@ def late_sender(folder):
     """Once the writer has stopped reading, a sender gets an error, and isn't led to think that its
     message was taken. The last records are too many for the pipe, which keeps the writer alive."""
     process = start(folder, "--linger", "0s", stderr=subprocess.PIPE, bufsize=0)
-    limit_size(process, 0)
+    limit_size(process.pid, 0)
     process.stdin.write("".join(f"s{number:0250} info x\n" for number in range(20_000)).encode())
     process.terminate()
     assert any(b"couldn't take these records" in line for line in process.stderr)
@@ -122,12 +122,12 @@ def stalled_stderr(folder):
     collector, stderr = os.pipe()
     os.write(stderr, b"x" * fcntl.fcntl(stderr, fcntl.F_GETPIPE_SZ))
     process = start(folder, "--buffer", "64K", stderr=stderr)
-    limit_size(process, 100_003)
+    limit_size(process.pid, 100_003)
     watchdog = threading.Timer(30, process.kill)
     watchdog.start()
     process.stdin.write(b"a debug request 1.\n" * 100_000)
     process.stdin.flush()
-    limit_size(process, resource.RLIM_INFINITY)
+    limit_size(process.pid, resource.RLIM_INFINITY)
     process.stdin.close()
     assert process.wait() == 1
     assert read_log(folder)[-1].startswith("! stop received=100000 ")

@@ -14,6 +14,7 @@ import time
 
 sys.dont_write_bytecode = True
 import tracer
+from helpers import limit_size, wait_until
 from tracer import CALL
 
 PROGRAM = os.environ["PROGRAM"]
@@ -26,17 +27,6 @@ CLOSING_CALLS = {233, 3}  # epoll_ctl and close
 def log_of(folder):
     path = pathlib.Path(folder, "messages.log")
     return path.read_bytes() if path.exists() else b""
-
-
-def wait_until(is_done):
-    deadline = time.monotonic() + 30
-    while not is_done():
-        assert time.monotonic() < deadline, "it took too long"
-        time.sleep(0.01)
-
-
-def limit_size(pid, size):
-    resource.prlimit(pid, resource.RLIMIT_FSIZE, (size, resource.RLIM_INFINITY))
 
 
 def send(pipe, lines):
