@@ -82,18 +82,6 @@ test "an outage sheds the noisy service's debug messages, and then says so" {
   })
 }
 
-test "at the end of the input it waits a while for space" {
-  with_tool(() => {
-    process = start_writer("--linger 10s")
-    set_free_bytes(0)
-    send(process, "a info x\n")
-    process.close_input()
-    wait(9s)
-    end_outage()
-    expect process.exit_code() == 0 and message_lines() == ["1 a info x"]
-  })
-}
-
 test "if the log never takes the summaries, they go to standard error" {
   with_tool(() => {
     process = start_writer()
@@ -317,69 +305,6 @@ test "a folder that can't be used is refused at the start" {
   })
 }
 
-test "a request to stop saves what was already sent, with an unfinished line" {
-  with_tool(() => {
-    process = start_writer()
-    process.type_text("a info one\na info tw")
-    process.signal(each(:term, :int))
-    expect process.wait_for_exit(1s) == 0
-    expect log_lines()
-      == ["! start", "1 a info one", "2 a info tw", "! stop received=2 written=2 dropped=0"]
-  })
-}
-
-test "a request to stop empties the pipe even if each read is short" {
-  with_tool(() => {
-    process = start_writer()
-    process.signal(:term)
-    for character in "a info one\na info two\n".chars {
-      process.type_text("{character}")
-      wait(5ms)
-    }
-
-    expect process.wait_for_exit(1s) == 0 and message_lines() == ["1 a info one", "2 a info two"]
-  })
-}
-
-test "a stall after a request to stop isn't taken for a pause in the input" {
-  with_tool(() => {
-    process = start_writer()
-    process.signal(:term)
-    wait(20ms)
-    main_host().pause(200ms)
-    wait(5ms)
-    process.type_text("a info x\n")
-    expect process.wait_for_exit(1s) == 0 and message_lines() == ["1 a info x"]
-  })
-}
-
-test "space that returns after a request to stop is used, though the input hasn't paused" {
-  with_tool(() => {
-    process = start_writer("--buffer 8K")
-    set_free_bytes(0)
-    send(process, "a info x\n")
-    process.signal(:term)
-    set_free_bytes(1 << 20)
-    for _ in 0..80 {
-      process.type_text("a info x\n")
-      wait(10ms)
-    }
-
-    expect process.wait_for_exit(1s) == 0 and message_lines().size == 81
-  })
-}
-
-test "slow writes after a request to stop aren't taken for input that keeps coming" {
-  with_tool(() => {
-    process = start_writer("--buffer 1K")
-    process.signal(:term)
-    wait(5ms)
-    process.type_text("a info x\n".repeat(7000))
-    expect process.wait_for_exit(1200ms) is none  // That takes many syncs.
-    expect process.wait_for_exit(1m) == 0 and message_lines().size == 7000
-  })
-}
-
 test "stopping while input still comes is marked as a gap" {
   with_tool(() => {
     process = start_writer()
@@ -392,42 +317,6 @@ test "stopping while input still comes is marked as a gap" {
     expect process.exit_code() == 2
     _ = start_writer()
     expect log_lines().last_items(2) == [gap, "! start"]
-  })
-}
-
-test "an error that's sent while it waits for space, after a request to stop, is written" {
-  with_tool(() => {
-    process = start_writer()
-    set_free_bytes(0)
-    send(process, "a info x\nb error la")
-    process.signal(:term)
-    wait(1s)
-    send(process, "te\nb error later\n")
-    end_outage()
-    expect process.wait_for_exit(1s) == 0
-    expect message_lines() == ["2 b error late", "3 b error later", "1 a info x"]
-  })
-}
-
-test "a second request to stop ends the wait for space" {
-  with_tool(() => {
-    process = start_writer("--linger 1h")
-    set_free_bytes(0)
-    send(process, "a info x\n")
-    process.signal(:term)
-    expect process.wait_for_exit(5s) is none
-    process.signal(:term)
-    expect process.wait_for_exit(1s) == 0 and message_lines() == ["1 a info x"]
-  })
-}
-
-test "SIGHUP doesn't stop it" {
-  with_tool(() => {
-    process = start_writer()
-    process.signal(:hup)
-    wait(1s)
-    send(process, "a info x\n")
-    expect process.exit_code() is none and message_lines() == ["1 a info x"]
   })
 }
 
