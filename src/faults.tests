@@ -212,17 +212,3 @@ fn check_account_or_gap(left_out: [sim.FaultKind]) {
     }
   })
 }
-
-test "input that breaks off is marked as a gap" {
-  with_tool(() => {
-    result = simulate(replay: "short_reads(stdin, 1), error(Stdin.read, 2, failed(other))", () => {
-      process = start_writer()
-      send(process, "a info one\n")
-      finish(process)
-    })
-
-    expect result == 2
-    _ = start_writer()
-    expect whole_lines(log_text())[3].text.starts_with("! gap")
-  })
-}

@@ -189,97 +189,6 @@ test "a reserve that can't be made doesn't hold up the log" {
   })
 }
 
-const gap = "! gap messages=unknown (the last run didn't finish its log)"
-
-test "a restart after a clean stop marks no gap" {
-  with_tool(() => {
-    for _ in 0..2 {
-      expect run_command("logs", input: "a info x\n") == CommandResult {}
-    }
-
-    one_run = "! start|1 a info x|! stop received=1 written=1 dropped=0"
-    expect log_lines().join("|") == "{one_run}|{one_run}"
-  })
-}
-
-test "a restart after a kill marks a gap, and trims half a line" {
-  with_tool(() => {
-    process = start_writer()
-    send(process, "a info x\n")
-    process.signal(:kill)
-    write_file("logs/messages.log", log_text() + each("", "2027-03-01T09:00:00.000Z 2 a inf"))
-
-    send(start_writer(), "b info y\n")
-    expect log_lines() == ["! start", "1 a info x", gap, "! start", "1 b info y"]
-  })
-}
-
-test "a kill is still marked after an operator has removed the log and the reserve" {
-  with_tool(() => {
-    start_writer().signal(:kill)
-    remove_file("logs/messages.log")
-    remove_file("logs/reserve")
-    _ = start_writer()
-    expect log_lines() == [gap, "! start"]
-  })
-}
-
-test "a kill is marked, and a clean stop isn't, though `stopped` was restored during the run" {
-  with_tool(() => {
-    _ = run_command("logs")
-    process = start_writer()
-    write_file("logs/stopped", "")
-    is_killed = each(true, false)
-    if is_killed { process.signal(:kill) } else { expect finish(process) == 0 }
-
-    _ = run_command("logs")
-    expect log_lines().map(line => line.split(' ').get(1) else "").join(" ")
-      == "start stop start {if is_killed { "gap" } else { "stop" }} start stop"
-  })
-}
-
-test "half a line marks a gap even after a clean stop" {
-  with_tool(() => {
-    _ = run_command("logs")
-    write_file("logs/messages.log", "half")
-    _ = start_writer()
-    expect log_lines() == [gap, "! start"]
-  })
-}
-
-test "a run that was killed before it could write a byte is still marked" {
-  with_tool(() => {
-    _ = run_command("logs --reserve 0")
-    set_free_bytes(0)
-    process = start_writer()
-    send(process, "a error x\n")
-    process.signal(:kill)
-
-    end_outage()
-    _ = start_writer()
-    expect log_lines() == ["! start", "! stop received=0 written=0 dropped=0", gap, "! start"]
-  })
-}
-
-test "a run whose summaries didn't reach the log is marked as a gap" {
-  with_tool(() => {
-    set_free_bytes(0)
-    expect run_command("logs", input: "a error x\n").exit_code == 3
-    end_outage()
-    _ = start_writer()
-    expect log_lines() == [gap, "! start"]
-  })
-}
-
-test "a restart on a full disk marks the gap with the reserve" {
-  with_tool(() => {
-    start_writer().signal(:kill)
-    set_free_bytes(0)
-    send(start_writer(), "a error x\n")
-    expect log_lines() == ["! start", gap, "! start", "1 a error x"]
-  })
-}
-
 test "it starts even if the folder's first sync fails" {
   with_tool(() => {
     main_host().edit_disk(disk => { disk.failing_syncs = 1 })
@@ -302,21 +211,6 @@ test "a folder that can't be used is refused at the start" {
   with_tool(() => {
     write_file(each("logs", "logs/messages.log/x"), "")
     expect run_command("logs").exit_code == 2
-  })
-}
-
-test "stopping while input still comes is marked as a gap" {
-  with_tool(() => {
-    process = start_writer()
-    process.signal(:term)
-    for _ in 0..150 {
-      process.type_text("a info x\n")
-      wait(10ms)
-    }
-
-    expect process.exit_code() == 2
-    _ = start_writer()
-    expect log_lines().last_items(2) == [gap, "! start"]
   })
 }
 

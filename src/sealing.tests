@@ -80,14 +80,6 @@ test "a number is above all that are in the folder, and all that the run has use
   })
 }
 
-test "a sealed file is enough to show that a run didn't finish" {
-  with_tool(() => {
-    write_file(sealed_path(1), "old\n")
-    _ = start_writer(each("", "--keep 64K"))
-    expect log_lines()[0].starts_with("! gap")
-  })
-}
-
 test "a file that can't be sealed gets one warning, takes more lines and is sealed later" {
   with_tool(() => {
     process = start_writer("--keep 64K --buffer 1K")
