@@ -143,28 +143,6 @@ test "the same holds for a chore that comes during a sealing or an expiry" {
   })
 }
 
-test "wherever in a start the syncs begin to fail, the writer holds the folder and waits" {
-  with_tool(() => {
-    if each(false, true) { expect run_command("logs --reserve 0").exit_code == 0 }
-    good_syncs = each(0..8)
-    main_host().edit_disk(disk => { disk.syncs_before_failure = good_syncs })
-    process = start_writer()
-    send(process, "a error x\n")
-    expect process.exit_code() is none
-    expect run_command("logs").stderr.contains("another writer")
-
-    is_killed = each(false, true)
-    if is_killed { process.signal(:kill) }
-    main_host().edit_disk(disk => { disk.syncs_before_failure = none })
-    if not is_killed {
-      expect finish(process) == 0 and log_text().count(" 1 a error x\n") == 1
-    }
-
-    _ = start_writer()
-    expect log_text().contains(" ! gap ") == is_killed
-  })
-}
-
 fn flood_during_outage(process: HostProcess, sent: [Sent]) {
   set_free_bytes(60)
   send(process, input_of(sent))

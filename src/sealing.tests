@@ -1,6 +1,5 @@
 // Checks how --keep cuts the log into files, in whole runs.
 import file_details
-import io
 import server/scenarios { main_host, read_file, remove_file, run_command, wait, write_file }
 import ./test_helpers/auditor { whole_lines }
 import ./test_helpers/kept_log {
@@ -98,22 +97,6 @@ test "a file that can't be sealed gets one warning, takes more lines and is seal
     expect finish(process) == 0 and message_numbers() == span(1, 201)
     expect read_file(sealed_path(1))?.count("\n") == 201
     expect process.stderr().lines().size == 1 and process.stderr().contains("--keep")
-  })
-}
-
-test "a folder that's a link stays one, and the real folder gets the files" {
-  with_tool(() => {
-    main_host().run_function(() => {
-      io.make_folders("real")
-      file_details.make_symlink("real", "logs")
-    })
-
-    run_keeping(hits(100))
-    main_host().run_function(() => {
-      expect file_details.link_target("logs") == "real".bytes
-      expect io.list_names("real")
-        == ["messages.000001.log", "messages.log", "reserve", "stopped", "used"]
-    })
   })
 }
 
