@@ -3,9 +3,8 @@ import time
 import server/scenarios { read_file, run_command, write_file }
 import ./test_helpers/kept_log {
   all_lines, expiries, message_numbers, run_keeping, sealed_files, sealed_numbers, sealed_path,
-  start_at_limit, total, whole_log,
+  total, whole_log,
 }
-import ./test_helpers/pausing { each_file_operation }
 import ./test_helpers/samples { hits, root_cause, span }
 import ./test_helpers/scene { log_lines, log_text, with_tool }
 
@@ -112,29 +111,5 @@ test "a number isn't used again after the newest file has expired" {
     run_keeping(hits(100))
     expect sealed_numbers() == [8]
     expect expiries()[0].text.contains(" messages=0 errors=0 first=none last=none ")
-  })
-}
-
-test "after a kill at any point in an expiry, the file is removed and counted once" {
-  with_tool(() => {
-    process = start_at_limit()
-    expect sealed_numbers() == span(1, 14) and expiries().is_empty()
-    process.type_text(hits(50))
-
-    written = each_file_operation(180).interrupt(200ms, () => {
-      process.signal(:kill)
-      message_numbers().size + if sealed_numbers().has(1) { 0 } else { 71 }
-    })
-
-    process.signal(:kill)
-    run_keeping("")
-    if sealed_numbers().has(15) {
-      expect sealed_numbers() == span(2, 15)
-      expect expiries().map(line => copy line.field("file")) == ["messages.000001.log"]
-    } else {
-      expect sealed_numbers() == span(1, 14) and expiries().is_empty()
-    }
-
-    expect message_numbers().size + total("messages") == (written else 1070)
   })
 }

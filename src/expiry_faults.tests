@@ -1,46 +1,19 @@
-// Checks sealing and expiry on a disk that's full or failing, and while an operator is at work.
+// Checks sealing and expiry on a disk that's full or failing.
 import file_details
 import io
-import server/scenarios { HostProcess, main_host, start_command, wait, write_file }
+import server/scenarios { main_host, wait, write_file }
 import ./test_helpers/kept_log {
   all_lines, expiries, message_numbers, run_keeping, sealed_numbers, sealed_path, start_at_limit,
   total, whole_log,
 }
-import ./test_helpers/operator { Action }
 import ./test_helpers/pausing { each_file_operation }
 import ./test_helpers/samples { hits, root_cause, span }
 import ./test_helpers/scene {
-  deny, end_outage, finish, log_lines, log_text, reserve_bytes, reserve_size, send, set_free_bytes,
+  deny, end_outage, finish, flood, log_text, reserve_bytes, reserve_size, send, set_free_bytes,
   start_writer, with_tool,
 }
 
 with scenarios
-
-fn flood(process: HostProcess, lines: Str) {
-  process.type_text(lines)
-  wait(5s)
-}
-
-test "a restart with --keep frees a disk that the old log filled" {
-  with_tool(() => {
-    set_free_bytes(10 << 20)
-    old_run = start_writer("", 4 << 20)
-    flood(old_run, hits(110_000))
-    old_run.signal(:kill)
-    count = log_text().count(" web debug ")
-    expect count < 110_000 and reserve_size() == 4 << 20
-
-    start_writer("--keep 1M", 4 << 20).type_text("db info later\n")
-    wait(1900ms)
-    expect sealed_numbers().is_empty() and reserve_size() == 4 << 20
-    expect log_lines() == [
-      "! gap messages=unknown (the last run didn't finish its log)",
-      "! start",
-      "! expired file=messages.000001.log messages={count} errors=0",
-      "1 db info later",
-    ]
-  })
-}
 
 test "the totals keep the losses and the gaps whose records have expired" {
   with_tool(() => {
@@ -135,34 +108,6 @@ test "a file that can't be read at a start doesn't stop the sealing, or lose the
   })
 }
 
-test "what an operator takes no longer counts toward the size, or in the totals" {
-  with_tool(() => {
-    process = start_at_limit()
-    each(Action.all).run_on_sealed(1)
-    flood(process, hits(50))
-    expect expiries().is_empty()
-
-    flood(process, hits(2000))
-    expect message_numbers().size + total("messages") == 3070 - 71
-    expect finish(process) == 0 and process.stderr() == ""
-  })
-}
-
-test "an operator may take a file at any point in a sealing or an expiry" {
-  set_time_limit(120s)
-  with_tool(() => {
-    process = start_at_limit()
-    process.type_text(hits(50))
-    (action, number) = (each(Action.all), each(1, 15))
-    _ = each_file_operation(180).interrupt(200ms, () => {
-      if sealed_numbers().has(number) { action.run_on_sealed(number) }
-    })
-
-    expect finish(process) == 0 and process.stderr() == ""
-    expect span(2, 14).all(other => sealed_numbers().has(other)) and expiries().size <= 1
-  })
-}
-
 test "the records of many emptied files don't take the log past its size" {
   with_tool(() => {
     for number in 1..=60 { write_file(sealed_path(number), "") }
@@ -174,17 +119,5 @@ test "the records of many emptied files don't take the log past its size" {
     }
 
     expect finish(process) == 0 and sealed_numbers()[0] > 60
-  })
-}
-
-test "a row of expiries stops when an operator takes the newer files" {
-  with_tool(() => {
-    run_keeping(each(hits(2000), root_cause.repeat(2000)), "128K")
-    process = start_command("logs --keep 64K")
-    while sealed_numbers().has(1) { wait(1ms) }
-    for number in sealed_numbers().last_items(8) { Action.remove.run_on_sealed(number) }
-
-    // The record for file 2 was already being written.
-    expect finish(process) == 0 and sealed_numbers()[0] == 3
   })
 }

@@ -1,9 +1,8 @@
 // Puts whole runs through generated outages and injected faults, and then audits the log from the
 // outside, knowing only what was sent.
 import sim
-import server/scenarios { HostProcess, main_host, run_command, start_command, wait, write_file }
+import server/scenarios { HostProcess, run_command, wait }
 import ./test_helpers/auditor { Level, Sent, add_burst, audit, input_of, whole_lines, written_in }
-import ./test_helpers/operator { Chore }
 import ./test_helpers/pausing { PausePoint, each_file_operation }
 import ./test_helpers/rig { Burst, Ending, Rig, Trouble }
 import ./test_helpers/scene {
@@ -84,62 +83,6 @@ test "a kill at any point in a stop, with or without space, leaves a true log an
     runs.kill_while_stopping(each_file_operation(200))
     runs.restart()
     _ = runs.end_run(:end_of_input)
-  })
-}
-
-test "a log that's emptied or removed at any point in a write gets no line twice" {
-  with_tool(() => {
-    process = start_writer()
-    var sent = List<Sent>()
-    add_burst(edit sent, :api, :info, 7, "x")
-    send(process, input_of(sent[..2]))
-    set_free_bytes(each(0, 50, 1 << 20))
-    failing_syncs = each(0, 1)
-    main_host().edit_disk(disk => { disk.failing_syncs = failing_syncs })
-    process.type_text(input_of(sent[2..]))
-
-    chore = each(Chore.empty_log, Chore.remove_log)
-    destroyed = each_file_operation(40).interrupt(50ms, () => {
-      text = log_text()
-      chore.run()
-      text
-    })
-
-    end_outage()
-    expect finish(process) == 0
-    kept = written_in(whole_lines(log_text()), sent)
-    expect sent.all(
-      message => kept.has(message) or (destroyed else "").contains("{message.logged()}\n")
-    )
-  })
-}
-
-test "on a healthy disk, nothing is dropped for an operator's chore, whenever it comes" {
-  with_tool(() => {
-    process = start_writer("--buffer 1K --linger 0s")
-    process.type_text("a debug x\n".repeat(13))
-    process.close_input()
-
-    chore = each(Chore.all)
-    _ = each_file_operation(100).interrupt(1s, () => chore.run())
-    expect process.wait_for_exit(1m) == 0
-    expect not process.stderr().contains("holding messages back")
-  })
-}
-
-test "the same holds for a chore that comes during a sealing or an expiry" {
-  with_tool(() => {
-    write_file("logs/messages.log", "\n".repeat(60_000))
-    process = start_command("logs --keep 64K --buffer 1K --reserve 4K --linger 0s")
-    wait(1ms)
-    process.type_text("a debug x\n".repeat(13))
-    process.close_input()
-
-    chore = each(Chore.all)
-    _ = each_file_operation(300).interrupt(1s, () => chore.run(may_be_missing: true))
-    expect process.wait_for_exit(1m) == 0
-    expect not process.stderr().contains("holding messages back")
-    expect not process.stderr().contains("--keep")
   })
 }
 

@@ -1,12 +1,35 @@
 // Checks that a start with --keep frees a full disk, whatever runs came before it.
-import server/scenarios { run_command, start_command, write_file }
+import server/scenarios { run_command, start_command, wait, write_file }
 import ./test_helpers/auditor { Level }
-import ./test_helpers/kept_log { sealed_path, total, whole_log }
+import ./test_helpers/kept_log { sealed_numbers, sealed_path, total, whole_log }
 import ./test_helpers/pausing { PausePoint }
 import ./test_helpers/samples { hits, root_cause }
-import ./test_helpers/scene { reserve_size, set_free_bytes, with_tool }
+import ./test_helpers/scene {
+  flood, log_lines, log_text, reserve_size, set_free_bytes, start_writer, with_tool,
+}
 
 with scenarios
+
+test "a restart with --keep frees a disk that the old log filled" {
+  with_tool(() => {
+    set_free_bytes(10 << 20)
+    old_run = start_writer("", 4 << 20)
+    flood(old_run, hits(110_000))
+    old_run.signal(:kill)
+    count = log_text().count(" web debug ")
+    expect count < 110_000 and reserve_size() == 4 << 20
+
+    start_writer("--keep 1M", 4 << 20).type_text("db info later\n")
+    wait(1900ms)
+    expect sealed_numbers().is_empty() and reserve_size() == 4 << 20
+    expect log_lines() == [
+      "! gap messages=unknown (the last run didn't finish its log)",
+      "! start",
+      "! expired file=messages.000001.log messages={count} errors=0",
+      "1 db info later",
+    ]
+  })
+}
 
 // As earlier runs leave it: the log has all of the disk but what's left of the reserve.
 fn fill_disk(reserve_left: Int) {

@@ -1,13 +1,39 @@
 // Checks that a file is removed without a new record only to finish its own expiry.
 import server/scenarios { HostProcess, read_file, remove_file, run_command, wait, write_file }
 import ./test_helpers/kept_log {
-  expiries, run_keeping, sealed_files, sealed_numbers, sealed_path, start_at_limit, total,
+  expiries, message_numbers, run_keeping, sealed_files, sealed_numbers, sealed_path, start_at_limit,
+  total,
 }
 import ./test_helpers/operator { Chore }
+import ./test_helpers/pausing { each_file_operation }
 import ./test_helpers/samples { hits, root_cause, span }
 import ./test_helpers/scene { deny, finish, log_text, set_free_bytes, start_writer, with_tool }
 
 with scenarios
+
+test "after a kill at any point in an expiry, the file is removed and counted once" {
+  with_tool(() => {
+    process = start_at_limit()
+    expect sealed_numbers() == span(1, 14) and expiries().is_empty()
+    process.type_text(hits(50))
+
+    written = each_file_operation(180).interrupt(200ms, () => {
+      process.signal(:kill)
+      message_numbers().size + if sealed_numbers().has(1) { 0 } else { 71 }
+    })
+
+    process.signal(:kill)
+    run_keeping("")
+    if sealed_numbers().has(15) {
+      expect sealed_numbers() == span(2, 15)
+      expect expiries().map(line => copy line.field("file")) == ["messages.000001.log"]
+    } else {
+      expect sealed_numbers() == span(1, 14) and expiries().is_empty()
+    }
+
+    expect message_numbers().size + total("messages") == (written else 1070)
+  })
+}
 
 test "a log that's moved to the name of the file that expired last is an ordinary sealed file" {
   with_tool(() => {

@@ -23,6 +23,12 @@ pub fn send(process: HostProcess, lines: Str) {
   wait(50ms)
 }
 
+// Sends the lines, and lets enough time pass for many sealings and expiries.
+pub fn flood(process: HostProcess, lines: Str) {
+  process.type_text(lines)
+  wait(5s)
+}
+
 // Ends the input, and returns the exit code.
 pub fn finish(process: HostProcess) -> Int? {
   process.close_input()
