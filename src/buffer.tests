@@ -154,7 +154,7 @@ test "the buffer agrees with a plain list" (rounds: [List<Step>; 4], enough_byte
   check_against_list(rounds, enough_bytes, Set())
 }
 
-test "it does so with protected services too" (
+test "a buffer with protected services agrees with a plain list" (
   rounds: [List<Step>; 4],
   enough_bytes: u8,
   names: [Name; 3],

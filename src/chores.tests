@@ -53,7 +53,7 @@ test "on a healthy disk, nothing is dropped for an operator's chore, whenever it
   })
 }
 
-test "the same holds for a chore that comes during a sealing or an expiry" {
+test "a chore during a sealing or an expiry causes no outage, no loss and no warning" {
   with_tool(() => {
     write_file("logs/messages.log", "\n".repeat(60_000))
     process = start_command("logs --keep 64K --buffer 1K --reserve 4K --linger 0s")

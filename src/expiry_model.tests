@@ -189,7 +189,9 @@ test "after any fault, a file that's gone has one record, and one that's left ha
 }
 
 // These are tried apart for the reason that's given in faults.tests.
-test "the same holds after a power cut" { check_recorded_once(left_out: [:error]) }
+test "after a power cut, a file that's gone has one record, and one that's left has none" {
+  check_recorded_once(left_out: [:error])
+}
 
 fn check_recorded_once(left_out: [sim.FaultKind]) {
   with_tool(() => {

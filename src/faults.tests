@@ -99,7 +99,9 @@ test "after any fault, a run either has its full account or is followed by a gap
   check_account_or_gap(left_out: [:power_loss])
 }
 
-test "the same holds after a power cut" { check_account_or_gap(left_out: [:error]) }
+test "after a power cut, a run either has its full account or is followed by a gap" {
+  check_account_or_gap(left_out: [:error])
+}
 
 fn without_zeroed_lines(text: Str) -> Text {
   text.split('\n').filter(line => not line.bytes.has(0)).join("\n")

@@ -67,7 +67,7 @@ fn check_freed() {
   expect whole_log().size <= 65_536 and total("messages") >= 2000
 }
 
-test "however the runs before it went, a start with --keep frees the disk" (
+test "a start with --keep frees the disk, however the runs before it went" (
   reserve_left: Left,
   runs: Runs,
 ) {
@@ -84,7 +84,7 @@ test "however the runs before it went, a start with --keep frees the disk" (
   })
 }
 
-test "the same holds wherever starts with --keep are killed, with storms of errors between them" {
+test "a start with --keep frees the disk after others were killed, with storms between them" {
   set_time_limit(120s)
   with_tool(() => {
     fill_disk(16 << 10)

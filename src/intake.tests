@@ -33,7 +33,7 @@ table Token | text: Str {
   newline   | "\n"
 }
 
-test "it doesn't matter where the chunks end" (tokens: List<Token>, chunk_size: u8) {
+test "the messages are the same wherever the chunks end" (tokens: List<Token>, chunk_size: u8) {
   input = tokens.map(token => token.text).join("")
   var chunks = List<[u8]>()
   for chunk in input.bytes.chunks(Int(chunk_size) + 1) { chunks.push(chunk) }

@@ -44,7 +44,7 @@ test "a name of more than 255 bytes is counted with the others, and the name `ot
   })
 }
 
-test "the others come last on standard error too" {
+test "on standard error, the others' summary comes after the named ones" {
   with_tool(() => {
     process = start_writer("--linger 0s")
     main_host().edit_disk(disk => { disk.fullness = :full })

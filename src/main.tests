@@ -42,7 +42,7 @@ test "the longest name and text fit in the smallest buffer" {
   })
 }
 
-test "it starts even if the folder's first sync fails" {
+test "the writer starts even if the folder's first sync fails" {
   with_tool(() => {
     main_host().edit_disk(disk => { disk.failing_syncs = 1 })
     expect run_command("logs", input: "a info x\n").exit_code == 0

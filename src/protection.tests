@@ -34,7 +34,7 @@ test "a protected message outlasts a flood of warnings" {
   })
 }
 
-test "a name has to match exactly" {
+test "a protected name has to match exactly" {
   with_tool(() => {
     options = each("--protect Audit", "--protect aud", "--protect 'audit '", "")
     run_through_outage(options, sign_in + warning.repeat(100))
@@ -133,7 +133,7 @@ test "in the last writes, a protected flood leaves half of the reserve as any ot
   })
 }
 
-test "an empty name is refused" {
+test "an empty name for --protect is refused" {
   with_tool(() => {
     result = run_command(each("logs --protect ''", "logs --protect audit --protect="))
     expect result.exit_code == 2 and result.stderr.contains("--protect")

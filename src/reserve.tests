@@ -11,7 +11,7 @@ test "the reserve takes real space, with or without fallocate" {
   expect held() == 50_000 and Fs.free_bytes == 50_000
 }
 
-test "it's rebuilt as far as there's space" {
+test "the reserve is rebuilt as far as there's space" {
   var reserve = Reserve.new("reserve", 50_000)
   Fs.free_bytes = 5000
   expect reserve.rebuild() fails io.Error { reason: :full, .. }

@@ -23,7 +23,7 @@ test "the log is sealed before a line would take it past a sixteenth of the size
   })
 }
 
-test "a size under 64K is refused" {
+test "a --keep under 64K is refused" {
   with_tool(() => {
     result = run_command("logs --keep {each(0, 65535)}")
     expect result.exit_code == 2 and result.stderr.contains("--keep has to be at least 64K")

@@ -85,7 +85,7 @@ test "a run drops just the messages that the rules choose" (
   check_run(steps, ending, has_small_reserve, [])
 }
 
-test "it does so with protected services too" (
+test "a run with protected services drops just the messages that the rules choose" (
   steps: Steps,
   ending: Ending,
   has_small_reserve: Bool,

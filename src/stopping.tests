@@ -73,7 +73,7 @@ test "slow writes after a request to stop aren't taken for input that keeps comi
   })
 }
 
-test "at the end of the input it waits a while for space" {
+test "at the end of the input the writer waits a while for space" {
   with_tool(() => {
     process = start_writer("--linger 10s")
     set_free_bytes(0)
@@ -111,7 +111,7 @@ test "a second request to stop ends the wait for space" {
   })
 }
 
-test "SIGHUP doesn't stop it" {
+test "SIGHUP doesn't stop the writer" {
   with_tool(() => {
     process = start_writer()
     process.signal(:hup)

@@ -139,7 +139,7 @@ def a_restart_with_keep_frees_the_disk():
     assert process.returncode == 0
 
 
-def it_does_so_after_many_restarts_on_the_full_disk():
+def keep_frees_the_disk_after_many_restarts_on_it():
     logs = pathlib.Path("restarted/logs")
 
     def run(lines, *options):
@@ -165,4 +165,4 @@ the_last_writes_are_fair_and_take_half()
 errors_leave_a_quarter_for_the_records()
 a_storm_leaves_room_for_a_quiet_service()
 a_restart_with_keep_frees_the_disk()
-it_does_so_after_many_restarts_on_the_full_disk()
+keep_frees_the_disk_after_many_restarts_on_it()
