@@ -97,12 +97,7 @@ fn Scan.add_line(edit self, line: [u8], protected: Set<Text>) {
     if service.utf8() is some(name) and protected.has(name) { @contents.has_protected = true }
   }
 
-  @last_line = match kind {
-    :stop => :stop
-    :expiry(expired) => :expiry(expired)
-    else => :other
-  }
-
+  @last_line = :other
   edit counts = @contents.counts
   match kind {
     :message(_, severity) => {
@@ -114,8 +109,10 @@ fn Scan.add_line(edit self, line: [u8], protected: Set<Text>) {
     :expiry(expired) => {
       @contents.newest_expired = expired
       @contents.highest_expired = max(@contents.highest_expired, expired.number)
+      @last_line = :expiry(expired)
     }
-    :start | :stop => {}
+    :stop => @last_line = :stop
+    :start => {}
   }
 }
 
