@@ -34,7 +34,6 @@ The known exceptions are among the limits in README.md.
 ## Other rules
 
 ### Input
-- A line without tags is kept whole, as an info message from the service `-`.
 - Severities ignore case. trace means debug, notice info, and warning warn. err, fatal, panic, crit,
   critical, alert and emerg mean error.
 - A message's bytes are written as they came, less a CR before the newline. An unfinished last line
@@ -82,8 +81,7 @@ The known exceptions are among the limits in README.md.
   looks for a pause again. Either signal ends that wait.
 - Before the last writes it looks again for 10 ms, and if more has come, reads on to the next pause,
   for at most another second. It then empties its input and closes it, as it does at the input's end,
-  so a later sender gets EPIPE. If another process holds the pipe open for reading, the message stays
-  in the pipe instead.
+  so a later sender gets EPIPE.
 - Within a severity, the last writes take one service at a time, from its oldest message. So there a
   service loses its newest messages.
 
@@ -102,8 +100,8 @@ The known exceptions are among the limits in README.md.
   begins an outage if it upsets one write four times, and the run keeps its totals and its numbering.
   Lines whose write failed are taken back even from a log that has since been moved. SIGHUP is ignored.
 - The folder may be a link. The log can't be one that leads out of the folder: writes to it fail.
-- A second writer on the same folder is refused. If the folder is replaced and another writer takes
-  the new one, the first waits, and later carries on there with no record of the change.
+- A second writer on the same folder is refused. If a writer's folder is replaced, it carries on in the
+  new one with no record of the change.
 - Input that's redirected from the log is refused, and so is input from a sealed file, even without
   `--keep`.
 
