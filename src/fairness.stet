@@ -79,7 +79,7 @@ spec fn share_with(shed: [Message], kept: Messages, name: Str) -> Int {
 }
 
 // A run's last writes have the errors, then the protected services' other messages, then the rest.
-pub type SavingGroup = errors | protected | rest
+pub spec type SavingGroup = errors | protected | rest
 
 pub spec fn saving_group(tags: Tags, protected: Set<Text>) -> SavingGroup {
   if tags.severity == :error {
